@@ -1,0 +1,115 @@
+// What an operator can prefer about a mix, and how the best mix is found.
+import ./mixes { Amount, Slot, all_mixes, is_payment }
+import ./notes { Bundle, Note }
+
+// The notes that a wish counts.
+pub type Counted = small | only(Note)
+
+pub type WishedCount = Int where 0 <= it <= 60, "Enter 0 to 60 notes."
+
+pub type Wish =
+  | at_least(count: WishedCount, counted: Counted)
+  | at_most(count: WishedCount, counted: Counted)
+  | fewest_notes
+  | drain_evenly
+
+// These settle whatever the operator's own wishes leave open.
+pub const tie_breaks: List<Wish> = [:fewest_notes, :at_most(0, :small)]
+
+// Shares of a cassette are counted in this many parts. It's more than the square of a cassette's
+// size, so two different shares never round to the same number.
+const share_parts = 10_000_000
+
+fn Counted.count_in(self, mix: Bundle) -> Int {
+  match self {
+    :small => mix.small_count()
+    :only(note) => mix.count(note)
+  }
+}
+
+fn share(taken: Int, held: Int) -> Int {
+  if held == 0 { 0 } else { taken * share_parts / held }
+}
+
+// The share that the mix takes from the cassette that it hits hardest.
+fn largest_share(mix: Bundle, stock: Bundle) -> Int {
+  of_small = max(share(mix.fifties, stock.fifties), share(mix.hundreds, stock.hundreds))
+  of_large =
+    max(share(mix.two_hundreds, stock.two_hundreds), share(mix.five_hundreds, stock.five_hundreds))
+  max(of_small, of_large)
+}
+
+// How badly a mix suits the wish, where less is better. For a wish that names a count, it's the
+// number of notes by which the mix misses that, so a near miss beats a wide one.
+pub fn Wish.cost(self, mix: Bundle, stock: Bundle) -> Int {
+  match self {
+    :at_least(count, counted) => max(0, count - counted.count_in(mix))
+    :at_most(count, counted) => max(0, counted.count_in(mix) - count)
+    :fewest_notes => mix.note_count()
+    :drain_evenly => largest_share(mix, stock)
+  }
+}
+
+// Whether the wishes above this rank all like the two mixes equally.
+spec fn are_tied(mix: Bundle, other: Bundle, wishes: [Wish], rank: Int, stock: Bundle) -> Bool {
+  require rank <= wishes.size
+
+  every higher in 0..rank {
+    wishes[higher].cost(mix, stock) == wishes[higher].cost(other, stock)
+  }
+}
+
+// One mix beats another if the first wish that tells them apart prefers it.
+pub spec fn beats(mix: Bundle, other: Bundle, wishes: [Wish], stock: Bundle) -> Bool {
+  any rank in 0..wishes.size {
+    are_tied(mix, other, wishes, rank, stock)
+      and wishes[rank].cost(mix, stock) < wishes[rank].cost(other, stock)
+  }
+}
+
+// Keeps the mixes that suit the wish best. It never drops them all, which is why a wish can't
+// cause a refusal.
+pub fn Wish.favorites(self, mixes: [Bundle], stock: Bundle) -> List<Bundle> {
+  claim result.is_empty() == mixes.is_empty()
+  claim every mix: Bundle {
+    result.has(mix)
+      == (mixes.has(mix) and every other in mixes { @cost(mix, stock) <= @cost(other, stock) })
+  }
+
+  favorite = mixes.min_by(mix => @cost(mix, stock)) else return []
+  lowest = @cost(favorite, stock)
+  mixes.filter(mix => @cost(mix, stock) == lowest)
+}
+
+// Finds the best way to pay, given wishes in order of rank. It's none if there's no way at all.
+pub fn best_mix(amount: Amount, stock: Bundle, slot: Slot, wishes: [Wish]) -> Bundle? {
+  claim if result is some(mix) { is_payment(mix, amount, stock, slot) }
+  claim if result is none {
+    every mix: Bundle { not is_payment(mix, amount, stock, slot) }
+  }
+
+  claim if result is some(mix) {
+    every other: Bundle {
+      if is_payment(other, amount, stock, slot) { not beats(other, mix, wishes, stock) }
+    }
+  }
+
+  var mixes = all_mixes(amount, stock, slot)
+  for rank, wish in wishes {
+    invariant every mix in mixes { is_payment(mix, amount, stock, slot) }
+
+    // So far nothing beats a mix that's left, and whatever ties with it is left too.
+    invariant every mix in mixes {
+      every other: Bundle {
+        if is_payment(other, amount, stock, slot) {
+          not beats(other, mix, wishes[..rank], stock)
+            and (mixes.has(other) or not are_tied(other, mix, wishes, rank, stock))
+        }
+      }
+    }
+
+    mixes = wish.favorites(mixes, stock)
+  }
+
+  mixes.first()
+}

@@ -1,0 +1,47 @@
+const plenty = Bundle { fifties: 100, hundreds: 100, two_hundreds: 100, five_hundreds: 100 }
+
+fn pay(amount: Amount, wishes: List<Wish>, stock: Bundle = plenty, slot: Slot = 40) -> Bundle? {
+  best_mix(amount, stock, slot, wishes + tie_breaks)
+}
+
+test "with no wishes, the fewest notes are paid" {
+  expect pay(1850, []) == Bundle { fifties: 1, hundreds: 1, two_hundreds: 1, five_hundreds: 3 }
+}
+
+test "between two mixes of three notes, the one that spares small notes wins" {
+  expect pay(600, [], stock: Bundle { ..plenty, hundreds: 0 }) == Bundle { two_hundreds: 3 }
+}
+
+test "two small notes are included, in as few notes as possible" {
+  expect pay(700, [:at_least(2, :small)]) == Bundle { hundreds: 2, five_hundreds: 1 }
+  expect pay(700, [:at_least(2, :only(:fifty))])
+    == Bundle { fifties: 2, hundreds: 1, five_hundreds: 1 }
+}
+
+test "when two wishes clash, the higher one wins" {
+  (generous, stingy) = (Wish.at_least(2, :small), Wish.at_most(0, :small))
+  expect pay(200, [generous, stingy]) == Bundle { hundreds: 2 }
+  expect pay(200, [stingy, generous]) == Bundle { two_hundreds: 1 }
+}
+
+test "a wish that can't be met is missed by as little as possible" {
+  expect pay(150, [:at_most(0, :only(:fifty))]) == Bundle { fifties: 1, hundreds: 1 }
+  expect pay(500, [:at_least(6, :small)], slot: 3) == Bundle { hundreds: 1, two_hundreds: 2 }
+}
+
+test "draining evenly takes the same share of every cassette where it can" {
+  stock = Bundle { fifties: 200, hundreds: 100, two_hundreds: 400, five_hundreds: 200 }
+  expect pay(2000, [:drain_evenly], stock: stock)
+    == Bundle { fifties: 2, hundreds: 1, two_hundreds: 4, five_hundreds: 2 }
+}
+
+test "draining evenly tells apart cassettes that differ by one note" {
+  expect share(1, 3000) < share(1, 2999)
+}
+
+test "the tie-breaks always leave a single mix" (steps: u8, a: u8, b: u8, c: u8, d: u8) {
+  stock = Bundle { fifties: a % 16, hundreds: b % 16, two_hundreds: c % 16, five_hundreds: d % 16 }
+  var mixes = all_mixes((Int(steps) % 80 + 1) * 50, stock, 40)
+  for wish in tie_breaks { mixes = wish.favorites(mixes, stock) }
+  expect mixes.size <= 1
+}
