@@ -2,7 +2,7 @@
 import ./mixes { Amount, Slot, all_mixes, is_payment }
 import ./notes { Bundle, Note }
 
-// The notes that a wish counts.
+// The notes that a wish counts, or that a clause watches.
 pub type Counted = small | only(Note)
 
 pub type WishedCount = Int where 0 <= it <= 60, "Enter 0 to 60 notes."
@@ -20,7 +20,7 @@ pub const tie_breaks: List<Wish> = [:fewest_notes, :at_most(0, :small)]
 // size, so two different shares never round to the same number.
 const share_parts = 10_000_000
 
-fn Counted.count_in(self, mix: Bundle) -> Int {
+pub fn Counted.count_in(self, mix: Bundle) -> Int {
   match self {
     :small => mix.small_count()
     :only(note) => mix.count(note)

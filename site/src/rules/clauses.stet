@@ -1,0 +1,82 @@
+// A clause is a wish, with where and when it applies. The page calls it a rule.
+import ./mixes { Amount, Slot, amount_step, is_payment, max_amount }
+import ./notes { Bundle }
+import ./places { Place }
+import ./wishes { Counted, Wish, beats, best_mix, tie_breaks }
+
+// Stock is low when there are fewer notes than this. Small notes can fill two cassettes.
+pub type LowMark = Int where 1 <= it <= 6000, "Enter 1 to 6,000 notes."
+
+pub type StockTest =
+  | always
+  | unless_low(watched: Counted, mark: LowMark)
+  | only_if_low(watched: Counted, mark: LowMark)
+
+pub data Clause {
+  key id: Int,
+  wish: Wish,
+  // A clause that names no place applies at all of them.
+  places: List<Place> = [],
+  from: Amount = amount_step,
+  to: Amount = max_amount,
+  stock_test: StockTest = :always,
+  is_on: Bool = true,
+} where from <= to
+
+// All that a machine knows when someone asks it for cash.
+pub data Request { place: Place, amount: Amount, stock: Bundle, slot: Slot }
+
+pub type Standing =
+  | applies
+  | switched_off
+  | other_place
+  | other_amount
+  | stock_is_low
+  | stock_is_not_low
+
+// Says whether the clause applies to a request, or else the first reason why it doesn't.
+pub fn Clause.standing(self, request: Request) -> Standing {
+  if not @is_on { return :switched_off }
+  if not @places.is_empty() and not @places.has(request.place) { return :other_place }
+  if not (@from <= request.amount <= @to) { return :other_amount }
+
+  match @stock_test {
+    :unless_low(watched, mark) if watched.count_in(request.stock) < mark => :stock_is_low
+    :only_if_low(watched, mark) if watched.count_in(request.stock) >= mark => :stock_is_not_low
+    else => :applies
+  }
+}
+
+// The wishes that decide a request, highest first.
+pub fn ranked_wishes(clauses: [Clause], request: Request) -> List<Wish> {
+  applying = clauses.filter(clause => clause.standing(request) == :applies)
+  applying.map(clause => clause.wish) + tie_breaks
+}
+
+pub spec fn Request.is_paid_by(self, mix: Bundle) -> Bool {
+  is_payment(mix, @amount, @stock, @slot)
+}
+
+// The notes that the machine pays, or none if it has to refuse.
+pub fn pay(request: Request, clauses: [Clause]) -> Bundle? {
+  // Nobody is shortchanged or overpaid, promised a note that isn't there, or left with a jammed
+  // slot.
+  claim if result is some(mix) {
+    50 * mix.fifties + 100 * mix.hundreds + 200 * mix.two_hundreds + 500 * mix.five_hundreds
+        == request.amount
+      and request.stock.covers(mix)
+      and mix.fifties + mix.hundreds + mix.two_hundreds + mix.five_hundreds <= request.slot
+  }
+
+  // Whether it refuses doesn't depend on the clauses at all.
+  claim (result is none) == every mix: Bundle { not request.is_paid_by(mix) }
+  claim if result is some(mix) {
+    every other: Bundle {
+      if request.is_paid_by(other) {
+        not beats(other, mix, ranked_wishes(clauses, request), request.stock)
+      }
+    }
+  }
+
+  best_mix(request.amount, request.stock, request.slot, ranked_wishes(clauses, request))
+}
