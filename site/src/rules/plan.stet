@@ -1,0 +1,38 @@
+// Everything that the operator decides: her clauses, what each machine is loaded with, and the
+// slot.
+import ./clauses { Clause }
+import ./mixes { Slot }
+import ./notes { Bundle }
+import ./places { Place }
+import ./replay { Run }
+import ./weekend { Visit, queue_at }
+
+table usual_load(place: Place) -> Bundle {
+  :metro   => Bundle { fifties: 500, hundreds: 1200, two_hundreds: 1300, five_hundreds: 850 }
+  :market  => Bundle { fifties: 500, hundreds: 1100, two_hundreds: 1200, five_hundreds: 800 }
+  :factory => Bundle { fifties: 300, hundreds: 800, two_hundreds: 1700, five_hundreds: 2000 }
+  :mall    => Bundle { fifties: 200, hundreds: 800, two_hundreds: 1500, five_hundreds: 1950 }
+  :village => Bundle { fifties: 300, hundreds: 600, two_hundreds: 800, five_hundreds: 650 }
+}
+
+pub data Plan {
+  // These are in order of rank, highest first.
+  clauses: List<Clause> = [],
+  // These are in the order of `Place.all`.
+  loads: List<Bundle> = Place.all.map(usual_load),
+  slot: Slot = 40,
+} where loads.size == Place.all.size
+
+pub fn Plan.load_at(self, place: Place) -> Bundle { @loads[Int(place)] }
+
+// Replays every machine, in the order of `Place.all`.
+pub fn Plan.replay_all(self, visits: [Visit]) -> List<Run> {
+  claim result.size == Place.all.size
+  claim every n, run in result {
+    run.place == Place.all[n] and run.slot == @slot and run.load() == @loads[n]
+  }
+
+  Place.all.map(
+    place => replay.replay(place, @load_at(place), @slot, @clauses, queue_at(place, visits))
+  )
+}

@@ -1,0 +1,41 @@
+// Sets of clauses to start from.
+import ./clauses { Clause }
+
+pub table Preset | label: Str         | summary: Str {
+  first_draft    | "First draft"      | "Small notes until they get low. There's room to do better."
+  generous       | "Customers first"  | "Plenty of small notes, with no thought for Sunday."
+  lasting        | "Last the weekend" | "Every cassette runs down at the same pace."
+  no_rules       | "No rules"         | "Always the fewest notes."
+}
+
+pub fn Preset.clauses(self) -> List<Clause> {
+  match self {
+    :first_draft => [
+      Clause { id: 1, wish: :at_least(2, :only(:fifty)), places: [:metro, :market], to: 500 },
+      Clause {
+        id: 2,
+        wish: :at_least(2, :only(:hundred)),
+        stock_test: :unless_low(:only(:hundred), 100),
+      },
+      Clause {
+        id: 3,
+        wish: :at_most(1, :only(:five_hundred)),
+        stock_test: :only_if_low(:only(:five_hundred), 300),
+      },
+    ]
+    :generous => [
+      Clause { id: 1, wish: :at_least(2, :only(:fifty)) },
+      Clause { id: 2, wish: :at_least(5, :small) },
+      Clause { id: 3, wish: :at_most(0, :only(:five_hundred)), to: 1000 },
+    ]
+    :lasting => [
+      Clause {
+        id: 1,
+        wish: :at_most(0, :only(:fifty)),
+        stock_test: :only_if_low(:only(:fifty), 150),
+      },
+      Clause { id: 2, wish: :drain_evenly },
+    ]
+    :no_rules => []
+  }
+}
