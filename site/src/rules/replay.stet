@@ -90,3 +90,5 @@ pub fn Run.time_of_stock(self, index: Size) -> Minute? {
 pub fn Run.runs_out_at(self, note: Note) -> Minute? {
   @time_of_stock(@stocks.partition_point(stock => stock.count(note) > 0))
 }
+
+pub fn Run.refusals(self) -> Int { @entries.count(entry => entry.paid is none) }

@@ -1,0 +1,11 @@
+// What happens when the plan meets the weekend, and which machine is being looked at.
+import ../rules/places { Place }
+import ./demand
+import ./desk
+
+pub var place = Place.metro
+
+pub live runs = desk.current.replay_all(demand.visits)
+pub live run = @runs[Int(@place)]
+
+pub fn look_at(chosen: Place) { @place = chosen }

@@ -1,0 +1,50 @@
+// How the whole network did.
+import ../rules/tally { Tally }
+import ../state/results
+import ../words/figures { average, percent, pesos, time_or_never }
+
+table Figure    | label: Str {
+  refused       | "Withdrawals refused"
+  first_refusal | "First refusal"
+  pesos_refused | "Cash not paid"
+  with_small    | "Got a small note"
+  notes         | "Notes per payment"
+}
+
+fn Figure.text(self, totals: Tally) -> Text {
+  match self {
+    :refused => totals.refused.with_commas()
+    :first_refusal => time_or_never(totals.first_refusal)
+    :pesos_refused => pesos(totals.pesos_refused)
+    :with_small => percent(totals.with_small, totals.visits())
+    :notes => average(totals.notes, totals.paid)
+  }
+}
+
+pub view Verdict() {
+  live totals = Tally.of(results.runs)
+  live failing = results.runs.count(run => run.refusals() > 0)
+
+  <section class="panel" aria-label="The whole network">
+    <header class="panel-heading">
+      <div>
+        <h2 class="headline">
+          match @failing {
+            0 => "Every machine pays every customer"
+            1 => "1 of {results.runs.size} machines turns customers away"
+            else => "{@failing} of {results.runs.size} machines turn customers away"
+          }
+        </h2>
+        <p>"{@totals.visits().with_noun("withdrawal", "withdrawals")} from Friday to Sunday."</p>
+      </div>
+    </header>
+    <dl class="figures">
+      for figure in Figure.all {
+        <div>
+          <dt>{figure.label}</dt>
+          <dd class="figure">{figure.text(@totals)}</dd>
+        </div>
+      }
+    </dl>
+  </section>
+}

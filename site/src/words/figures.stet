@@ -1,0 +1,25 @@
+// How numbers are written on the page.
+import ../rules/clock { Minute, time_text }
+import ../rules/notes { Note }
+
+pub fn pesos(amount: Int) -> Text { "${amount.with_commas()}" }
+
+pub fn note_name(note: Note) -> Text { pesos(note.pesos) }
+
+// A share is never rounded to 0% or 100%, since those would say "nobody" and "everybody".
+pub fn percent(part: Int, whole: Int) -> Text {
+  if whole == 0 { return "–" }
+  rounded = (200 * part + whole) / (2 * whole)
+  "{if 0 < part < whole { rounded.clamp(1, 99) } else { rounded }}%"
+}
+
+pub fn average(total: Int, count: Int) -> Text {
+  if count == 0 { "–" } else { (F64(total) / F64(count)).to_fixed(1) }
+}
+
+pub fn time_or_never(minute: Minute?) -> Text { minute.map(time_text) else "Never" }
+
+expect pesos(1250) == "$1,250"
+expect [percent(2, 3), percent(999, 1000), percent(1, 1000)] == ["67%", "99%", "1%"]
+expect [percent(0, 4), percent(4, 4), percent(0, 0)] == ["0%", "100%", "–"]
+expect [average(7, 3), average(0, 0)] == ["2.3", "–"]
