@@ -12,7 +12,7 @@
   --good: light-dark(#17704a, #6fd3a3);
 }
 
-body { background: var(--paper); font-variant-numeric: tabular-nums }
+html, body { background: var(--paper); font-variant-numeric: tabular-nums }
 h2 { font-size: 1.1rem; margin: 0 }
 h3 { font-size: 1rem; margin: 0 }
 

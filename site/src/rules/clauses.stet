@@ -1,4 +1,5 @@
 // A clause is a wish, with where and when it applies. The page calls it a rule.
+import json { Json }
 import ./mixes { Amount, Slot, amount_step, is_payment, max_amount }
 import ./notes { Bundle }
 import ./places { Place }
@@ -12,6 +13,8 @@ pub type StockTest =
   | unless_low(watched: Counted, mark: LowMark)
   | only_if_low(watched: Counted, mark: LowMark)
 
+StockTest is Json
+
 pub data Clause {
   key id: Int,
   wish: Wish,
@@ -22,6 +25,8 @@ pub data Clause {
   stock_test: StockTest = :always,
   is_on: Bool = true,
 } where from <= to
+
+Clause is Json
 
 // All that a machine knows when someone asks it for cash.
 pub data Request { place: Place, amount: Amount, stock: Bundle, slot: Slot }

@@ -1,4 +1,5 @@
 // Banknotes, and bundles of them. A bundle is either what a machine holds or what it pays out.
+import json { Json }
 
 pub const cassette_size = 3000
 
@@ -9,6 +10,8 @@ pub table Note | pesos: Int {
   five_hundred | 500
 }
 
+Note is Json
+
 pub type NoteCount = Int where 0 <= it <= cassette_size, "A cassette holds 0 to 3,000 notes."
 
 pub data Bundle {
@@ -17,6 +20,8 @@ pub data Bundle {
   two_hundreds: NoteCount = 0,
   five_hundreds: NoteCount = 0,
 }
+
+Bundle is Json
 
 pub fn Bundle.count(self, note: Note) -> NoteCount {
   match note {

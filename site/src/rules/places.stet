@@ -1,4 +1,5 @@
 // The network has one machine at each of these places.
+import json { Json }
 
 pub table Place | label: Str | address: Str {
   metro         | "Metro"    | "Pantitlán station"
@@ -7,3 +8,5 @@ pub table Place | label: Str | address: Str {
   mall          | "Mall"     | "Polanco"
   village       | "Village"  | "Tepoztlán square"
 }
+
+Place is Json

@@ -1,5 +1,6 @@
 // Everything that the operator decides: her clauses, what each machine is loaded with, and the
 // slot.
+import json { Json }
 import ./clauses { Clause }
 import ./mixes { Slot }
 import ./notes { Bundle }
@@ -22,6 +23,8 @@ pub data Plan {
   loads: List<Bundle> = Place.all.map(usual_load),
   slot: Slot = 40,
 } where loads.size == Place.all.size
+
+Plan is Json
 
 pub fn Plan.load_at(self, place: Place) -> Bundle { @loads[Int(place)] }
 

@@ -1,4 +1,5 @@
-// Makes up a weekend of withdrawals. The habits below are plausible guesses, and aren't measured.
+// A weekend of withdrawals, which is either on record or made up.
+import json { Json }
 import random
 import ./clock { Minute, minutes_per_day }
 import ./mixes { Amount, amount_step, max_amount }
@@ -7,6 +8,8 @@ import ./replay { Withdrawal }
 
 pub data Visit { place: Place, minute: Minute, amount: Amount }
 
+Visit is Json
+
 // The aguinaldo is the bonus that every employer has to pay by December 20.
 pub table Crowd | label: Str          | percent_of_visits: Int | percent_of_amount: Int {
   quiet         | "Quiet weekend"     | 65                     | 85
@@ -14,7 +17,21 @@ pub table Crowd | label: Str          | percent_of_visits: Int | percent_of_amou
   aguinaldo     | "Aguinaldo weekend" | 110                    | 125
 }
 
-// `odd_share` is the share of amounts that end in 50, and `days` says how busy each day is.
+Crowd is Json
+
+pub type Weekend = invented(crowd: Crowd, seed: Int) | recorded(name: Text, visits: List<Visit>)
+
+Weekend is Json
+
+pub fn Weekend.visits(self) -> List<Visit> {
+  match self {
+    :invented(crowd, seed) => invent(crowd, seed)
+    :recorded(_, visits) => visits
+  }
+}
+
+// These are plausible guesses, and aren't measured. `odd_share` is the share of amounts that end in
+// 50, and `days` says how busy each day is.
 data Habits { visits: Int, usual_amount: Int, odd_share: F64, days: [F64; 3] }
 
 table habits_at(place: Place) -> Habits {

@@ -1,9 +1,12 @@
 // What an operator can prefer about a mix, and how the best mix is found.
+import json { Json }
 import ./mixes { Amount, Slot, all_mixes, is_payment }
 import ./notes { Bundle, Note }
 
 // The notes that a wish counts, or that a clause watches.
 pub type Counted = small | only(Note)
+
+Counted is Json
 
 pub type WishedCount = Int where 0 <= it <= 60, "Enter 0 to 60 notes."
 
@@ -12,6 +15,8 @@ pub type Wish =
   | at_most(count: WishedCount, counted: Counted)
   | fewest_notes
   | drain_evenly
+
+Wish is Json
 
 // These settle whatever the operator's own wishes leave open.
 pub const tie_breaks: List<Wish> = [:fewest_notes, :at_most(0, :small)]

@@ -1,4 +1,8 @@
 // The weekend that's being replayed.
-import ../rules/weekend { invent }
+import storage
+import ../rules/weekend { Weekend }
 
-pub live visits = invent(:payday, 1)
+live saved = storage.slot("weekend", Weekend.invented(:payday, 1))
+
+pub live current = @saved.value
+pub live visits = @current.visits()
