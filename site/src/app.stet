@@ -1,4 +1,5 @@
 import icons { Icon }
+import ./views/machine { Machine }
 import ./views/network { Network }
 import ./views/verdict { Verdict }
 
@@ -12,6 +13,7 @@ view Page() {
       <div class="results">
         <Verdict/>
         <Network/>
+        <Machine/>
       </div>
     </main>
   </div>

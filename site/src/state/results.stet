@@ -2,10 +2,12 @@
 import ../rules/places { Place }
 import ./demand
 import ./desk
+import ./playhead
 
 pub var place = Place.metro
 
 pub live runs = desk.current.replay_all(demand.visits)
 pub live run = @runs[Int(@place)]
+pub live stock = @run.stock_at(playhead.minute)
 
 pub fn look_at(chosen: Place) { @place = chosen }

@@ -1,0 +1,10 @@
+.machine {
+  container-type: inline-size;
+  display: flex;
+  flex-direction: column;
+  gap: 0.75rem;
+  margin: 0;
+  padding: 0;
+}
+
+.stock { display: grid; grid-template-columns: minmax(0, 1fr); gap: 1rem 1.5rem }

@@ -1,0 +1,27 @@
+// All about the machine that's been picked.
+import widgets/tabs
+import ../rules/clock { time_text }
+import ../state/playhead
+import ../state/results
+import ../words/figures { pesos }
+import ./cassettes { Cassettes }
+import ./transport { Transport }
+
+pub view Machine() {
+  <tabs.Panel id="machines" class="machine">
+    <section class="panel">
+      <header class="panel-heading">
+        <div>
+          <h2>"{results.place.label} · {results.place.address}"</h2>
+          <p class="cash">
+            "{pesos(results.stock.pesos())} of {pesos(results.run.load().pesos())} left at {time_text(playhead.minute)}"
+          </p>
+        </div>
+      </header>
+      <div class="stock">
+        <Cassettes run={results.run} stock={results.stock}/>
+      </div>
+    </section>
+    <Transport/>
+  </tabs.Panel>
+}

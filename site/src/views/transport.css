@@ -1,0 +1,19 @@
+.transport {
+  position: sticky;
+  bottom: 0.75rem;
+  z-index: 5;
+  display: flex;
+  align-items: center;
+  gap: 0.5rem;
+  padding: 0.5rem 1rem 0.5rem 0.5rem;
+  border-radius: 14px;
+  background: #12302a;
+  color: #f5f1e8;
+  box-shadow: 0 6px 24px #0004;
+}
+
+.replay { border: 0; background: #f3c969; color: #12302a; font-weight: 650 }
+.replay:hover { background: #f8d98d }
+.replay :global(svg) { color: inherit }
+input { flex: 1; min-width: 0; accent-color: #f3c969 }
+.now { min-width: 4.8em; font-size: 1.05rem; text-align: end; white-space: nowrap }
