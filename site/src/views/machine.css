@@ -8,3 +8,7 @@
 }
 
 .stock { display: grid; grid-template-columns: minmax(0, 1fr); gap: 1rem 1.5rem }
+
+@container (min-width: 46rem) {
+  .stock { grid-template-columns: minmax(0, 1fr) 12rem }
+}

@@ -5,6 +5,7 @@ import ../state/playhead
 import ../state/results
 import ../words/figures { pesos }
 import ./cassettes { Cassettes }
+import ./chart { Chart }
 import ./transport { Transport }
 
 pub view Machine() {
@@ -19,6 +20,7 @@ pub view Machine() {
         </div>
       </header>
       <div class="stock">
+        <Chart run={results.run}/>
         <Cassettes run={results.run} stock={results.stock}/>
       </div>
     </section>

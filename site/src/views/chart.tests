@@ -1,0 +1,43 @@
+import test_tabs { css }
+import ../sample { open_sample }
+
+with test_tabs
+
+test "a cassette's line steps down at each withdrawal that draws on it" {
+  tab = open_sample()
+  expect tab.texts(css(".mark")) == ["0", "1", "2", "3", "4", "5"]
+  expect tab.attribute(css(".stock-plot svg"), "viewBox") == "0 0 4319 5"
+  expect tab.attribute(css("polyline.note-five_hundred"), "points")
+    == "0,2 540,2 540,1 1110,1 1110,0 4319,0"
+  expect tab.attribute(css("polyline.note-hundred"), "points")
+    == "0,4 540,4 540,2 2040,2 2040,1 4319,1"
+}
+
+test "a flag stands where each cassette runs out" {
+  tab = open_sample()
+  expect tab.texts(css(".flag span")) == ["$50 out", "$500 out"]
+  expect tab.attribute(css(".flag.note-five_hundred"), "style") == "left: 25.7%;"
+}
+
+test "a refusal is drawn in its hour" {
+  tab = open_sample()
+  expect tab.count(css("rect.visits")) == 6
+  expect tab.attribute(css("rect.refused"), "x") == "56.1"
+
+  tab.click(css("#card-mall"))
+  expect tab.attribute(css("rect.visits"), "height") == "2"
+  expect tab.attribute(css("rect.refused"), "height") == "1"
+}
+
+test "dragging on the chart moves the time, until the button is let go" {
+  tab = open_sample()
+  width = tab.bounding_box(css(".plots")).width
+  tab.point_at(css(".plots"), width / 2.0, 40.0)
+  tab.pointer_down()
+  expect tab.has_text(css(".now"), "Sat 1")
+
+  tab.point_at(css(".plots"), width + 30.0, 40.0)
+  tab.pointer_up()
+  tab.point_at(css(".plots"), 10.0, 40.0)
+  expect tab.texts(css(".now")) == ["Sun 23:59"]
+}
