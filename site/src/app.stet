@@ -1,4 +1,5 @@
 import icons { Icon }
+import widgets/tooltips
 import ./views/machine { Machine }
 import ./views/network { Network }
 import ./views/verdict { Verdict }
@@ -16,5 +17,6 @@ view Page() {
         <Machine/>
       </div>
     </main>
+    <tooltips.Tooltips/>
   </div>
 }

@@ -1,14 +1,18 @@
 // All about the machine that's been picked.
 import widgets/tabs
 import ../rules/clock { time_text }
+import ../rules/mixes { Amount }
 import ../state/playhead
 import ../state/results
 import ../words/figures { pesos }
+import ./amounts { Amounts }
 import ./cassettes { Cassettes }
 import ./chart { Chart }
 import ./transport { Transport }
 
 pub view Machine() {
+  var amount: Amount? = 1200
+
   <tabs.Panel id="machines" class="machine">
     <section class="panel">
       <header class="panel-heading">
@@ -24,6 +28,14 @@ pub view Machine() {
         <Cassettes run={results.run} stock={results.stock}/>
       </div>
     </section>
+    <div class="pair">
+      <Amounts
+        run={results.run}
+        now={playhead.minute}
+        chosen={@amount}
+        on.choose={@amount = value}
+      />
+    </div>
     <Transport/>
   </tabs.Panel>
 }

@@ -14,6 +14,9 @@
 
 .replay { border: 0; background: #f3c969; color: #12302a; font-weight: 650 }
 .replay:hover { background: #f8d98d }
-.replay :global(svg) { color: inherit }
+.ghost { color: inherit }
+.ghost:hover { background: #fff2 }
+button :global(svg) { color: inherit }
+:focus-visible { outline-color: #f3c969 }
 input { flex: 1; min-width: 0; accent-color: #f3c969 }
 .now { min-width: 4.8em; font-size: 1.05rem; text-align: end; white-space: nowrap }

@@ -4,7 +4,7 @@ import ../rules/clock { last_minute, time_text }
 import ../state/playhead
 
 pub view Transport() {
-  <div class="transport dark" role="group" aria-label="Playback">
+  <div class="transport" role="group" aria-label="Playback">
     <button class="replay" on.click={playhead.play_from_start()}>
       <Icon name={icons.rotate_ccw}/>"Replay"
     </button>

@@ -19,6 +19,12 @@ pub fn average(total: Int, count: Int) -> Text {
 
 pub fn time_or_never(minute: Minute?) -> Text { minute.map(time_text) else "Never" }
 
+// Joins the parts as in "a, b or c".
+pub fn listed(parts: [Text], conjunction: Str) -> Text {
+  if parts.size < 2 { return parts.join("") }
+  "{parts[..parts.size - 1].join(", ")} {conjunction} {parts[parts.size - 1]}"
+}
+
 expect pesos(1250) == "$1,250"
 expect [percent(2, 3), percent(999, 1000), percent(1, 1000)] == ["67%", "99%", "1%"]
 expect [percent(0, 4), percent(4, 4), percent(0, 0)] == ["0%", "100%", "–"]
