@@ -44,6 +44,8 @@ fn largest_share(mix: Bundle, stock: Bundle) -> Int {
   max(of_small, of_large)
 }
 
+pub fn Wish.names_a_count(self) -> Bool { self is :at_least(_, _) | :at_most(_, _) }
+
 // How badly a mix suits the wish, where less is better. For a wish that names a count, it's the
 // number of notes by which the mix misses that, so a near miss beats a wide one.
 pub fn Wish.cost(self, mix: Bundle, stock: Bundle) -> Int {

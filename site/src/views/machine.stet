@@ -9,6 +9,7 @@ import ./amounts { Amounts }
 import ./cassettes { Cassettes }
 import ./chart { Chart }
 import ./transport { Transport }
+import ./trial { Trial }
 
 pub view Machine() {
   var amount: Amount? = 1200
@@ -35,6 +36,7 @@ pub view Machine() {
         chosen={@amount}
         on.choose={@amount = value}
       />
+      <Trial amount={edit @amount}/>
     </div>
     <Transport/>
   </tabs.Panel>
