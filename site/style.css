@@ -5,11 +5,44 @@
 :root {
   --font-size: 14px;
   --radius: 8px;
-  --paper: light-dark(#f5f1e8, #151412);
-  --panel: light-dark(#fffefb, #201f1c);
-  --track: light-dark(#ebe6da, #33312c);
-  --refused: light-dark(#b3202f, #ff8a8f);
-  --good: light-dark(#17704a, #6fd3a3);
+
+  --paper: #f5f1e8;
+  --panel: #fffefb;
+  --track: #ebe6da;
+  --refused: #b3202f;
+  --good: #17704a;
+  --fifty: #b03a92;
+  --hundred: #c2511a;
+  --two-hundred: #237f50;
+  --five-hundred: #2d68bd;
+  --paid: #b9b3a4;
+  --safe: #e6efe4;
+  --doomed: #fae2a6;
+  --lost: #a5303b;
+  --cassette: #2b302e;
+  --fascia-top: #e3e0d8;
+  --fascia-bottom: #efece5;
+}
+
+@media screen and (prefers-color-scheme: dark) {
+  :root {
+    --paper: #151412;
+    --panel: #201f1c;
+    --track: #33312c;
+    --refused: #ff8a8f;
+    --good: #6fd3a3;
+    --fifty: #e583cb;
+    --hundred: #f59a62;
+    --two-hundred: #62c793;
+    --five-hundred: #7cb0f5;
+    --paid: #625e55;
+    --safe: #26332c;
+    --doomed: #5b4715;
+    --lost: #8f2731;
+    --cassette: #0d0d0c;
+    --fascia-top: #34332f;
+    --fascia-bottom: #292825;
+  }
 }
 
 html, body { background: var(--paper); font-variant-numeric: tabular-nums }
@@ -17,10 +50,10 @@ h2 { font-size: 1.1rem; margin: 0 }
 h3 { font-size: 1rem; margin: 0 }
 
 /* Each denomination has the color of the real note. */
-.note-fifty { --note: light-dark(#b03a92, #e583cb) }
-.note-hundred { --note: light-dark(#c2511a, #f59a62) }
-.note-two_hundred { --note: light-dark(#237f50, #62c793) }
-.note-five_hundred { --note: light-dark(#2d68bd, #7cb0f5) }
+.note-fifty { --note: var(--fifty) }
+.note-hundred { --note: var(--hundred) }
+.note-two_hundred { --note: var(--two-hundred) }
+.note-five_hundred { --note: var(--five-hundred) }
 
 .panel {
   min-width: 0;

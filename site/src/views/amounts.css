@@ -21,9 +21,9 @@
 .cell:has(:checked) { z-index: 1; outline: 2px solid var(--foreground); font-weight: 700 }
 .cell:has(:focus-visible) { outline-width: 3px; outline-offset: 1px }
 
-.safe { background-color: light-dark(#e6efe4, #26332c) }
-.doomed { background-color: light-dark(#fae2a6, #5b4715) }
-.lost { background-color: light-dark(#a5303b, #8f2731); color: #fff }
+.safe { background-color: var(--safe) }
+.doomed { background-color: var(--doomed) }
+.lost { background-color: var(--lost); color: #fff }
 
 .legend { display: flex; flex-wrap: wrap; gap: 0.25rem 1rem; margin: 0.6rem 0 0; color: var(--muted-foreground); font-size: 0.75rem }
 .swatch { display: inline-block; width: 1.4em; height: 0.9em; margin-right: 0.35em; border-radius: 2px; vertical-align: -0.1em }

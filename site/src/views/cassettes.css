@@ -12,7 +12,7 @@ li { display: grid; grid-template-columns: auto 1fr; align-items: baseline; gap:
 strong { color: var(--note) }
 .left { font-size: 0.8125rem; text-align: end }
 .drawer, .fate { grid-column: 1 / -1 }
-.drawer { display: flex; height: 1.6rem; padding: 3px; border-radius: 5px; background: light-dark(#2b302e, #0d0d0c) }
+.drawer { display: flex; height: 1.6rem; padding: 3px; border-radius: 5px; background: var(--cassette) }
 
 /* This is the plate that presses the notes toward the front of the cassette. */
 .drawer::after { content: ""; flex: 0 0 4px; border-radius: 1px; background: #a9b0ac }

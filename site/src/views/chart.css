@@ -1,4 +1,4 @@
-.chart { --bar: light-dark(#b9b3a4, #625e55); padding-left: 2.3rem; font-size: 0.75rem }
+.chart { --bar: var(--paid); padding-left: 2.3rem; font-size: 0.75rem }
 .refused { --bar: var(--refused) }
 .plots { position: relative; padding-top: 1.5rem; cursor: ew-resize; touch-action: pan-y; user-select: none }
 

@@ -2,7 +2,7 @@
   height: 12.25rem;
   padding: 1rem 1rem 0;
   border-radius: 10px;
-  background: linear-gradient(light-dark(#e3e0d8, #34332f), light-dark(#efece5, #292825));
+  background: linear-gradient(var(--fascia-top), var(--fascia-bottom));
 }
 
 .slot { height: 1.1rem; border: 4px solid #59615e; border-radius: 6px; background: #0d100f }

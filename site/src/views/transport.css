@@ -18,5 +18,5 @@
 .ghost:hover { background: #fff2 }
 button :global(svg) { color: inherit }
 :focus-visible { outline-color: #f3c969 }
-input { flex: 1; min-width: 0; accent-color: #f3c969 }
+input { --primary: #f3c969; --ring: #f3c969; flex: 1; min-width: 0; accent-color: #f3c969 }
 .now { min-width: 4.8em; font-size: 1.05rem; text-align: end; white-space: nowrap }
