@@ -13,5 +13,18 @@
 h1 { display: flex; align-items: center; gap: 0.5rem; margin: 0; font-size: 1.15rem }
 .top-bar p { margin: 0; color: #b9cdc5 }
 
-main { display: grid; gap: 1rem; max-width: 100rem; margin: 0 auto; padding: 1rem 1.25rem 3rem }
+main {
+  display: grid;
+  grid-template-columns: minmax(0, 1fr);
+  align-items: start;
+  gap: 0.75rem 1rem;
+  max-width: 105rem;
+  margin: 0 auto;
+  padding: 0.75rem 0.5rem 1.5rem;
+}
+
 .results { display: grid; grid-template-columns: minmax(0, 1fr); gap: 0.75rem }
+
+@media (min-width: 62rem) {
+  main { grid-template-columns: 23.5rem minmax(0, 1fr); padding: 1rem 1.25rem }
+}

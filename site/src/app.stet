@@ -1,16 +1,37 @@
 import icons { Icon }
+import widgets/shortcuts
 import widgets/tooltips
+import ./state/desk
 import ./views/machine { Machine }
 import ./views/network { Network }
+import ./views/rulebook { Rulebook }
 import ./views/verdict { Verdict }
 
+type Shortcut = undo | redo
+
+const commands = [
+  shortcuts.Command { id: Shortcut.undo, label: "Undo", keys: "mod+z" },
+  shortcuts.Command { id: Shortcut.redo, label: "Redo", keys: "mod+shift+z" },
+]
+
 view Page() {
-  <div class="app">
+  var listener = shortcuts.Listener()
+
+  fn press(key: KeyEvent) {
+    shortcut = @listener.press(key, commands) else return
+    match shortcut {
+      :undo => desk.undo_change()
+      :redo => desk.redo_change()
+    }
+  }
+
+  <div on.keydown={press(event)}>
     <header class="top-bar">
       <h1><Icon name={icons.banknote}/>"Cash Machine Note Rules"</h1>
       <p>"Customers want small notes. The machines have to last through payday."</p>
     </header>
     <main>
+      <Rulebook/>
       <div class="results">
         <Verdict/>
         <Network/>

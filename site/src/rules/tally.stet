@@ -1,4 +1,5 @@
 // The figures by which a weekend is judged.
+import ./clauses { Clause }
 import ./clock { Minute }
 import ./replay { Run }
 
@@ -32,3 +33,21 @@ pub fn Tally.of(runs: [Run]) -> Tally {
 }
 
 pub fn Tally.visits(self) -> Int { @paid + @refused }
+
+// How many payments a clause applied to, and how many of those met it in full.
+pub data Reach { applied: Int = 0, met: Int = 0 }
+
+pub fn Reach.of(clause: Clause, runs: [Run]) -> Reach {
+  var reach = Reach {}
+  for run in runs {
+    for n, entry in run.entries {
+      mix = entry.paid else continue
+      request = run.request(n)
+      if clause.standing(request) != :applies { continue }
+      reach.applied += 1
+      if clause.wish.cost(mix, request.stock) == 0 { reach.met += 1 }
+    }
+  }
+
+  reach
+}

@@ -1,0 +1,121 @@
+// The operator's rules, in order of rank.
+import icons { Icon }
+import extra/sortable { Sortable }
+import widgets/menus
+import ../rules/clauses { Clause }
+import ../rules/presets { Preset }
+import ../rules/tally { Reach }
+import ../state/desk
+import ../state/results
+import ../words/clause_words { describe_scope, describe_wish }
+import ../words/figures { percent }
+
+pub view Rulebook() {
+  live rules = desk.current.clauses
+
+  <section class="panel rulebook" aria-label="Rules" tabindex="-1">
+    <header class="panel-heading">
+      <h2>"Your rules"</h2>
+      <Toolbar/>
+      <p>"When two rules clash, the higher one wins. Drag to rank them."</p>
+    </header>
+    if @rules.is_empty() {
+      <p class="empty">"With no rules, every machine pays the fewest notes that it can."</p>
+    } else {
+      <Sortable
+        class="rules"
+        items={@rules}
+        id={clause => clause.id}
+        name={clause => describe_wish(clause.wish)}
+        label="Rules by rank"
+        on.move={desk.move_clause(value)}
+      >
+        view row(clause) {
+          <Rule
+            clause={clause}
+            rank={1 + (@rules.find_where(other => other.id == clause.id) else 0)}
+          />
+        }
+      </Sortable>
+    }
+    <ul class="promises" aria-label="Whatever the rules say">
+      <li>
+        <Icon name={icons.lock}/>
+        "The notes always add up exactly, are in stock, and fit the {desk.current.slot}-note slot."
+      </li>
+      <li>
+        <Icon name={icons.lock}/>
+        "A rule that can't be met gives way. It never refuses a withdrawal."
+      </li>
+    </ul>
+  </section>
+}
+
+view Toolbar() {
+  <div class="toolbar">
+    <button
+      class="icon ghost small"
+      aria-label="Undo"
+      data-tip="Undo"
+      disabled={not desk.can_undo}
+      on.click={desk.undo_change()}
+    >
+      <Icon name={icons.undo_2}/>
+    </button>
+    <button
+      class="icon ghost small"
+      aria-label="Redo"
+      data-tip="Redo"
+      disabled={not desk.can_redo}
+      on.click={desk.redo_change()}
+    >
+      <Icon name={icons.redo_2}/>
+    </button>
+    <menus.Menu class="small">
+      view label() { "Examples" <Icon name={icons.chevron_down}/> }
+      for preset in Preset.all {
+        <menus.MenuItem aria-label={preset.label} on.click={desk.start_from(preset)}>
+          <span class="preset">{preset.label}<small class="muted">{preset.summary}</small></span>
+        </menus.MenuItem>
+      }
+    </menus.Menu>
+  </div>
+}
+
+fn describe_reach(clause: Clause, reach: Reach) -> Text {
+  if not clause.is_on { return "Switched off" }
+  if reach.applied == 0 { return "Applied to no payments" }
+  payments = reach.applied.with_noun("payment", "payments")
+  if not clause.wish.names_a_count() { return "Applied to {payments}" }
+  "Met in {percent(reach.met, reach.applied)} of {payments}"
+}
+
+view Rule(clause: Clause, rank: Int) {
+  live reach = Reach.of(clause, results.runs)
+
+  <div class="rule" class.is-off={not clause.is_on}>
+    <div class="line">
+      <span class="rank">"{rank}"</span>
+      <strong class="wish">{describe_wish(clause.wish)}</strong>
+      <input
+        type="checkbox"
+        role="switch"
+        aria-label="Use rule {rank}"
+        checked={clause.is_on}
+        on.change={desk.switch_clause(clause.id, checked)}
+      />
+    </div>
+    <p class="scope">{describe_scope(clause)}</p>
+    <div class="line">
+      <small class="reach muted">{describe_reach(clause, @reach)}</small>
+      <button
+        class="icon ghost small"
+        aria-label="Delete rule {rank}"
+        data-tip="Delete"
+        on.click={desk.delete_clause(clause.id)}
+      >
+        <Icon name={icons.trash_2}/>
+      </button>
+    </div>
+  </div>
+}
