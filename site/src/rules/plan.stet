@@ -8,6 +8,9 @@ import ./places { Place }
 import ./replay { Run }
 import ./weekend { Visit, queue_at }
 
+// No clause in a plan has this id.
+pub const unsaved_id = 0
+
 table usual_load(place: Place) -> Bundle {
   :metro   => Bundle { fifties: 500, hundreds: 1200, two_hundreds: 1300, five_hundreds: 850 }
   :market  => Bundle { fifties: 500, hundreds: 1100, two_hundreds: 1200, five_hundreds: 800 }
@@ -38,4 +41,15 @@ pub fn Plan.replay_all(self, visits: [Visit]) -> List<Run> {
   Place.all.map(
     place => replay.replay(place, @load_at(place), @slot, @clauses, queue_at(place, visits))
   )
+}
+
+// Replaces the clause that has this one's id. If there's none, the clause is new, and goes to the
+// top so that it's sure to have a say.
+pub fn Plan.put(edit self, clause: Clause) {
+  if @clauses.find_where(other => other.id == clause.id) is some(rank) {
+    @clauses[rank] = clause
+  } else {
+    id = 1 + (@clauses.map(other => other.id).max() else unsaved_id)
+    @clauses.insert(0, Clause { ..clause, id })
+  }
 }

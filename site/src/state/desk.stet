@@ -2,6 +2,7 @@
 import storage
 import extra/sortable
 import extra/undo
+import ../rules/clauses { Clause }
 import ../rules/plan { Plan }
 import ../rules/presets { Preset }
 
@@ -35,6 +36,8 @@ pub fn redo_change() {
 }
 
 pub fn start_from(preset: Preset) { change(it => it.clauses = preset.clauses()) }
+
+pub fn put_clause(clause: Clause) { change(it => it.put(clause)) }
 
 pub fn move_clause(move: sortable.Move<Int>) {
   change(it => move.apply(edit it.clauses, clause => clause.id))

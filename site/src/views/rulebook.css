@@ -32,6 +32,7 @@
 }
 
 .is-off .rank { background: var(--muted-foreground) }
+.add { width: 100%; margin-top: 0.75rem }
 
 .promises {
   display: grid;

@@ -9,8 +9,10 @@ import ../state/desk
 import ../state/results
 import ../words/clause_words { describe_scope, describe_wish }
 import ../words/figures { percent }
+import ./editor { Editor, suggested_clause }
 
 pub view Rulebook() {
+  var editing: Clause? = none
   live rules = desk.current.clauses
 
   <section class="panel rulebook" aria-label="Rules" tabindex="-1">
@@ -34,10 +36,14 @@ pub view Rulebook() {
           <Rule
             clause={clause}
             rank={1 + (@rules.find_where(other => other.id == clause.id) else 0)}
+            on.open={@editing = clause}
           />
         }
       </Sortable>
     }
+    <button class="primary add" on.click={@editing = suggested_clause}>
+      <Icon name={icons.plus}/>"Add a rule"
+    </button>
     <ul class="promises" aria-label="Whatever the rules say">
       <li>
         <Icon name={icons.lock}/>
@@ -49,6 +55,9 @@ pub view Rulebook() {
       </li>
     </ul>
   </section>
+  if @editing is some(clause) {
+    <Editor key={clause.id} original={clause} on.close={@editing = none}/>
+  }
 }
 
 view Toolbar() {
@@ -90,7 +99,7 @@ fn describe_reach(clause: Clause, reach: Reach) -> Text {
   "Met in {percent(reach.met, reach.applied)} of {payments}"
 }
 
-view Rule(clause: Clause, rank: Int) {
+view Rule(clause: Clause, rank: Int, on.open) {
   live reach = Reach.of(clause, results.runs)
 
   <div class="rule" class.is-off={not clause.is_on}>
@@ -108,6 +117,14 @@ view Rule(clause: Clause, rank: Int) {
     <p class="scope">{describe_scope(clause)}</p>
     <div class="line">
       <small class="reach muted">{describe_reach(clause, @reach)}</small>
+      <button
+        class="icon ghost small"
+        aria-label="Edit rule {rank}"
+        data-tip="Edit"
+        on.click={on.open()}
+      >
+        <Icon name={icons.pencil}/>
+      </button>
       <button
         class="icon ghost small"
         aria-label="Delete rule {rank}"

@@ -1,0 +1,104 @@
+// The groups of fields in the rule editor.
+import text_search
+import widgets/combobox
+import widgets/range_slider { Range }
+import ../rules/mixes { amount_step, max_amount }
+import ../rules/places { Place }
+import ../rules/wishes { Counted }
+import ../words/clause_words { counted_name }
+import ../words/figures { pesos }
+import ./clause_form { ClauseForm, TestKind, WishKind }
+
+const countable: List<Counted> = [
+  :small, :only(:fifty), :only(:hundred), :only(:two_hundred), :only(:five_hundred),
+]
+
+pub view WishFields(edit draft: ClauseForm) {
+  <fieldset>
+    <legend>"Preference"</legend>
+    <div class="sentence">
+      <select aria-label="Kind of preference" value={edit @draft.wish_kind}>
+        for kind in WishKind.all { <option value={kind.name}>{kind.label}</option> }
+      </select>
+      if @draft.wish_kind is :at_least | :at_most {
+        <input aria-label="How many notes" inputmode="numeric" value={edit @draft.count}/>
+        <NotesSelect
+          label="Notes to count"
+          chosen={@draft.counted}
+          on.choose={@draft.set_counted(value)}
+        />
+      }
+    </div>
+    <small class="muted">{@draft.wish_kind.hint}</small>
+  </fieldset>
+}
+
+pub view StockFields(edit draft: ClauseForm) {
+  <fieldset>
+    <legend>"Remaining stock"</legend>
+    <div class="sentence">
+      <select aria-label="Stock condition" value={edit @draft.test_kind}>
+        for kind in TestKind.all { <option value={kind.name}>{kind.label}</option> }
+      </select>
+      if @draft.test_kind != :always {
+        <NotesSelect
+          label="Notes to watch"
+          chosen={@draft.watched}
+          on.choose={@draft.watched = value}
+        />
+        <span>"are below"</span>
+        <input aria-label="Low mark" inputmode="numeric" value={edit @draft.mark}/>
+      }
+    </div>
+  </fieldset>
+}
+
+view NotesSelect(label: Str, chosen: Counted, on.choose: Counted) {
+  <select
+    aria-label={label}
+    value={Int(countable.find(chosen) else 0)}
+    on.change={on.choose(countable[value])}
+  >
+    for n, counted in countable key n {
+      <option value="{n}">
+        "{counted_name(counted)} notes{if counted == :small { " ($50 + $100)" } else { "" }}"
+      </option>
+    }
+  </select>
+}
+
+fn option_for(place: Place) -> combobox.Option {
+  combobox.Option { value: place.name, label: place.label }
+}
+
+pub view PlaceFields(edit chosen: List<Place>) {
+  var search = ""
+
+  <fieldset>
+    <legend>"Location"</legend>
+    <combobox.MultiSelect
+      aria-label="Locations"
+      placeholder={if @chosen.is_empty() { "Everywhere" } else { "" }}
+      chosen={@chosen.map(option_for)}
+      options={Place.all
+        .filter(place => text_search.contains(place.label, @search))
+        .map(option_for)}
+      on.search={@search = value}
+      on.change={@chosen = value.filter_map(option => Place.from_name(option.value))}
+    />
+  </fieldset>
+}
+
+pub view AmountFields(edit amounts: Range) {
+  <fieldset>
+    <legend>"Amounts from {pesos(@amounts.low)} to {pesos(@amounts.high)}"</legend>
+    <range_slider.Slider
+      min={amount_step}
+      max={max_amount}
+      step={amount_step}
+      low_label="Smallest amount"
+      high_label="Largest amount"
+      value={edit @amounts}
+    />
+  </fieldset>
+}

@@ -1,0 +1,93 @@
+// A clause as its form holds it. Unlike a Clause, this can be half filled in, and it remembers the
+// fields that the current choices hide.
+import widgets/range_slider { Range }
+import ../rules/clauses { Clause, LowMark, StockTest }
+import ../rules/mixes { Amount }
+import ../rules/places { Place }
+import ../rules/wishes { Counted, Wish, WishedCount }
+
+pub table WishKind | label: Str                   | hint: Str {
+  at_least         | "Include at least"           | "If that can't be done, it gets as close as it can."
+  at_most          | "Use at most"                | "With 0, these notes are kept for amounts that need them."
+  drain_evenly     | "Drain the cassettes evenly" | "Takes the smallest share that it can from the cassette that's hit hardest. This leaves little for lower rules to decide."
+  fewest_notes     | "Use the fewest notes"       | "This leaves little for lower rules to decide."
+}
+
+pub table TestKind | label: Str {
+  always           | "Whatever is left"
+  unless_low       | "Unless"
+  only_if_low      | "Only once"
+}
+
+pub data ClauseForm {
+  id: Int,
+  wish_kind: WishKind,
+  count: WishedCount?,
+  counted: Counted,
+  places: List<Place>,
+  amounts: Range,
+  test_kind: TestKind,
+  watched: Counted,
+  mark: LowMark?,
+  is_on: Bool,
+}
+
+pub fn ClauseForm.of(clause: Clause) -> ClauseForm {
+  (wish_kind, count, counted) = wish_fields(clause.wish)
+  (test_kind, watched, mark) = test_fields(clause.stock_test, counted)
+  amounts = Range { low: clause.from, high: clause.to }
+  ClauseForm {
+    id: clause.id,
+    wish_kind,
+    count,
+    counted,
+    places: clause.places,
+    amounts,
+    test_kind,
+    watched,
+    mark,
+    is_on: clause.is_on,
+  }
+}
+
+fn wish_fields(wish: Wish) -> (WishKind, WishedCount, Counted) {
+  match wish {
+    :at_least(count, counted) => (:at_least, count, counted)
+    :at_most(count, counted) => (:at_most, count, counted)
+    :drain_evenly => (:drain_evenly, 2, :small)
+    :fewest_notes => (:fewest_notes, 2, :small)
+  }
+}
+
+fn test_fields(stock_test: StockTest, counted: Counted) -> (TestKind, Counted, LowMark) {
+  match stock_test {
+    :always => (:always, counted, 200)
+    :unless_low(watched, mark) => (:unless_low, watched, mark)
+    :only_if_low(watched, mark) => (:only_if_low, watched, mark)
+  }
+}
+
+// A clause usually watches the notes that it counts, so the two move together until they differ.
+pub fn ClauseForm.set_counted(edit self, counted: Counted) {
+  if @watched == @counted { @watched = counted }
+  @counted = counted
+}
+
+// This is none while a field that's needed is blank.
+pub fn ClauseForm.clause(self) -> Clause? {
+  wish: Wish = match @wish_kind {
+    :at_least => :at_least(try @count, @counted)
+    :at_most => :at_most(try @count, @counted)
+    :drain_evenly => :drain_evenly
+    :fewest_notes => :fewest_notes
+  }
+
+  stock_test: StockTest = match @test_kind {
+    :always => :always
+    :unless_low => :unless_low(@watched, try @mark)
+    :only_if_low => :only_if_low(@watched, try @mark)
+  }
+
+  (from, to) = (try Amount.of(@amounts.low), try Amount.of(@amounts.high))
+  Clause { id: @id, wish, places: @places, from, to, stock_test, is_on: @is_on }
+}

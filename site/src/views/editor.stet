@@ -1,0 +1,86 @@
+// The dialog in which a rule is written, with a forecast of what it would do.
+import widgets/dialog
+import ../rules/clauses { Clause }
+import ../rules/plan { unsaved_id }
+import ../rules/tally { Tally }
+import ../state/demand
+import ../state/desk
+import ../state/results
+import ../words/clause_words { describe_scope, describe_wish }
+import ../words/figures { percent }
+import ./clause_fields { AmountFields, PlaceFields, StockFields, WishFields }
+import ./clause_form { ClauseForm }
+
+pub const suggested_clause = Clause {
+  id: unsaved_id,
+  wish: :at_least(2, :small),
+  stock_test: :unless_low(:small, 400),
+}
+
+pub view Editor(original: Clause, on.close) {
+  var draft = ClauseForm.of(original)
+  live is_new = original.id == unsaved_id
+  live title = if @is_new { "New rule" } else { "Edit rule" }
+
+  fn save() {
+    desk.put_clause(@draft.clause() else return)
+    on.close()
+  }
+
+  // A stray click outside mustn't throw the draft away.
+  <dialog.AlertDialog class="editor" aria-label={@title} on.close={on.close()}>
+    <form on.submit={save()}>
+      <h2>{@title}</h2>
+      <WishFields draft={edit @draft}/>
+      <PlaceFields chosen={edit @draft.places}/>
+      <AmountFields amounts={edit @draft.amounts}/>
+      <StockFields draft={edit @draft}/>
+      <div class="preview" role="status">
+        if @draft.clause() is some(clause) {
+          <Forecast clause={clause}/>
+        } else if @draft.count is none and @draft.wish_kind is :at_least | :at_most {
+          <p class="bad">"Say how many notes, from 0 to 60."</p>
+        } else {
+          <p class="bad">"Say what counts as low, from 1 to 6,000 notes."</p>
+        }
+      </div>
+      <footer>
+        <button type="button" on.click={on.close()}>"Cancel"</button>
+        <button class="primary" disabled={@draft.clause() is none}>
+          if @is_new { "Add as rule 1" } else { "Save" }
+        </button>
+      </footer>
+    </form>
+  </dialog.AlertDialog>
+}
+
+view Forecast(clause: Clause) {
+  var after: Tally? = none
+  live before = Tally.of(results.runs)
+
+  // Replaying the network at every step of a slider would make it stutter, so wait for a pause.
+  task forecast {
+    restart on clause, desk.current, demand.current
+
+    @after = none
+    await sleep(200ms)
+    var proposal = copy desk.current
+    proposal.put(clause)
+    @after = Tally.of(proposal.replay_all(demand.visits))
+  }
+
+  <p><strong>"{describe_wish(clause.wish)}. "</strong>"{describe_scope(clause)}."</p>
+  <p class="forecast">
+    if @after is some(after) {
+      <span>
+        "Refused: {@before.refused.with_commas()} → " <b>{after.refused.with_commas()}</b>
+      </span>
+      <span>
+        "Got a small note: {percent(@before.with_small, @before.visits())} → "
+        <b>{percent(after.with_small, after.visits())}</b>
+      </span>
+    } else {
+      "Replaying the weekend…"
+    }
+  </p>
+}

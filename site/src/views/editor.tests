@@ -1,0 +1,81 @@
+import test_tabs { css, role, wait }
+import ../sample { open_sample }
+
+with test_tabs
+
+test "a rule is built by location, amount and stock, and goes to the top" {
+  tab = open_sample()
+  tab.click("Add a rule")
+  tab.type("Notes to count", "$50 notes")
+  tab.type("Locations", "mal")
+  tab.click(role(:option, "Mall"))
+  tab.type("Smallest amount", "500")
+  tab.type("Largest amount", "1000")
+  tab.type("Low mark", "2")
+  tab.click("Add as rule 1")
+  expect tab.texts(css(".wish"))
+    == ["Include at least two $50 notes", "Include at least two $100 notes"]
+  expect tab.texts(css(".scope"))[0]
+    == "At the Mall, from $500 to $1,000, unless $50 notes are below 2"
+
+  // The Mall's $1,000 is now 500 200 100 100 50 50.
+  tab.click(css("#card-mall"))
+  expect tab.texts(css(".cassettes .left")) == ["1 of 3", "2 of 4", "4 of 5", "1 of 2"]
+}
+
+test "the forecast is what saving then gives" {
+  tab = open_sample()
+  tab.click("Edit rule 1")
+  tab.type("Kind of preference", "Use the fewest notes")
+  wait(1s)
+  expect tab.texts(css(".forecast span")) == ["Refused: 2 → 2", "Got a small note: 63% → 38%"]
+  tab.click("Save")
+  expect tab.texts(css(".figure"))[3] == "38%"
+  expect tab.texts(css(".wish")) == ["Use the fewest notes"]
+}
+
+test "a rule that's often out of reach says how often it was met" {
+  tab = open_sample()
+  tab.click("Edit rule 1")
+  tab.type("Stock condition", "Whatever is left")
+  tab.click("Save")
+
+  // The Metro's $100s go on its first two payments. It then pays $150 in $50s if it can, but has
+  // only two, so that and $350 are refused, and $250 and $400 are paid with no $100s.
+  expect tab.texts(css(".reach")) == ["Met in 60% of 5 payments"]
+}
+
+test "a half-filled rule can't be saved, until the blank field isn't needed" {
+  tab = open_sample()
+  tab.click("Edit rule 1")
+  tab.type("How many notes", "")
+  expect tab.is_disabled("Save") and tab.is_visible("Say how many notes, from 0 to 60.")
+  tab.type("Kind of preference", "Drain the cassettes evenly")
+  tab.type("Low mark", "0")
+  expect tab.is_disabled("Save")
+    and tab.is_visible("Say what counts as low, from 1 to 6,000 notes.")
+  tab.type("Stock condition", "Whatever is left")
+  tab.click("Save")
+  expect tab.texts(css(".wish, .scope")) == ["Drain the cassettes evenly", "Everywhere"]
+}
+
+test "a canceled edit changes nothing, and doesn't come back" {
+  tab = open_sample()
+  tab.click("Edit rule 1")
+  tab.type("How many notes", "5")
+  tab.press("escape")
+  expect tab.is_disabled("Undo")
+  tab.click("Edit rule 1")
+  expect tab.value("How many notes") == "2"
+}
+
+test "two rules that are added alike are still two rules" {
+  tab = open_sample()
+  for _ in 0..2 {
+    tab.click("Add a rule")
+    tab.click("Add as rule 1")
+  }
+
+  tab.click("Delete rule 1")
+  expect tab.count(css(".rule")) == 2
+}
