@@ -56,7 +56,7 @@ pub view Editor(original: Clause, on.close) {
 
 view Forecast(clause: Clause) {
   var after: Tally? = none
-  live before = Tally.of(results.runs)
+  live before = results.totals
 
   // Replaying the network at every step of a slider would make it stutter, so wait for a pause.
   task forecast {

@@ -1,5 +1,7 @@
 // How the whole network did.
+import icons { Icon }
 import ../rules/tally { Tally }
+import ../state/baseline
 import ../state/results
 import ../words/figures { average, percent, pesos, time_or_never }
 
@@ -22,7 +24,6 @@ fn Figure.text(self, totals: Tally) -> Text {
 }
 
 pub view Verdict() {
-  live totals = Tally.of(results.runs)
   live failing = results.runs.count(run => run.refusals() > 0)
 
   <section class="panel" aria-label="The whole network">
@@ -35,16 +36,39 @@ pub view Verdict() {
             else => "{@failing} of {results.runs.size} machines turn customers away"
           }
         </h2>
-        <p>"{@totals.visits().with_noun("withdrawal", "withdrawals")} from Friday to Sunday."</p>
+        <p>
+          "{results.totals.visits().with_noun("withdrawal", "withdrawals")} from Friday to Sunday, in pesos. Small notes are $50 and $100."
+        </p>
       </div>
+      <div class="row"><PinButton/></div>
     </header>
     <dl class="figures">
       for figure in Figure.all {
         <div>
           <dt>{figure.label}</dt>
-          <dd class="figure">{figure.text(@totals)}</dd>
+          <dd class="figure">{figure.text(results.totals)}</dd>
+          <dd class="compared muted">
+            "{if baseline.is_pinned { "Pinned" } else { "No rules" }}: {figure.text(baseline.totals)}"
+          </dd>
         </div>
       }
     </dl>
   </section>
+}
+
+view PinButton() {
+  <button
+    class="ghost small"
+    data-tip={
+      if baseline.is_pinned {
+        "Compare with no rules again"
+      } else {
+        "Compare later changes with these rules and loads"
+      }
+    }
+    on.click={if baseline.is_pinned { baseline.unpin() } else { baseline.pin() }}
+  >
+    <Icon name={if baseline.is_pinned { icons.pin_off } else { icons.pin }}/>
+    if baseline.is_pinned { "Unpin" } else { "Pin to compare" }
+  </button>
 }

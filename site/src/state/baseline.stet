@@ -1,0 +1,16 @@
+// What the plan is compared with: one that the operator has pinned, or else itself with no rules.
+import storage
+import ../rules/plan { Plan }
+import ../rules/tally { Tally }
+import ./demand
+import ./desk
+
+live pinned = storage.slot<Plan?>("pinned", none)
+live compared = @pinned.value else Plan { ..desk.current, clauses: [] }
+
+pub live is_pinned = @pinned.value is not none
+pub live totals = Tally.of(@compared.replay_all(demand.visits))
+
+pub fn pin() { @pinned.set(desk.current) }
+
+pub fn unpin() { @pinned.set(none) }
