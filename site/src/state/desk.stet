@@ -3,6 +3,9 @@ import storage
 import extra/sortable
 import extra/undo
 import ../rules/clauses { Clause }
+import ../rules/mixes { Slot }
+import ../rules/notes { Bundle }
+import ../rules/places { Place }
 import ../rules/plan { Plan }
 import ../rules/presets { Preset }
 
@@ -50,3 +53,10 @@ pub fn switch_clause(id: Int, is_on: Bool) {
 }
 
 pub fn delete_clause(id: Int) { change(it => it.clauses.retain(clause => clause.id != id)) }
+
+pub fn set_up(place: Place, load: Bundle, slot: Slot) {
+  change(it => {
+    it.loads[Int(place)] = load
+    it.slot = slot
+  })
+}

@@ -1,4 +1,5 @@
 // All about the machine that's been picked.
+import icons { Icon }
 import widgets/tabs
 import ../rules/clock { time_text }
 import ../rules/mixes { Amount }
@@ -8,11 +9,13 @@ import ../words/figures { pesos }
 import ./amounts { Amounts }
 import ./cassettes { Cassettes }
 import ./chart { Chart }
+import ./setup { Setup }
 import ./transport { Transport }
 import ./trial { Trial }
 
 pub view Machine() {
   var amount: Amount? = 1200
+  var is_setting_up = false
 
   <tabs.Panel id="machines" class="machine">
     <section class="panel">
@@ -23,6 +26,9 @@ pub view Machine() {
             "{pesos(results.stock.pesos())} of {pesos(results.run.load().pesos())} left at {time_text(playhead.minute)}"
           </p>
         </div>
+        <button class="small" on.click={@is_setting_up = true}>
+          <Icon name={icons.settings_2}/>"Load and slot"
+        </button>
       </header>
       <div class="stock">
         <Chart run={results.run}/>
@@ -40,4 +46,7 @@ pub view Machine() {
     </div>
     <Transport/>
   </tabs.Panel>
+  if @is_setting_up {
+    <Setup key={results.place} run={results.run} on.close={@is_setting_up = false}/>
+  }
 }

@@ -49,7 +49,7 @@ table tone(outcome: Outcome) -> Literal {
 view Reasons(explanation: Explanation) {
   if explanation.mixes == 0 {
     <p class="muted aside">
-      "No rule can pay this now. To save it, keep notes back earlier, or change the machine's setup."
+      "No rule can pay this now. To save it, keep notes back earlier, or change the load or the slot."
     </p>
     return
   }

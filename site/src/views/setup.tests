@@ -1,0 +1,45 @@
+import test_tabs { css }
+import ../sample { open_sample }
+
+with test_tabs
+
+test "a new load is for one machine, and the weekend is replayed with it" {
+  tab = open_sample()
+  tab.click(css("#card-mall"))
+  tab.click("Load and slot")
+  expect tab.texts(css(".total"))
+    == ["That's $2,550. Customers here ask for $3,000. No rule can make up the missing $450."]
+
+  tab.type("$500 notes", "9")
+  expect tab.texts(css(".total")) == ["That's $6,050. Customers here ask for $3,000."]
+  tab.click("Save")
+  tab.type("Time", "0")
+  expect tab.texts(css(".cassettes .left")) == ["3 of 3", "4 of 4", "5 of 5", "9 of 9"]
+  expect tab.texts(css(".headline")) == ["1 of 5 machines turns customers away"]
+
+  tab.click(css("#card-metro"))
+  expect tab.texts(css(".cassettes .left"))[3] == "2 of 2"
+}
+
+test "a slot of seven pays the Mall's $2,000, which leaves too little for its $1,000" {
+  tab = open_sample()
+  tab.click("Load and slot")
+  tab.type("Slot capacity", "7")
+  tab.click("Save")
+  expect tab.texts(css(".figure"))[..3] == ["2", "Sat 11:30", "$1,350"]
+  tab.click("Undo")
+  expect tab.texts(css(".figure"))[..3] == ["2", "Sat 11:00", "$2,350"]
+}
+
+test "a load that doesn't fit a cassette can't be saved, but an empty machine can" {
+  tab = open_sample()
+  tab.click("Load and slot")
+  tab.type("$50 notes", "3001")
+  expect tab.is_disabled("Save") and tab.is_visible("Give each cassette 0 to 3,000 notes.")
+
+  for note in Note.all { tab.type("{note_name(note)} notes", "0") }
+  tab.click("Save")
+  expect tab.texts(css(".fate")) == List.filled(4, Text("Not loaded"))
+  expect tab.texts(css(".gaps, .refusal span"))
+    == ["No amount can be paid.", "The machine is empty."]
+}
