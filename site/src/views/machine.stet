@@ -9,6 +9,7 @@ import ../words/figures { pesos }
 import ./amounts { Amounts }
 import ./cassettes { Cassettes }
 import ./chart { Chart }
+import ./journal { Journal }
 import ./setup { Setup }
 import ./transport { Transport }
 import ./trial { Trial }
@@ -44,6 +45,7 @@ pub view Machine() {
       />
       <Trial amount={edit @amount}/>
     </div>
+    <Journal key={results.place} run={results.run}/>
     <Transport/>
   </tabs.Panel>
   if @is_setting_up {

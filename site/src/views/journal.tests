@@ -1,0 +1,30 @@
+import test_tabs { css }
+import ../sample { open_sample }
+
+with test_tabs
+
+test "the journal lists each withdrawal with the notes that it got" {
+  tab = open_sample()
+  tab.click(css("#card-mall"))
+  expect tab.texts(css(".journal tbody .status")) == ["Refused", "Paid"]
+  expect tab.texts(css(".note-chip")) == ["1 × $500", "1 × $200", "3 × $100"]
+
+  tab.click(css("#card-village"))
+  expect tab.is_visible("Nobody uses this machine this weekend.")
+}
+
+test "a withdrawal is explained by the stock that it found, and not by what's left now" {
+  tab = open_sample()
+  tab.click("Why? $700 at Fri 09:00")
+  expect tab.texts(css(".why .pile-count")) == ["1 × $500", "2 × $100"]
+  expect tab.texts(css(".why .reasons small")) == ["Met"]
+}
+
+test "a row that's found by searching still explains its own withdrawal" {
+  tab = open_sample()
+  tab.type(css(".journal input[type=search]"), "sun")
+  test_tabs.wait(1s)
+  expect tab.texts(css(".journal tbody .status")) == ["Refused", "Paid"]
+  tab.click("Why? $350 at Sun 08:00")
+  expect tab.texts(css(".why .refusal span")) == ["The notes that are left can't make this amount."]
+}
