@@ -79,3 +79,6 @@ h3 { font-size: 1rem; margin: 0 }
 @media (max-width: 600px) {
   .panel { padding: 0.875rem 0.75rem }
 }
+
+/* Toasts stay clear of the replay controls. */
+.toasts { --toasts-inset: auto 1.25rem 4.5rem auto }

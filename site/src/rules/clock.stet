@@ -12,10 +12,13 @@ pub table Day | label: Str | short: Str {
   sunday      | "Sunday"   | "Sun"
 }
 
-pub fn time_text(minute: Minute) -> Text {
-  day = Day.all[minute / minutes_per_day]
-  "{day.short} {(minute / 60 % 24).zero_pad(2)}:{(minute % 60).zero_pad(2)}"
+pub fn day_of(minute: Minute) -> Day { Day.all[minute / minutes_per_day] }
+
+pub fn time_of_day(minute: Minute) -> Text {
+  "{(minute / 60 % 24).zero_pad(2)}:{(minute % 60).zero_pad(2)}"
 }
+
+pub fn time_text(minute: Minute) -> Text { "{day_of(minute).short} {time_of_day(minute)}" }
 
 expect time_text(0) == "Fri 00:00"
 expect time_text(minutes_per_day + 9 * 60 + 5) == "Sat 09:05"

@@ -6,3 +6,5 @@ live saved = storage.slot("weekend", Weekend.invented(:payday, 1))
 
 pub live current = @saved.value
 pub live visits = @current.visits()
+
+pub fn use(chosen: Weekend) { @saved.set(chosen) }

@@ -4,6 +4,7 @@ import ../rules/tally { Tally }
 import ../state/baseline
 import ../state/results
 import ../words/figures { average, percent, pesos, time_or_never }
+import ./weekend_menu { WeekendMenu }
 
 table Figure    | label: Str {
   refused       | "Withdrawals refused"
@@ -40,7 +41,7 @@ pub view Verdict() {
           "{results.totals.visits().with_noun("withdrawal", "withdrawals")} from Friday to Sunday, in pesos. Small notes are $50 and $100."
         </p>
       </div>
-      <div class="row"><PinButton/></div>
+      <div class="row"><PinButton/><WeekendMenu/></div>
     </header>
     <dl class="figures">
       for figure in Figure.all {

@@ -1,0 +1,104 @@
+// Chooses the weekend to replay, which can be made up or come from a file.
+import browser
+import icons { Icon }
+import uploads
+import widgets/dialog
+import widgets/menus
+import widgets/toasts
+import ../rules/visit_file { read_visits, write_visits }
+import ../rules/weekend { Crowd, Weekend }
+import ../state/demand
+
+fn title(chosen: Weekend) -> Text {
+  match chosen {
+    :invented(crowd, 1) => crowd.label
+    :invented(crowd, seed) => "{crowd.label} #{seed}"
+    :recorded(name, _) => name
+  }
+}
+
+fn download() {
+  Files.download(File([write_visits(demand.visits)], "withdrawals.csv"))
+}
+
+pub view WeekendMenu() {
+  var is_opening = false
+
+  <menus.Menu id="weekend" class="small">
+    view label() {
+      <Icon name={icons.calendar_days}/>
+      <span class="title">{title(demand.current)}</span>
+      <Icon name={icons.chevron_down}/>
+    }
+    for crowd in Crowd.all {
+      <menus.RadioItem
+        checked={demand.current is :invented(current, _) and current == crowd}
+        on.click={demand.use(:invented(crowd, 1))}
+      >
+        {crowd.label}
+      </menus.RadioItem>
+    }
+    <hr/>
+    if demand.current is :invented(crowd, seed) {
+      <menus.MenuItem on.click={demand.use(:invented(crowd, seed + 1))}>
+        <Icon name={icons.dices}/>"Draw different customers"
+      </menus.MenuItem>
+    }
+    <menus.MenuItem on.click={@is_opening = true}>
+      <Icon name={icons.file_up}/>"Use your own withdrawals…"
+    </menus.MenuItem>
+  </menus.Menu>
+  if @is_opening { <OpenFile on.close={@is_opening = false}/> }
+}
+
+view OpenFile(on.close) {
+  var problem = ""
+
+  action open(files: List<File>) {
+    restart if running
+
+    file = files.first() else return
+    name = Files.name(file)
+    bytes = await Files.read_bytes(file) else {
+      @problem = "{name} couldn't be read."
+      return
+    }
+
+    // The columns that matter are plain ASCII, so another encoding's accents do no harm.
+    visits = read_visits(bytes.utf8_lossy()) catch unreadable {
+      @problem = "{name} wasn't used. {unreadable.reason}"
+      return
+    }
+
+    toasts.show(
+      "Replayed {visits.size.with_noun("withdrawal", "withdrawals")} from {name}.",
+      kind: :success,
+    )
+    demand.use(:recorded(name, visits))
+    await on.close()
+  }
+
+  <dialog.Dialog aria-label="Use your own withdrawals" on.close={on.close()}>
+    <h2>"Use your own withdrawals"</h2>
+    <p>
+      "The built-in weekends are made up. To replay a real one, give a CSV file like this. It stays in your browser."
+    </p>
+    <pre>"machine,day,time,amount\nMetro,Fri,07:45,350\nVillage,Sun,12:10,1500"</pre>
+    <uploads.DropZone class="empty" on.files={open(value)}>
+      <uploads.FileButton
+        class="primary"
+        accept=".csv,text/csv"
+        multiple={false}
+        on.files={open(value)}
+      >
+        "Choose a file"
+      </uploads.FileButton>
+      <p>"or drop one here"</p>
+    </uploads.DropZone>
+    if not @problem.is_empty() { <p class="alert danger" role="alert">{@problem}</p> }
+    <footer>
+      <button on.click={download()}>"Download this weekend"</button>
+      <button on.click={on.close()}>"Close"</button>
+    </footer>
+  </dialog.Dialog>
+}

@@ -1,0 +1,47 @@
+import test_tabs { BrowserTab, css }
+import ../sample { open_sample }
+
+with test_tabs
+
+fn pick(tab: BrowserTab, item: Str) {
+  tab.click(css("#weekend"))
+  tab.click(item)
+}
+
+// The file begins with a byte-order mark, as Excel's do.
+fn drop_file(tab: BrowserTab, name: Str, rows: Str) {
+  tab.add_file(name, "text/csv", "\u{feff}machine,day,time,amount\n{rows}".bytes)
+  tab.drop_files(css(".drop-zone"), [name])
+}
+
+test "another crowd, or another draw of it, is replayed" {
+  tab = open_sample()
+  pick(tab, "Quiet weekend")
+  expect tab.has_text(css("main"), "2,080 withdrawals")
+
+  first_draw = tab.texts(css(".figure"))
+  pick(tab, "Draw different customers")
+  expect tab.texts(css("#weekend")) == ["Quiet weekend #2"]
+  expect tab.texts(css(".figure")) != first_draw
+}
+
+test "a bad file changes nothing, and a good one is replayed in order of time and kept" {
+  tab = open_sample()
+  pick(tab, "Use your own withdrawals…")
+  drop_file(tab, "bad.csv", "Metro,Fri,09:00,500\nMetro,Thu,09:00,500")
+  expect tab.is_visible("bad.csv wasn't used. On line 3, the day has to be Fri, Sat or Sun.")
+  expect tab.texts(css("#weekend")) == ["sample.csv"]
+
+  drop_file(tab, "good.csv", "Metro,Sun,09:00,1500\nMetro,Fri,09:00,1200")
+  expect tab.is_visible("Replayed 2 withdrawals from good.csv.")
+  tab.reload()
+  expect tab.texts(css(".figure")) == ["1", "Sun 09:00", "$1,500", "50%", "4.0"]
+}
+
+test "the weekend can be downloaded, to start a file from" {
+  tab = open_sample()
+  pick(tab, "Use your own withdrawals…")
+  tab.click("Download this weekend")
+  text = tab.downloads()[0].text()
+  expect text.lines().size == 9 and text.lines()[4] == "Mall,Sat,11:00,2000"
+}
