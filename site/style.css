@@ -46,8 +46,8 @@
 }
 
 html, body { background: var(--paper); font-variant-numeric: tabular-nums }
-h2 { font-size: 1.1rem; margin: 0 }
-h3 { font-size: 1rem; margin: 0 }
+h2 { font-size: 1.1rem }
+h3 { font-size: 1rem }
 
 /* Each denomination has the color of the real note. */
 .note-fifty { --note: var(--fifty) }
@@ -72,6 +72,7 @@ h3 { font-size: 1rem; margin: 0 }
   margin-bottom: 0.75rem;
 }
 
+.panel-heading :is(h2, h3) { margin: 0 }
 .panel-heading p { margin: 0; color: var(--muted-foreground); font-size: 0.8125rem }
 .bad { color: var(--refused) }
 .good { color: var(--good) }
@@ -80,5 +81,6 @@ h3 { font-size: 1rem; margin: 0 }
   .panel { padding: 0.875rem 0.75rem }
 }
 
-/* Toasts stay clear of the replay controls. */
+/* Toasts, and whatever gets the focus, stay clear of the replay controls. */
+html { scroll-padding-bottom: 4.5rem }
 .toasts { --toasts-inset: auto 1.25rem 4.5rem auto }

@@ -91,4 +91,8 @@ pub fn Run.runs_out_at(self, note: Note) -> Minute? {
   @time_of_stock(@stocks.partition_point(stock => stock.count(note) > 0))
 }
 
+pub fn Run.refusals_by(self, minute: Minute) -> Int {
+  @entries[..@entries_by(minute)].count(entry => entry.paid is none)
+}
+
 pub fn Run.refusals(self) -> Int { @entries.count(entry => entry.paid is none) }

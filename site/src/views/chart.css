@@ -15,7 +15,7 @@ polyline { fill: none; stroke: var(--note); stroke-width: 2.25; stroke-linejoin:
 .mark span { position: absolute; right: calc(100% + 0.35rem); translate: 0 -50%; color: var(--muted-foreground) }
 
 /* Each flag has its own height, so that those which are close in time don't cover each other. */
-.flag { position: absolute; bottom: 0; z-index: 1; border-left: 1px solid var(--note) }
+.flag { position: absolute; bottom: 0; border-left: 1px solid var(--note) }
 .flag.note-fifty { height: 1.5rem }
 .flag.note-hundred { height: 2.7rem }
 .flag.note-two_hundred { height: 3.9rem }
@@ -23,6 +23,7 @@ polyline { fill: none; stroke: var(--note); stroke-width: 2.25; stroke-linejoin:
 
 .flag span {
   position: absolute;
+  z-index: 1;
   padding: 0 0.3rem;
   border-radius: 0 3px 3px 0;
   background: var(--note);

@@ -51,3 +51,21 @@ test "Replay pressed twice doesn't play twice as fast, and moving the slider pau
   wait(1s)
   expect tab.texts(css(".now")) == ["Fri 01:00"]
 }
+
+test "refusals are counted as their time comes" {
+  tab = open_sample()
+  tab.type("Time", "{at(:sunday, 7, 59)}")
+  expect tab.texts(css(".so-far")) == ["0 refused so far"]
+  tab.type("Time", "{at(:sunday, 8, 0)}")
+  expect tab.texts(css(".so-far")) == ["1 refused so far"]
+}
+
+test "moving the time by the keys doesn't scroll the page" {
+  tab = open_sample()
+  top = tab.bounding_box(css("h1")).y
+  tab.click("Replay")
+  tab.press("tab")
+  tab.press("tab")
+  tab.press("right")
+  expect tab.is_focused("Time") and tab.bounding_box(css("h1")).y == top
+}

@@ -1,13 +1,12 @@
 .machines {
   display: grid;
-  grid-template-columns: repeat(5, minmax(9.5rem, 1fr));
+  grid-template-columns: repeat(auto-fit, minmax(9.25rem, 1fr));
   gap: 0.625rem;
   width: auto;
   padding: 0;
   border: 0;
   box-shadow: none;
   background: none;
-  overflow-x: auto;
 }
 
 .machines :global([role="tab"]) {

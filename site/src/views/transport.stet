@@ -2,6 +2,7 @@
 import icons { Icon }
 import ../rules/clock { last_minute, time_text }
 import ../state/playhead
+import ../state/results
 
 pub view Transport() {
   <div class="transport" role="group" aria-label="Playback">
@@ -25,5 +26,8 @@ pub view Transport() {
       on.input={playhead.move_to(value)}
     />
     <strong class="now">{time_text(playhead.minute)}</strong>
+    <span class="so-far wide-only">
+      "{results.run.refusals_by(playhead.minute).with_commas()} refused so far"
+    </span>
   </div>
 }
