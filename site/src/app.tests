@@ -1,4 +1,5 @@
-import test_tabs { css, open_tab }
+import test_tabs { css, open_blank_tab, open_tab }
+import ./sample { open_sample }
 
 with test_tabs
 
@@ -14,4 +15,30 @@ test "the page and its editor fit a phone" {
   expect not tab.overflows_horizontally(css("html"))
   tab.click("Edit rule 2")
   expect not tab.overflows_horizontally(css("dialog"))
+}
+
+test "the page's advice works, and goes once it has been taken" {
+  tab = open_tab("/")
+  expect tab.has_text(css(".advice"), "Rule 1 hands out $50s")
+  expect tab.texts(css(".figure"))[0] == "201"
+
+  tab.click("Edit rule 1")
+  tab.type("Stock condition", "Unless")
+  tab.click("Save")
+  expect tab.texts(css(".figure"))[0] == "30"
+  expect tab.count(css(".advice")) == 0
+}
+
+test "a saved plan that's damaged is reported, and the page still works" {
+  tab = open_blank_tab()
+  tab.store(:local, "plan", `{"clauses":[],"loads":[],"slot":40}`)
+  tab.visit("/")
+  expect tab.has_text(css(".advice"), "Your saved rules couldn't be read")
+  tab.click("Delete rule 1")
+  expect tab.count(css(".rule")) == 2 and tab.count(css(".advice")) == 0
+}
+
+test "clicking and typing at random never breaks the page" {
+  set_time_limit(120s)
+  open_sample().run_random_steps(120)
 }

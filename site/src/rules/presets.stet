@@ -2,9 +2,9 @@
 import ./clauses { Clause }
 
 pub table Preset | label: Str         | summary: Str {
-  first_draft    | "First draft"      | "Small notes until they get low. There's room to do better."
+  first_draft    | "First draft"      | "Small notes for most people, with room to do better."
   generous       | "Customers first"  | "Plenty of small notes, with no thought for Sunday."
-  lasting        | "Last the weekend" | "Every cassette runs down at the same pace."
+  lasting        | "Last the weekend" | "Runs the cassettes down together, and guards the last $50s."
   no_rules       | "No rules"         | "Always the fewest notes."
 }
 

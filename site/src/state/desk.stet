@@ -19,6 +19,8 @@ live saved = storage.slot(
 )
 
 pub live current = @saved.value
+pub live is_unreadable = @saved.is_unreadable
+pub live is_first_draft = @current.clauses == Preset.first_draft.clauses()
 pub live can_undo = @history.can_undo()
 pub live can_redo = @history.can_redo()
 

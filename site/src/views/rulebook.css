@@ -34,6 +34,14 @@
 .is-off .rank { background: var(--muted-foreground) }
 .add { width: 100%; margin-top: 0.75rem }
 
+.advice {
+  margin: 0.75rem 0 0;
+  padding: 0.6rem 0.75rem;
+  border-radius: 8px;
+  background: color-mix(in srgb, var(--doomed) 50%, var(--panel));
+  font-size: 0.8125rem;
+}
+
 .promises {
   display: grid;
   gap: 0.4rem;

@@ -2,6 +2,7 @@
 import icons { Icon }
 import extra/sortable { Sortable }
 import widgets/menus
+import widgets/toasts
 import ../rules/clauses { Clause }
 import ../rules/presets { Preset }
 import ../rules/tally { Reach }
@@ -44,6 +45,7 @@ pub view Rulebook() {
     <button class="primary add" on.click={@editing = suggested_clause}>
       <Icon name={icons.plus}/>"Add a rule"
     </button>
+    <Advice/>
     <ul class="promises" aria-label="Whatever the rules say">
       <li>
         <Icon name={icons.lock}/>
@@ -58,6 +60,25 @@ pub view Rulebook() {
   if @editing is some(clause) {
     <Editor key={clause.id} original={clause} on.close={@editing = none}/>
   }
+}
+
+view Advice() {
+  if desk.is_unreadable {
+    <p class="advice" role="alert">
+      "Your saved rules couldn't be read, so these are the ones that the page starts with."
+    </p>
+  } else if desk.is_first_draft {
+    <p class="advice">
+      <strong>"Try this. "</strong>
+      "Rule 1 hands out $50s until there are none. Edit it to pause when they're low, and see who gets paid."
+    </p>
+  }
+}
+
+fn try_example(preset: Preset) {
+  if desk.current.clauses == preset.clauses() { return }
+  desk.start_from(preset)
+  toasts.show("Now using “{preset.label}”. Undo brings back the rules that you had.")
 }
 
 view Toolbar() {
@@ -83,7 +104,7 @@ view Toolbar() {
     <menus.Menu class="small">
       view label() { "Examples" <Icon name={icons.chevron_down}/> }
       for preset in Preset.all {
-        <menus.MenuItem aria-label={preset.label} on.click={desk.start_from(preset)}>
+        <menus.MenuItem aria-label={preset.label} on.click={try_example(preset)}>
           <span class="preset">{preset.label}<small class="muted">{preset.summary}</small></span>
         </menus.MenuItem>
       }
