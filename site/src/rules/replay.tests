@@ -1,5 +1,8 @@
+import random
+import ./model { counts_of, draw_clause, draw_load, expected_payment }
+
 // With no clauses, this machine pays $250, then $500, refuses $50, and pays $200.
-pub fn short_weekend() -> Run {
+fn short_weekend() -> Run {
   load = Bundle { fifties: 1, two_hundreds: 3, five_hundreds: 1 }
   withdrawals = [
     Withdrawal { minute: 10, amount: 250 },
@@ -42,4 +45,19 @@ test "a machine that nobody visits keeps its load" {
   run = replay(:mall, Bundle { fifties: 5 }, 40, [], [])
   expect run.stock_at(4000) == Bundle { fifties: 5 }
   expect run.runs_out_at(:fifty) is none
+}
+
+test "every payment of a weekend is the one that the plain model makes" (seed: Int, place: Place) {
+  var rng = random.new(seed)
+  (load, slot) = (draw_load(edit rng), rng.between(1, 12))
+  ranked = List.filled_by(rng.below(6), id => draw_clause(edit rng, id))
+  withdrawals = List.filled_by(16, minute => Withdrawal { minute, amount: 50 * rng.between(1, 24) })
+
+  var stock = counts_of(load)
+  for entry in replay(place, load, slot, ranked, withdrawals).entries {
+    expected = expected_payment(ranked, place, entry.amount, stock, slot)
+    expect entry.paid.map(counts_of) == expected
+    paid = expected else continue
+    for n in 0..4 { stock[n] -= paid[n] }
+  }
 }

@@ -1,0 +1,105 @@
+// A slow, plain model of a machine. The proofs say that the search finds the best mix by the code's
+// own scores, so this checks the rest: which clauses apply, and what each wish means. It must share
+// no logic with the code.
+import random
+import ./clauses { Clause, StockTest }
+import ./notes { Bundle, Note }
+import ./places { Place }
+import ./wishes { Counted, Wish }
+
+// These are numbers of $50s, $100s, $200s and $500s.
+pub type Counts = [Int; 4]
+
+pub fn counts_of(bundle: Bundle) -> Counts {
+  [bundle.fifties, bundle.hundreds, bundle.two_hundreds, bundle.five_hundreds]
+}
+
+fn ways_to_pay(amount: Int, stock: Counts, slot: Int) -> List<Counts> {
+  var ways = List<Counts>()
+  for d in 0..=stock[3] {
+    for c in 0..=stock[2] {
+      for b in 0..=stock[1] {
+        a = (amount - 100 * b - 200 * c - 500 * d) / 50
+        if 0 <= a <= stock[0] and a + b + c + d <= slot { ways.push([a, b, c, d]) }
+      }
+    }
+  }
+
+  ways
+}
+
+fn how_many(counted: Counted, counts: Counts) -> Int {
+  if counted is :only(note) { counts[Int(note)] } else { counts[0] + counts[1] }
+}
+
+fn applies(clause: Clause, place: Place, amount: Int, stock: Counts) -> Bool {
+  suits_stock = match clause.stock_test {
+    :always => true
+    :unless_low(watched, mark) => how_many(watched, stock) >= mark
+    :only_if_low(watched, mark) => how_many(watched, stock) < mark
+  }
+
+  clause.is_on
+    and suits_stock
+    and clause.from <= amount <= clause.to
+    and (clause.places.size == 0 or clause.places.has(place))
+}
+
+// Shares are exact here, since they're put over a common denominator.
+fn score(wish: Wish, way: Counts, stock: Counts) -> Int {
+  whole = max(stock[0], 1) * max(stock[1], 1) * max(stock[2], 1) * max(stock[3], 1)
+  match wish {
+    :at_least(count, counted) => -min(count, how_many(counted, way))
+    :at_most(count, counted) => max(count, how_many(counted, way))
+    :fewest_notes => way.sum()
+    :drain_evenly => [0, 1, 2, 3].map(n => way[n] * whole / max(stock[n], 1)).max() else 0
+  }
+}
+
+pub fn expected_payment(
+  ranked: [Clause],
+  place: Place,
+  amount: Int,
+  stock: Counts,
+  slot: Int,
+) -> Counts? {
+  applying = ranked.filter(clause => applies(clause, place, amount, stock))
+  ways_to_pay(amount, stock, slot).min_by(
+    way => applying.map(clause => score(clause.wish, way, stock)) + [way.sum(), way[0] + way[1]]
+  )
+}
+
+fn draw_counted(edit rng: random.Rng) -> Counted {
+  if rng.chance(0.3) { :small } else { :only(Note.all[rng.below(4)]) }
+}
+
+// The numbers are small, so that clauses often clash and cross their marks.
+pub fn draw_clause(edit rng: random.Rng, id: Int) -> Clause {
+  (count, counted) = (rng.below(5), draw_counted(edit rng))
+  (mark, watched) = (rng.between(1, 9), draw_counted(edit rng))
+  some_wishes: List<Wish> = [
+    :at_least(count, counted),
+    :at_most(count, counted),
+    :fewest_notes,
+    :drain_evenly,
+  ]
+  stock_tests: List<StockTest> = [:always, :unless_low(watched, mark), :only_if_low(watched, mark)]
+  Clause {
+    id,
+    wish: some_wishes[rng.below(4)],
+    places: rng.sample(Place.all, rng.below(5)),
+    from: 50 * rng.between(1, 8),
+    to: 50 * rng.between(8, 40),
+    stock_test: stock_tests[rng.below(3)],
+    is_on: rng.chance(0.9),
+  }
+}
+
+pub fn draw_load(edit rng: random.Rng) -> Bundle {
+  Bundle {
+    fifties: rng.below(13),
+    hundreds: rng.below(13),
+    two_hundreds: rng.below(13),
+    five_hundreds: rng.below(9),
+  }
+}
