@@ -41,3 +41,9 @@ test "dragging on the chart moves the time, until the button is let go" {
   tab.point_at(css(".plots"), 10.0, 40.0)
   expect tab.texts(css(".now")) == ["Sun 23:59"]
 }
+
+test "the playhead stands at the time that's shown" {
+  tab = open_sample()
+  tab.type("Time", "1110")
+  expect tab.attribute(css(".future"), "style") == "left: 25.7%;"
+}

@@ -79,3 +79,11 @@ test "two rules that are added alike are still two rules" {
   tab.click("Delete rule 1")
   expect tab.count(css(".rule")) == 2
 }
+
+test "the forecast warns of a refusal that the edit would cause" {
+  tab = open_sample()
+  tab.click("Edit rule 1")
+  tab.type("Stock condition", "Whatever is left")
+  wait(1s)
+  expect tab.texts(css(".forecast span")) == ["Refused: 2 → 3", "Got a small note: 63% → 50%"]
+}

@@ -28,3 +28,12 @@ test "a row that's found by searching still explains its own withdrawal" {
   tab.click("Why? $350 at Sun 08:00")
   expect tab.texts(css(".why .refusal span")) == ["The notes that are left can't make this amount."]
 }
+
+test "the journal sorts by amount, and keeps each with its time" {
+  tab = open_sample()
+  tab.click(css(".journal th:nth-child(2) button"))
+  expect tab.texts(css(".journal tbody tr > :nth-child(2)"))
+    == ["$150", "$250", "$350", "$400", "$700", "$750"]
+  expect tab.texts(css(".journal tbody tr > :first-child"))[3..]
+    == ["Sun 20:00", "Fri 09:00", "Fri 18:30"]
+}
