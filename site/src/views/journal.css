@@ -1,5 +1,4 @@
 .journal { --background: var(--panel) }
-.why .panel-heading { margin: 0 }
 
 .note-chip {
   display: inline-block;

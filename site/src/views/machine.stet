@@ -15,7 +15,7 @@ import ./transport { Transport }
 import ./trial { Trial }
 
 pub view Machine() {
-  var amount: Amount? = 1300
+  var amount: Amount? = 1700
   var is_setting_up = false
 
   <tabs.Panel id="machines" class="machine">

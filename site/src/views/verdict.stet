@@ -2,6 +2,7 @@
 import icons { Icon }
 import ../rules/tally { Tally }
 import ../state/baseline
+import ../state/demand
 import ../state/results
 import ../words/figures { average, percent, pesos, time_or_never }
 import ./weekend_menu { WeekendMenu }
@@ -25,6 +26,7 @@ fn Figure.text(self, totals: Tally) -> Text {
 }
 
 pub view Verdict() {
+  live origin = if demand.current is :invented(_, _) { "made-up" } else { "recorded" }
   live failing = results.runs.count(run => run.refusals() > 0)
 
   <section class="panel" aria-label="The whole network">
@@ -38,7 +40,7 @@ pub view Verdict() {
           }
         </h2>
         <p>
-          "{results.totals.visits().with_noun("withdrawal", "withdrawals")} from Friday to Sunday, in pesos. Small notes are $50 and $100."
+          "{results.totals.visits().with_noun("withdrawal", "withdrawals")} in a {@origin} weekend. Small notes are 50 and 100 pesos."
         </p>
       </div>
       <div class="row"><PinButton/><WeekendMenu/></div>

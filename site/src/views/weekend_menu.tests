@@ -17,7 +17,7 @@ fn drop_file(tab: BrowserTab, name: Str, rows: Str) {
 test "another crowd, or another draw of it, is replayed" {
   tab = open_sample()
   pick(tab, "Quiet weekend")
-  expect tab.has_text(css("main"), "2,080 withdrawals")
+  expect tab.has_text(css("main"), "2,080 withdrawals in a made-up weekend")
 
   first_draw = tab.texts(css(".figure"))
   pick(tab, "Draw different customers")
