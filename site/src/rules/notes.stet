@@ -32,7 +32,11 @@ pub fn Bundle.count(self, note: Note) -> NoteCount {
   }
 }
 
-pub fn Bundle.note_count(self) -> Int { @fifties + @hundreds + @two_hundreds + @five_hundreds }
+pub fn Bundle.note_count(self) -> Int {
+  claim result == Note.all.sum(note => Int(@count(note)))
+
+  @fifties + @hundreds + @two_hundreds + @five_hundreds
+}
 
 // Small notes are the ones that a bus driver or a taco stand can change.
 pub fn Bundle.small_count(self) -> Int { @fifties + @hundreds }
