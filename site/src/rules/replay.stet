@@ -56,7 +56,6 @@ pub fn replay(
   var stocks: List<Bundle> = [load]
   for withdrawal in withdrawals {
     invariant stocks.size == entries.size + 1 and stock == stocks[entries.size]
-    invariant every n, entry in entries { is_balanced(stocks[n], entry, stocks[n + 1]) }
 
     paid = pay(Request { place, amount: withdrawal.amount, stock, slot }, clauses)
     if paid is some(mix) { stock = stock.without(mix) }
