@@ -44,10 +44,19 @@ const sample_visits: List<Visit> = [
   Visit { place: :mall, minute: at(:saturday, 11, 30), amount: 1000 },
 ]
 
-pub fn open_sample() -> BrowserTab {
+pub fn open_with(saved: Plan, visits: [Visit]) -> BrowserTab {
   tab = open_blank_tab()
-  tab.store(:local, "plan", json.encode(sample_plan))
-  tab.store(:local, "weekend", json.encode(Weekend.recorded("sample.csv", sample_visits)))
+  tab.store(:local, "plan", json.encode(saved))
+  tab.store(:local, "weekend", json.encode(Weekend.recorded("sample.csv", visits)))
   tab.visit("/")
   tab
+}
+
+pub fn open_sample() -> BrowserTab { open_with(sample_plan, sample_visits) }
+
+// One rule for everywhere can't show a mix-up of ranks or of places. So this puts "avoid $100s at
+// the Mall" above it, and the Mall's $1,000 is then 500 500.
+pub fn open_clash() -> BrowserTab {
+  clashing = Clause { id: 2, wish: :at_most(0, :only(:hundred)), places: [:mall] }
+  open_with(Plan { ..sample_plan, clauses: [clashing] + sample_plan.clauses }, sample_visits)
 }

@@ -1,5 +1,5 @@
 import test_tabs { css, role, wait }
-import ../sample { open_sample }
+import ../sample { open_clash, open_sample }
 
 with test_tabs
 
@@ -86,4 +86,23 @@ test "the forecast warns of a refusal that the edit would cause" {
   tab.type("Stock condition", "Whatever is left")
   wait(1s)
   expect tab.texts(css(".forecast span")) == ["Refused: 2 → 3", "Got a small note: 63% → 50%"]
+}
+
+test "the forecast ranks a new rule above the others" {
+  tab = open_sample()
+  tab.click("Add a rule")
+  tab.type("Kind of preference", "Use the fewest notes")
+  tab.type("Stock condition", "Whatever is left")
+  wait(1s)
+  expect tab.texts(css(".forecast span")) == ["Refused: 2 → 2", "Got a small note: 63% → 38%"]
+}
+
+test "the forecast leaves an edited rule at its rank" {
+  tab = open_clash()
+  tab.click("Edit rule 2")
+  tab.type("How many notes", "1")
+  wait(1s)
+
+  // If it were on top, the Mall's $1,000 would get a $100, which would make 63%.
+  expect tab.texts(css(".forecast span")) == ["Refused: 2 → 2", "Got a small note: 50% → 50%"]
 }

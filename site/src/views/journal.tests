@@ -1,5 +1,5 @@
 import test_tabs { css }
-import ../sample { open_sample }
+import ../sample { open_clash, open_sample }
 
 with test_tabs
 
@@ -36,4 +36,13 @@ test "the journal sorts by amount, and keeps each with its time" {
     == ["$150", "$250", "$350", "$400", "$700", "$750"]
   expect tab.texts(css(".journal tbody tr > :first-child"))[3..]
     == ["Sun 20:00", "Fri 09:00", "Fri 18:30"]
+}
+
+test "a withdrawal is explained by the rules in order of rank, and with its row's notes" {
+  tab = open_clash()
+  tab.click(css("#card-mall"))
+  expect tab.texts(css(".note-chip")) == ["2 × $500"]
+  tab.click("Why? $1,000 at Sat 11:30")
+  expect tab.texts(css(".why .pile-count")) == ["2 × $500"]
+  expect tab.texts(css(".why .reasons small")) == ["Met", "Missed by 2 notes, for a higher rule"]
 }

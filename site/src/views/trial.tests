@@ -1,5 +1,5 @@
 import test_tabs { css }
-import ../sample { open_sample }
+import ../sample { open_clash, open_sample }
 
 with test_tabs
 
@@ -49,4 +49,16 @@ test "an amount that no machine offers gets a hint, and no stale notes" {
     expect tab.count(css(".pile-count")) == 0
       and tab.has_text(css(".trial"), "Enter a multiple of $50")
   }
+}
+
+test "a trial follows the rules for the machine that's picked" {
+  tab = open_clash()
+  tab.type("Time", "0")
+  tab.type("Amount to try", "400")
+  expect tab.texts(css(".pile-count")) == ["1 × $200", "2 × $100"]
+  expect tab.texts(css(".reasons small")) == ["Not for this machine", "Met"]
+
+  tab.click(css("#card-mall"))
+  expect tab.texts(css(".pile-count")) == ["2 × $200"]
+  expect tab.texts(css(".reasons small")) == ["Met", "Missed by 2 notes, for a higher rule"]
 }

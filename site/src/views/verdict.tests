@@ -22,3 +22,34 @@ test "the figures are compared with no rules, until a plan is pinned" {
   tab.click("Unpin")
   expect tab.texts(css(".compared"))[3] == "No rules: 38%"
 }
+
+test "the figures for no rules follow the plan's slot and loads" {
+  tab = open_sample()
+  tab.click(css("#card-mall"))
+  tab.click("Load and slot")
+  tab.type("Slot capacity", "7")
+  tab.click("Save")
+
+  // The Mall now pays its $2,000, and has too little left for its $1,000.
+  expect tab.texts(css(".compared"))[..3]
+    == ["No rules: 2", "No rules: Sat 11:30", "No rules: $1,350"]
+
+  tab.click("Load and slot")
+  tab.type("$500 notes", "9")
+  tab.click("Save")
+  expect tab.texts(css(".compared"))[..3]
+    == ["No rules: 1", "No rules: Sun 08:00", "No rules: $350"]
+}
+
+test "a pinned plan keeps its own slot and loads" {
+  tab = open_sample()
+  tab.click("Pin to compare")
+  tab.click(css("#card-mall"))
+  tab.click("Load and slot")
+  tab.type("Slot capacity", "7")
+  tab.type("$500 notes", "9")
+  tab.click("Save")
+  expect tab.texts(css(".figure"))[..3] == ["1", "Sun 08:00", "$350"]
+  expect tab.texts(css(".compared"))
+    == ["Pinned: 2", "Pinned: Sat 11:00", "Pinned: $2,350", "Pinned: 63%", "Pinned: 2.8"]
+}
