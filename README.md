@@ -42,7 +42,7 @@ A rule can still lead to a refusal later, by using up notes. Showing that is wha
 - **The built-in weekends and loads are made up,** so their results say nothing about real machines.
 - There are five machines, one at each location. Each has cassettes of $50, $100, $200 and $500 notes, which hold up to 3,000 notes and aren't refilled. Small notes are $50 and $100.
 - Amounts are multiples of $50, up to $9,000. Every machine has the same slot, which takes 40 notes unless you change it.
-- A higher rule always outweighs all the lower ones together. A rule that can't be met is missed by as few notes as possible. Ties go to the fewest notes, and then the fewest small ones.
+- A higher rule always outweighs all the lower ones together. A rule that can't be met is missed by as few notes as possible. Ties go to the fewest notes, then the fewest small ones, and then the fewest $50s.
 - Stock is judged just before each withdrawal. A condition on small notes counts both cassettes together.
 - A customer who's refused leaves, and doesn't try another amount. "Got a small note" is a share of all customers, including those.
 - The plan, the pinned plan and the weekend are saved in the browser. Undo (Ctrl+Z) covers rules, loads and the slot, until a reload or a change in another tab.

@@ -64,9 +64,10 @@ pub fn expected_payment(
   slot: Int,
 ) -> Counts? {
   applying = ranked.filter(clause => applies(clause, place, amount, stock))
-  ways_to_pay(amount, stock, slot).min_by(
-    way => applying.map(clause => score(clause.wish, way, stock)) + [way.sum(), way[0] + way[1]]
-  )
+  ways_to_pay(amount, stock, slot).min_by(way => {
+    scores = applying.map(clause => score(clause.wish, way, stock))
+    scores + [way.sum(), way[0] + way[1], way[0]]
+  })
 }
 
 fn draw_counted(edit rng: random.Rng) -> Counted {

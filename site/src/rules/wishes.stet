@@ -18,8 +18,9 @@ pub type Wish =
 
 Wish is Json
 
-// These settle whatever the operator's own wishes leave open.
-pub const tie_breaks: List<Wish> = [:fewest_notes, :at_most(0, :small)]
+// These settle whatever the operator's own wishes leave open. The last is needed since six $100s
+// and a $200 tie with six $50s and a $500.
+pub const tie_breaks: List<Wish> = [:fewest_notes, :at_most(0, :small), :at_most(0, :only(:fifty))]
 
 // Shares of a cassette are counted in this many parts. It's more than the square of a cassette's
 // size, so two different shares never round to the same number.
@@ -72,6 +73,12 @@ pub spec fn beats(mix: Bundle, other: Bundle, wishes: [Wish], stock: Bundle) -> 
     are_tied(mix, other, wishes, rank, stock)
       and wishes[rank].cost(mix, stock) < wishes[rank].cost(other, stock)
   }
+}
+
+// However many mixes the operator's wishes leave, the tie-breaks leave just one.
+pub proof fn tie_breaks_leave_one(mix: Bundle, other: Bundle, stock: Bundle) {
+  require mix.pesos() == other.pesos()
+  claim mix == other or beats(mix, other, tie_breaks, stock) or beats(other, mix, tie_breaks, stock)
 }
 
 // Keeps the mixes that suit the wish best. It never drops them all, which is why a wish can't

@@ -45,3 +45,12 @@ test "the tie-breaks always leave a single mix" (steps: u8, a: u8, b: u8, c: u8,
   for wish in tie_breaks { mixes = wish.favorites(mixes, stock) }
   expect mixes.size <= 1
 }
+
+test "between two mixes with as many notes and as many small ones, the one that spares $50s wins" {
+  wish = Wish.at_least(6, :small)
+  var mixes = wish.favorites(all_mixes(800, plenty, 40), plenty)
+  expect mixes.has(Bundle { fifties: 6, five_hundreds: 1 })
+
+  for tie_break in tie_breaks { mixes = tie_break.favorites(mixes, plenty) }
+  expect mixes == [Bundle { hundreds: 6, two_hundreds: 1 }]
+}

@@ -72,7 +72,7 @@ view Reasons(explanation: Explanation) {
     }
     <li>
       <span class="rank">"·"</span>
-      <span>"Fewest notes, then fewest small ones"</span>
+      <span>"Fewest notes, then fewest small ones, then fewest $50s"</span>
       <Remaining count={1} total={explanation.mixes}/>
     </li>
   </ol>
