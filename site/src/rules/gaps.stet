@@ -80,5 +80,22 @@ fn stocks_that_pay(amount: Amount, run: Run) -> Size {
 
 // When the amount becomes impossible, or none if it can be paid all weekend.
 pub fn lost_at(amount: Amount, run: Run) -> Minute? {
+  claim every minute: Minute {
+    (result is some(since) and since <= minute)
+      == every mix: Bundle { not is_payment(mix, amount, run.stock_at(minute), run.slot) }
+  }
+
+  // Nobody is refused an amount that's shown as payable, or paid one that was lost before they
+  // came.
+  claim every entry in run.entries {
+    if entry.amount == amount {
+      if entry.paid is none {
+        result is some(since) and since <= entry.minute
+      } else {
+        not (result is some(since) and since < entry.minute)
+      }
+    }
+  }
+
   run.time_of_stock(stocks_that_pay(amount, run))
 }

@@ -24,3 +24,16 @@ test "an amount is lost at the withdrawal that takes the last way to pay it" {
   expect lost_at(700, run) == 20
   expect lost_at(400, run) is none
 }
+
+test "an amount can be lost in the weekend's first minute or its last, and within a busy one" {
+  withdrawals = [
+    Withdrawal { minute: 0, amount: 50 },
+    Withdrawal { minute: 4319, amount: 100 },
+    Withdrawal { minute: 4319, amount: 100 },
+    Withdrawal { minute: 4319, amount: 100 },
+  ]
+  run = replay.replay(:metro, Bundle { fifties: 1, hundreds: 2 }, 40, [], withdrawals)
+  expect [lost_at(50, run), lost_at(100, run), lost_at(200, run)]
+    == [some(0), some(4319), some(4319)]
+  expect run.stock_at(4318) == Bundle { hundreds: 2 } and run.runs_out_at(:hundred) == 4319
+}

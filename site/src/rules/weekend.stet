@@ -4,7 +4,7 @@ import random
 import ./clock { Minute, minutes_per_day }
 import ./mixes { Amount, amount_step, max_amount }
 import ./places { Place }
-import ./replay { Withdrawal }
+import ./replay { Withdrawal, is_in_order }
 
 pub data Visit { place: Place, minute: Minute, amount: Amount }
 
@@ -80,7 +80,7 @@ fn draw_amount(edit rng: random.Rng, habits: Habits, crowd: Crowd) -> Amount {
 // One machine's withdrawals, in order of time. Those in the same minute keep their order.
 pub fn queue_at(place: Place, visits: [Visit]) -> List<Withdrawal> {
   claim result.size == visits.count(visit => visit.place == place)
-  claim every n in 1..result.size { result[n - 1].minute <= result[n].minute }
+  claim is_in_order(result)
 
   here = visits.filter(visit => visit.place == place).sorted_by(visit => visit.minute)
   here.map(visit => Withdrawal { minute: visit.minute, amount: visit.amount })
