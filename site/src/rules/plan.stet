@@ -38,6 +38,8 @@ pub fn Plan.replay_all(self, visits: [Visit]) -> List<Run> {
     run.place == Place.all[n] and run.slot == @slot and run.load() == @loads[n]
   }
 
+  claim every run in result { run.is_replay_of(@clauses, queue_at(run.place, visits)) }
+
   Place.all.map(
     place => replay.replay(place, @load_at(place), @slot, @clauses, queue_at(place, visits))
   )

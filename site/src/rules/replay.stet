@@ -51,6 +51,16 @@ pub spec fn is_in_order(withdrawals: [Withdrawal]) -> Bool {
   }
 }
 
+// The run has an entry for each withdrawal, with what these clauses pay from the stock that it
+// found.
+pub spec fn Run.is_replay_of(self, clauses: [Clause], withdrawals: [Withdrawal]) -> Bool {
+  @entries.size == withdrawals.size and every n, entry in @entries {
+    entry.minute == withdrawals[n].minute
+      and entry.amount == withdrawals[n].amount
+      and entry.paid == pay(@request(n), clauses)
+  }
+}
+
 pub fn replay(
   place: Place,
   load: Bundle,
@@ -60,12 +70,7 @@ pub fn replay(
 ) -> Run {
   proved require is_in_order(withdrawals)
   claim result.place == place and result.slot == slot and result.stocks[0] == load
-  claim result.entries.size == withdrawals.size
-  claim every n, entry in result.entries {
-    entry.minute == withdrawals[n].minute
-      and entry.amount == withdrawals[n].amount
-      and entry.paid == pay(result.request(n), clauses)
-  }
+  claim result.is_replay_of(clauses, withdrawals)
 
   var entries = List<Entry>(), stock = load
   var stocks: List<Bundle> = [load]

@@ -77,11 +77,19 @@ fn draw_amount(edit rng: random.Rng, habits: Habits, crowd: Crowd) -> Amount {
   (needed + unit / 2) / unit * unit
 }
 
+spec fn asked_at(place: Place, visits: [Visit]) -> [Withdrawal] {
+  here = visits.filter(visit => visit.place == place)
+  here.map(visit => Withdrawal { minute: visit.minute, amount: visit.amount })
+}
+
 // One machine's withdrawals, in order of time. Those in the same minute keep their order.
 pub fn queue_at(place: Place, visits: [Visit]) -> List<Withdrawal> {
   claim result.size == visits.count(visit => visit.place == place)
+  claim is_permutation(result, asked_at(place, visits))
   claim is_in_order(result)
+  claim keeps_ties(result, asked_at(place, visits), (a, b) => a.minute < b.minute)
 
-  here = visits.filter(visit => visit.place == place).sorted_by(visit => visit.minute)
-  here.map(visit => Withdrawal { minute: visit.minute, amount: visit.amount })
+  here = visits.filter(visit => visit.place == place)
+  asked = here.map(visit => Withdrawal { minute: visit.minute, amount: visit.amount })
+  asked.sorted_by(withdrawal => withdrawal.minute)
 }
