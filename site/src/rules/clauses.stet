@@ -39,8 +39,35 @@ pub type Standing =
   | stock_is_low
   | stock_is_not_low
 
+spec fn StockTest.passes(self, stock: Bundle) -> Bool {
+  match self {
+    :always => true
+    :unless_low(watched, mark) => watched.count_in(stock) >= mark
+    :only_if_low(watched, mark) => watched.count_in(stock) < mark
+  }
+}
+
+spec fn Clause.is_for(self, place: Place) -> Bool { @places.size == 0 or @places.has(place) }
+
+pub spec fn Clause.applies_to(self, request: Request) -> Bool {
+  @is_on
+    and @is_for(request.place)
+    and @from <= request.amount <= @to
+    and @stock_test.passes(request.stock)
+}
+
 // Says whether the clause applies to a request, or else the first reason why it doesn't.
 pub fn Clause.standing(self, request: Request) -> Standing {
+  claim (result == :applies) == @applies_to(request)
+  claim match result {
+    :applies => true
+    :switched_off => not @is_on
+    :other_place => not @is_for(request.place)
+    :other_amount => request.amount < @from or request.amount > @to
+    :stock_is_low => @stock_test is :unless_low(_, _) and not @stock_test.passes(request.stock)
+    :stock_is_not_low => @stock_test is :only_if_low(_, _) and not @stock_test.passes(request.stock)
+  }
+
   if not @is_on { return :switched_off }
   if not @places.is_empty() and not @places.has(request.place) { return :other_place }
   if not (@from <= request.amount <= @to) { return :other_amount }

@@ -1,7 +1,7 @@
 // What an operator can prefer about a mix, and how the best mix is found.
 import json { Json }
 import ./mixes { Amount, Slot, all_mixes, is_payment }
-import ./notes { Bundle, Note }
+import ./notes { Bundle, Note, NoteCount }
 
 // The notes that a wish counts, or that a clause watches.
 pub type Counted = small | only(Note)
@@ -27,6 +27,12 @@ pub const tie_breaks: List<Wish> = [:fewest_notes, :at_most(0, :small), :at_most
 const share_parts = 10_000_000
 
 pub fn Counted.count_in(self, mix: Bundle) -> Int {
+  claim if self is :only(note) {
+    result == mix.count(note)
+  } else {
+    result == mix.fifties + mix.hundreds
+  }
+
   match self {
     :small => mix.small_count()
     :only(note) => mix.count(note)
@@ -39,6 +45,9 @@ fn share(taken: Int, held: Int) -> Int {
 
 // The share that the mix takes from the cassette that it hits hardest.
 fn largest_share(mix: Bundle, stock: Bundle) -> Int {
+  claim every note: Note { share(mix.count(note), stock.count(note)) <= result }
+  claim any note: Note { share(mix.count(note), stock.count(note)) == result }
+
   of_small = max(share(mix.fifties, stock.fifties), share(mix.hundreds, stock.hundreds))
   of_large =
     max(share(mix.two_hundreds, stock.two_hundreds), share(mix.five_hundreds, stock.five_hundreds))
@@ -55,6 +64,62 @@ pub fn Wish.cost(self, mix: Bundle, stock: Bundle) -> Int {
     :at_most(count, counted) => max(0, counted.count_in(mix) - count)
     :fewest_notes => mix.note_count()
     :drain_evenly => largest_share(mix, stock)
+  }
+}
+
+// Compares two shares as exact fractions. Nothing is taken from an empty cassette.
+spec fn is_smaller_share(taken: Int, held: Int, other_taken: Int, other_held: Int) -> Bool {
+  taken * max(other_held, 1) < other_taken * max(held, 1)
+}
+
+// What each wish means to the operator. `cost` is checked against this, so it mustn't use that.
+pub spec fn Wish.prefers(self, mix: Bundle, other: Bundle, stock: Bundle) -> Bool {
+  match self {
+    :at_least(count, counted) => counted.count_in(other) < min(count, counted.count_in(mix))
+    :at_most(count, counted) => counted.count_in(other) > max(count, counted.count_in(mix))
+    :fewest_notes => mix.note_count() < other.note_count()
+    :drain_evenly => any worst: Note {
+      every note: Note {
+        is_smaller_share(mix.count(note), stock.count(note), other.count(worst), stock.count(worst))
+      }
+    }
+  }
+}
+
+// Rounding never hides a difference between two shares, or makes one up.
+proof fn shares_are_exact(
+  taken: NoteCount,
+  held: NoteCount,
+  other_taken: NoteCount,
+  other_held: NoteCount,
+) {
+  require taken <= held and other_taken <= other_held
+  claim (share(taken, held) < share(other_taken, other_held))
+    == is_smaller_share(taken, held, other_taken, other_held)
+
+  if held == 0 or other_held == 0 { return }
+
+  // Put both shares over one denominator, which is less than `share_parts`.
+  (mine, theirs) = (share(taken, held), share(other_taken, other_held))
+  common = held * other_held
+  prove 0 < common <= share_parts
+  prove mine * held <= taken * share_parts < (mine + 1) * held
+  prove theirs * other_held <= other_taken * share_parts < (theirs + 1) * other_held
+  prove mine * common <= taken * other_held * share_parts < (mine + 1) * common
+  prove theirs * common <= other_taken * held * share_parts < (theirs + 1) * common
+  prove (mine < theirs) == ((mine + 1) * common <= theirs * common)
+  prove (mine < theirs) == (mine * common < theirs * common)
+}
+
+pub proof fn cost_follows_meaning(wish: Wish, mix: Bundle, other: Bundle, stock: Bundle) {
+  require stock.covers(mix) and stock.covers(other)
+  claim (wish.cost(mix, stock) < wish.cost(other, stock)) == wish.prefers(mix, other, stock)
+
+  prove every a: Note, b: Note {
+    (share(mix.count(a), stock.count(a)) < share(other.count(b), stock.count(b)))
+      == is_smaller_share(mix.count(a), stock.count(a), other.count(b), stock.count(b))
+  } by {
+    shares_are_exact(mix.count(a), stock.count(a), other.count(b), stock.count(b))
   }
 }
 
