@@ -3,7 +3,7 @@ import json { Json }
 import ./mixes { Amount, Slot, amount_step, is_payment, max_amount }
 import ./notes { Bundle }
 import ./places { Place }
-import ./wishes { Counted, Wish, beats, best_mix, tie_breaks }
+import ./wishes { Counted, Wish, are_tied, beats, best_mix, cost_follows_meaning, tie_breaks }
 
 // Stock is low when there are fewer notes than this. Small notes can fill two cassettes.
 pub type LowMark = Int where 1 <= it <= 6000, "Enter 1 to 6,000 notes."
@@ -89,6 +89,28 @@ pub spec fn Request.is_paid_by(self, mix: Bundle) -> Bool {
   is_payment(mix, @amount, @stock, @slot)
 }
 
+pub spec fn Clause.favors(self, mix: Bundle, other: Bundle, request: Request) -> Bool {
+  @applies_to(request) and @wish.prefers(mix, other, request.stock)
+}
+
+// Whether one of the clauses above this rank would rather have the mix than the other.
+pub spec fn is_favored_above(
+  rank: Int,
+  clauses: [Clause],
+  mix: Bundle,
+  other: Bundle,
+  request: Request,
+) -> Bool {
+  require rank <= clauses.size
+
+  any higher in 0..rank { clauses[higher].favors(mix, other, request) }
+}
+
+spec fn wins_tie(mix: Bundle, other: Bundle) -> Bool {
+  (mix.note_count(), mix.small_count(), mix.fifties)
+    < (other.note_count(), other.small_count(), other.fifties)
+}
+
 // The notes that the machine pays, or none if it has to refuse.
 pub fn pay(request: Request, clauses: [Clause]) -> Bundle? {
   // Nobody is shortchanged or overpaid, promised a note that isn't there, or left with a jammed
@@ -102,13 +124,110 @@ pub fn pay(request: Request, clauses: [Clause]) -> Bundle? {
 
   // Whether it refuses doesn't depend on the clauses at all.
   claim (result is none) == every mix: Bundle { not request.is_paid_by(mix) }
+
+  // A clause gives way only to a higher one.
   claim if result is some(mix) {
     every other: Bundle {
-      if request.is_paid_by(other) {
-        not beats(other, mix, ranked_wishes(clauses, request), request.stock)
+      every rank, clause in clauses {
+        if request.is_paid_by(other) and clause.favors(other, mix, request) {
+          is_favored_above(rank, clauses, mix, other, request)
+        }
       }
     }
   }
 
-  best_mix(request.amount, request.stock, request.slot, ranked_wishes(clauses, request))
+  // What the clauses leave open goes to the fewest notes, the fewest small ones and the fewest
+  // $50s.
+  claim if result is some(mix) {
+    every other: Bundle {
+      if request.is_paid_by(other) and other != mix {
+        is_favored_above(clauses.size, clauses, mix, other, request) or wins_tie(mix, other)
+      }
+    }
+  }
+
+  ranked = ranked_wishes(clauses, request)
+  mix = try best_mix(request.amount, request.stock, request.slot, ranked)
+  prove every other: Bundle, rank: Size {
+    if rank <= clauses.size
+        and request.is_paid_by(other)
+        and not is_favored_above(rank, clauses, mix, other, request) {
+      holds_at(rank, clauses, mix, other, request)
+    }
+  } by {
+    ranks_carry_over(rank, clauses, mix, other, request)
+  }
+
+  mix
+}
+
+// The rest of this file takes what `best_mix` says of the ranked wishes back to their clauses.
+
+// The other mix doesn't win at this rank. The tie-breaks rank just below the last clause.
+spec fn holds_at(
+  rank: Size,
+  clauses: [Clause],
+  mix: Bundle,
+  other: Bundle,
+  request: Request,
+) -> Bool {
+  clause = clauses.get(rank) else return other == mix or wins_tie(mix, other)
+  not clause.favors(other, mix, request)
+}
+
+spec fn applying_above(rank: Size, clauses: [Clause], request: Request) -> Int {
+  require rank <= clauses.size
+
+  clauses[..rank].count(clause => clause.standing(request) == :applies)
+}
+
+proof fn filter_keeps_order(clauses: [Clause], rank: Size, keeps: fn(Clause) -> Bool) {
+  require rank < clauses.size
+
+  spec kept = clauses.filter(keeps)
+  spec above = clauses[..rank].count(keeps)
+  claim if keeps(clauses[rank]) { above < kept.size and identical(kept[above], clauses[rank]) }
+
+  prove identical(clauses, clauses[..rank] + clauses[rank..])
+  filter_join(clauses[..rank], clauses[rank..], keeps)
+}
+
+proof fn wish_keeps_its_rank(rank: Size, clauses: [Clause], request: Request) {
+  require rank < clauses.size
+
+  spec ranked = ranked_wishes(clauses, request)
+  claim if clauses[rank].applies_to(request) {
+    ranked.get(applying_above(rank, clauses, request)) == clauses[rank].wish
+  }
+
+  filter_keeps_order(clauses, rank, clause => clause.standing(request) == :applies)
+}
+
+proof fn ranks_carry_over(
+  rank: Size,
+  clauses: [Clause],
+  mix: Bundle,
+  other: Bundle,
+  request: Request,
+) {
+  spec ranked = ranked_wishes(clauses, request)
+
+  require rank <= clauses.size and request.is_paid_by(mix) and request.is_paid_by(other)
+  require not beats(other, mix, ranked, request.stock)
+  require not is_favored_above(rank, clauses, mix, other, request)
+
+  claim are_tied(other, mix, ranked, applying_above(rank, clauses, request), request.stock)
+  claim holds_at(rank, clauses, mix, other, request)
+
+  if rank > 0 {
+    ranks_carry_over(rank - 1, clauses, mix, other, request)
+    cost_follows_meaning(clauses[rank - 1].wish, mix, other, request.stock)
+    cost_follows_meaning(clauses[rank - 1].wish, other, mix, request.stock)
+    wish_keeps_its_rank(rank - 1, clauses, request)
+  }
+
+  if rank < clauses.size {
+    cost_follows_meaning(clauses[rank].wish, other, mix, request.stock)
+    wish_keeps_its_rank(rank, clauses, request)
+  }
 }

@@ -1,6 +1,5 @@
-// A slow, plain model of a machine. The proofs say that the search finds the best mix by the code's
-// own scores, so this checks the rest: which clauses apply, and what each wish means. It must share
-// no logic with the code.
+// A slow, plain model of a machine. It's a second opinion on what the claims say, and it tells the
+// page's tests what to expect. It must share no logic with the code or its claims.
 import random
 import ./clauses { Clause, StockTest }
 import ./notes { Bundle, Note }

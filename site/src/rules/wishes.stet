@@ -74,6 +74,8 @@ spec fn is_smaller_share(taken: Int, held: Int, other_taken: Int, other_held: In
 
 // What each wish means to the operator. `cost` is checked against this, so it mustn't use that.
 pub spec fn Wish.prefers(self, mix: Bundle, other: Bundle, stock: Bundle) -> Bool {
+  opaque
+
   match self {
     :at_least(count, counted) => counted.count_in(other) < min(count, counted.count_in(mix))
     :at_most(count, counted) => counted.count_in(other) > max(count, counted.count_in(mix))
@@ -124,7 +126,7 @@ pub proof fn cost_follows_meaning(wish: Wish, mix: Bundle, other: Bundle, stock:
 }
 
 // Whether the wishes above this rank all like the two mixes equally.
-spec fn are_tied(mix: Bundle, other: Bundle, wishes: [Wish], rank: Int, stock: Bundle) -> Bool {
+pub spec fn are_tied(mix: Bundle, other: Bundle, wishes: [Wish], rank: Int, stock: Bundle) -> Bool {
   require rank <= wishes.size
 
   every higher in 0..rank {
