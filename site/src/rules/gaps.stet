@@ -59,9 +59,27 @@ fn thinnest_mix(amount: Amount, stock: Bundle) -> Bundle? {
   thinnest
 }
 
+// What each reason tells the operator.
+pub spec fn Obstacle.is_true_of(self, amount: Amount, stock: Bundle, slot: Slot) -> Bool {
+  match self {
+    :too_little_cash => stock.pesos() < amount
+    :no_exact_mix => stock.pesos() >= amount
+      and every mix: Bundle { not is_exact(mix, amount, stock) }
+    :too_many_notes(needed) => needed > slot and is_fewest(needed, amount, stock)
+  }
+}
+
+spec fn is_fewest(notes: Int, amount: Amount, stock: Bundle) -> Bool {
+  is_enough = any mix: Bundle { is_exact(mix, amount, stock) and mix.note_count() == notes }
+  is_enough and every mix: Bundle {
+    if is_exact(mix, amount, stock) { mix.note_count() >= notes }
+  }
+}
+
 // Says what stops the amount from being paid, or none if nothing does.
 pub fn obstacle(amount: Amount, stock: Bundle, slot: Slot) -> Obstacle? {
   claim (result is none) == any mix: Bundle { is_payment(mix, amount, stock, slot) }
+  claim if result is some(reason) { reason.is_true_of(amount, stock, slot) }
 
   if stock.pesos() < amount { return :too_little_cash }
   mix = thinnest_mix(amount, stock) else return :no_exact_mix

@@ -16,15 +16,24 @@ pub spec fn is_payment(mix: Bundle, amount: Amount, stock: Bundle, slot: Slot) -
   mix.pesos() == amount and stock.covers(mix) and mix.note_count() <= slot
 }
 
-// Lists every way to pay the amount.
+spec fn has_no_repeats(mixes: [Bundle]) -> Bool {
+  every later in 0..mixes.size {
+    every earlier in 0..later { mixes[earlier] != mixes[later] }
+  }
+}
+
+// Lists every way to pay the amount, once each.
 pub fn all_mixes(amount: Amount, stock: Bundle, slot: Slot) -> List<Bundle> {
   claim every mix in result { is_payment(mix, amount, stock, slot) }
   claim every mix: Bundle {
     if is_payment(mix, amount, stock, slot) { result.has(mix) }
   }
 
+  claim has_no_repeats(result)
+
   var found = List<Bundle>()
   for five_hundreds in 0..min(stock.five_hundreds, amount / 500) + 1 {
+    invariant has_no_repeats(found) and every mix in found { mix.five_hundreds < five_hundreds }
     invariant every mix: Bundle {
       if is_payment(mix, amount, stock, slot) and mix.five_hundreds < five_hundreds {
         found.has(mix)
@@ -33,6 +42,10 @@ pub fn all_mixes(amount: Amount, stock: Bundle, slot: Slot) -> List<Bundle> {
 
     rest = amount - 500 * five_hundreds
     for two_hundreds in 0..min(stock.two_hundreds, rest / 200) + 1 {
+      invariant has_no_repeats(found) and every mix in found {
+        (mix.five_hundreds, mix.two_hundreds) < (five_hundreds, two_hundreds)
+      }
+
       invariant every mix: Bundle {
         is_done = mix.five_hundreds < five_hundreds
           or (mix.five_hundreds == five_hundreds and mix.two_hundreds < two_hundreds)
@@ -55,6 +68,9 @@ fn add_completions(
   slot: Slot,
 ) {
   proved require large.small_count() == 0 and stock.covers(large) and large.pesos() <= amount
+  proved require has_no_repeats(found) and every mix in found {
+    (mix.five_hundreds, mix.two_hundreds) < (large.five_hundreds, large.two_hundreds)
+  }
 
   // Each $100 stands in for two $50s, so enough of them get round a full slot or a lack of $50s.
   owed_in_fifties = (amount - large.pesos()) / 50
@@ -64,6 +80,11 @@ fn add_completions(
   most = min(stock.hundreds, owed_in_fifties / 2)
 
   for hundreds in fewest..most + 1 {
+    invariant has_no_repeats(found) and every mix in found {
+      (mix.five_hundreds, mix.two_hundreds, mix.hundreds)
+        < (large.five_hundreds, large.two_hundreds, hundreds)
+    }
+
     invariant every mix: Bundle {
       is_done = mix.five_hundreds == large.five_hundreds
         and mix.two_hundreds == large.two_hundreds
