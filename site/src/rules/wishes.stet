@@ -88,6 +88,15 @@ pub spec fn Wish.prefers(self, mix: Bundle, other: Bundle, stock: Bundle) -> Boo
   }
 }
 
+// By how many notes the mix misses the wish's count, or none if it names no count.
+pub spec fn Wish.missed_by(self, mix: Bundle) -> Int? {
+  match self {
+    :at_least(count, counted) => count - min(count, counted.count_in(mix))
+    :at_most(count, counted) => max(count, counted.count_in(mix)) - count
+    else => none
+  }
+}
+
 // Rounding never hides a difference between two shares, or makes one up.
 proof fn shares_are_exact(
   taken: NoteCount,

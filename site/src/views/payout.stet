@@ -1,7 +1,6 @@
 // The notes that come out of the slot for one request, and how the rules chose them.
-import ../rules/clauses { Clause, Request, pay }
-import ../rules/explain { Explanation, Outcome }
-import ../rules/gaps { obstacle }
+import ../rules/clauses { Clause, Request }
+import ../rules/explain { Outcome, Step }
 import ../rules/notes { Bundle, Note }
 import ../words/clause_words { describe_outcome, describe_wish }
 import ../words/figures { note_name }
@@ -11,18 +10,25 @@ import ../words/gap_words { describe_obstacle }
 const most_drawn = 8
 
 pub view Payout(request: Request, rules: List<Clause>) {
+  live explanation = explain.explain(request, rules)
+
   <div class="fascia">
     <div class="slot"></div>
-    if pay(request, rules) is some(mix) {
-      <Piles mix={mix} key={mix}/>
-    } else if obstacle(request.amount, request.stock, request.slot) is some(reason) {
-      <p class="refusal">
+    match @explanation {
+      :paid(mix, _, _) => <Piles mix={mix} key={mix}/>
+      :refused(reason) => <p class="refusal">
         <strong>"Refused"</strong>
         <span>{describe_obstacle(reason, request.stock, request.slot)}</span>
       </p>
     }
   </div>
-  <Reasons explanation={explain.explain(request, rules)}/>
+  if @explanation is :paid(_, mixes, steps) {
+    <Reasons mixes={mixes} steps={steps}/>
+  } else {
+    <p class="muted aside">
+      "No rule can pay this now. To save it, keep notes back earlier, or change the load or the slot."
+    </p>
+  }
 }
 
 view Piles(mix: Bundle) {
@@ -46,34 +52,27 @@ table tone(outcome: Outcome) -> Literal {
   :skipped(_)                     => "muted"
 }
 
-view Reasons(explanation: Explanation) {
-  if explanation.mixes == 0 {
-    <p class="muted aside">
-      "No rule can pay this now. To save it, keep notes back earlier, or change the load or the slot."
-    </p>
-    return
-  }
-
+view Reasons(mixes: Int, steps: List<Step>) {
   <ol class="reasons" aria-label="How the mix was chosen">
     <li>
       <span class="rank">"·"</span>
       <span>"Exact, in stock and within the slot"</span>
-      <Remaining count={explanation.mixes} total={explanation.mixes}/>
+      <Remaining count={mixes} total={mixes}/>
     </li>
-    for n, step in explanation.steps key step.clause.id {
+    for n, step in steps key step.clause.id {
       <li class.muted={step.outcome is :skipped(_)}>
         <span class="rank">"{n + 1}"</span>
         <span>
           {describe_wish(step.clause.wish)}
           <small class={tone(step.outcome)}>{describe_outcome(step.outcome)}</small>
         </span>
-        <Remaining count={step.mixes_left} total={explanation.mixes}/>
+        <Remaining count={step.mixes_left} total={mixes}/>
       </li>
     }
     <li>
       <span class="rank">"·"</span>
       <span>"Fewest notes, then fewest small ones, then fewest $50s"</span>
-      <Remaining count={1} total={explanation.mixes}/>
+      <Remaining count={1} total={mixes}/>
     </li>
   </ol>
 }
