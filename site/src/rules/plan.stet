@@ -48,6 +48,17 @@ pub fn Plan.replay_all(self, visits: [Visit]) -> List<Run> {
 // Replaces the clause that has this one's id. If there's none, the clause is new, and goes to the
 // top so that it's sure to have a say.
 pub fn Plan.put(edit self, clause: Clause) {
+  spec before = old @clauses
+  claim @loads == old @loads and @slot == old @slot
+  claim if before.find_where(other => other.id == clause.id) is some(rank) {
+    @clauses == before[..rank] + [clause] + before[rank + 1..]
+  } else {
+    @clauses.size == before.size + 1
+      and @clauses[1..] == before
+      and Clause { ..@clauses[0], id: clause.id } == clause
+      and every other in before { other.id != @clauses[0].id }
+  }
+
   if @clauses.find_where(other => other.id == clause.id) is some(rank) {
     @clauses[rank] = clause
   } else {

@@ -1,7 +1,7 @@
 // The figures by which a weekend is judged.
 import ./clauses { Clause }
 import ./clock { Minute }
-import ./replay { Run }
+import ./replay { Entry, Run }
 
 pub data Tally {
   paid: Int = 0,
@@ -13,10 +13,51 @@ pub data Tally {
   first_refusal: Minute? = none,
 }
 
+spec fn total(runs: [Run], figure: fn(Entry) -> Int) -> Int {
+  runs.sum(run => run.entries.sum(figure))
+}
+
+spec fn how_many(runs: [Run], counts: fn(Entry) -> Bool) -> Int {
+  runs.sum(run => run.entries.count(counts))
+}
+
+spec fn has_no_refusal_before(minute: Minute?, entries: [Entry]) -> Bool {
+  every entry in entries {
+    entry.paid is not none or (minute is some(first) and first <= entry.minute)
+  }
+}
+
 pub fn Tally.of(runs: [Run]) -> Tally {
+  claim result.paid == how_many(runs, entry => entry.paid is not none)
+  claim result.refused == how_many(runs, entry => entry.paid is none)
+  claim result.with_small
+    == how_many(runs, entry => entry.paid is some(mix) and mix.fifties + mix.hundreds > 0)
+  claim result.pesos_refused
+    == total(runs, entry => if entry.paid is none { entry.amount } else { 0 })
+  claim result.notes == total(runs, entry => entry.paid?.note_count() else 0)
+
+  // Somebody was refused at that time, and nobody before it.
+  claim if result.first_refusal is some(first) {
+    any run in runs {
+      any entry in run.entries { entry.paid is none and entry.minute == first }
+    }
+  }
+
+  claim every run in runs { has_no_refusal_before(result.first_refusal, run.entries) }
+
   var tally = Tally {}
-  for run in runs {
-    for entry in run.entries {
+  for done, run in runs {
+    invariant every earlier in runs[..done] {
+      has_no_refusal_before(tally.first_refusal, earlier.entries)
+    }
+
+    for n, entry in run.entries {
+      invariant every earlier in runs[..done] {
+        has_no_refusal_before(tally.first_refusal, earlier.entries)
+      }
+
+      invariant has_no_refusal_before(tally.first_refusal, run.entries[..n])
+
       if entry.paid is some(mix) {
         tally.paid += 1
         tally.notes += mix.note_count()
