@@ -113,6 +113,9 @@ spec fn wins_tie(mix: Bundle, other: Bundle) -> Bool {
 
 // The notes that the machine pays, or none if it has to refuse.
 pub fn pay(request: Request, clauses: [Clause]) -> Bundle? {
+  claim never panics
+  claim terminates
+
   // Nobody is shortchanged or overpaid, promised a note that isn't there, or left with a jammed
   // slot.
   claim if result is some(mix) {

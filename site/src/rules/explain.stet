@@ -49,6 +49,8 @@ spec fn rivals(mixes: [Bundle], paid: Bundle, clauses: [Clause], request: Reques
 }
 
 pub fn explain(request: Request, clauses: [Clause]) -> Explanation {
+  claim never panics
+  claim terminates
   spec possible = all_mixes(request.amount, request.stock, request.slot)
   claim match result {
     :refused(reason) => pay(request, clauses) is none

@@ -98,6 +98,8 @@ fn stocks_that_pay(amount: Amount, run: Run) -> Size {
 
 // When the amount becomes impossible, or none if it can be paid all weekend.
 pub fn lost_at(amount: Amount, run: Run) -> Minute? {
+  claim never panics
+  claim terminates
   claim every minute: Minute {
     (result is some(since) and since <= minute)
       == every mix: Bundle { not is_payment(mix, amount, run.stock_at(minute), run.slot) }

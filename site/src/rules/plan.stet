@@ -33,6 +33,8 @@ pub fn Plan.load_at(self, place: Place) -> Bundle { @loads[Int(place)] }
 
 // Replays every machine, in the order of `Place.all`.
 pub fn Plan.replay_all(self, visits: [Visit]) -> List<Run> {
+  claim never panics
+  claim terminates
   claim result.size == Place.all.size
   claim every n, run in result {
     run.place == Place.all[n] and run.slot == @slot and run.load() == @loads[n]

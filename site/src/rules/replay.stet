@@ -88,6 +88,9 @@ pub fn replay(
 
 // What the machine knew when it made this entry.
 pub fn Run.request(self, index: Int) -> Request {
+  require 0 <= index < @entries.size
+  claim never panics
+
   Request { place: @place, amount: @entries[index].amount, stock: @stocks[index], slot: @slot }
 }
 
@@ -107,6 +110,8 @@ spec fn Entry.taken_by(self, minute: Minute, note: Note) -> Int {
 }
 
 pub fn Run.stock_at(self, minute: Minute) -> Bundle {
+  claim never panics
+  claim terminates
   claim every note: Note {
     result.count(note) == @stocks[0].count(note) - @entries.sum(it => it.taken_by(minute, note))
   }
@@ -137,6 +142,8 @@ pub fn Run.time_of_stock(self, index: Size) -> Minute? {
 
 // When the cassette's last note goes, or none if it lasts the weekend.
 pub fn Run.runs_out_at(self, note: Note) -> Minute? {
+  claim never panics
+  claim terminates
   claim every minute: Minute {
     (result is some(end) and end <= minute) == (@stock_at(minute).count(note) == 0)
   }
