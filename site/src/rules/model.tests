@@ -2,8 +2,11 @@
 // page's tests what to expect. It must share no logic with the code or its claims.
 import random
 import ./clauses { Clause, StockTest }
+import ./clock { Minute }
 import ./notes { Bundle, Note }
 import ./places { Place }
+import ./plan { Plan }
+import ./weekend { Visit }
 import ./wishes { Counted, Wish }
 
 // These are numbers of $50s, $100s, $200s and $500s.
@@ -13,7 +16,7 @@ pub fn counts_of(bundle: Bundle) -> Counts {
   [bundle.fifties, bundle.hundreds, bundle.two_hundreds, bundle.five_hundreds]
 }
 
-fn ways_to_pay(amount: Int, stock: Counts, slot: Int) -> List<Counts> {
+pub fn ways_to_pay(amount: Int, stock: Counts, slot: Int) -> List<Counts> {
   var ways = List<Counts>()
   for d in 0..=stock[3] {
     for c in 0..=stock[2] {
@@ -31,7 +34,7 @@ fn how_many(counted: Counted, counts: Counts) -> Int {
   if counted is :only(note) { counts[Int(note)] } else { counts[0] + counts[1] }
 }
 
-fn applies(clause: Clause, place: Place, amount: Int, stock: Counts) -> Bool {
+pub fn applies(clause: Clause, place: Place, amount: Int, stock: Counts) -> Bool {
   suits_stock = match clause.stock_test {
     :always => true
     :unless_low(watched, mark) => how_many(watched, stock) >= mark
@@ -52,6 +55,14 @@ fn score(wish: Wish, way: Counts, stock: Counts) -> Int {
     :at_most(count, counted) => max(count, how_many(counted, way))
     :fewest_notes => way.sum()
     :drain_evenly => [0, 1, 2, 3].map(n => way[n] * whole / max(stock[n], 1)).max() else 0
+  }
+}
+
+pub fn is_met(wish: Wish, way: Counts) -> Bool {
+  match wish {
+    :at_least(count, counted) => how_many(counted, way) >= count
+    :at_most(count, counted) => how_many(counted, way) <= count
+    else => false
   }
 }
 
@@ -103,3 +114,39 @@ pub fn draw_load(edit rng: random.Rng) -> Bundle {
     five_hundreds: rng.below(9),
   }
 }
+
+// A customer, and what the machine held when they came and when they left.
+pub data Served { minute: Minute, amount: Int, paid: Counts?, before: Counts, after: Counts }
+
+pub fn expected_weekend(setup: Plan, place: Place, visits: [Visit]) -> List<Served> {
+  var served = List<Served>(), stock = counts_of(setup.loads[Int(place)])
+  for visit in visits.sorted_by(visit => visit.minute) {
+    if visit.place != place { continue }
+    before = stock
+    paid = expected_payment(setup.clauses, place, visit.amount, stock, setup.slot)
+    if paid is some(way) {
+      for n in 0..4 { stock[n] -= way[n] }
+    }
+
+    served.push(Served { minute: visit.minute, amount: visit.amount, paid, before, after: stock })
+  }
+
+  served
+}
+
+pub fn draw_plan(edit rng: random.Rng) -> Plan {
+  Plan {
+    clauses: List.filled_by(rng.between(2, 6), n => draw_clause(edit rng, n + 1)),
+    loads: Place.all.map(_ => draw_load(edit rng)),
+    slot: rng.between(3, 12),
+  }
+}
+
+// There are few times to choose from, so that visits often share one. They're in no order, and each
+// machine has ten, which fill one page of its journal.
+pub fn draw_visits(edit rng: random.Rng) -> List<Visit> {
+  List.filled_by(50, n => Visit { place: Place.all[n % 5], minute: draw_minute(edit rng), amount: 50 * rng.between(1, 24) })
+}
+
+// This can be the weekend's first minute or its last.
+pub fn draw_minute(edit rng: random.Rng) -> Minute { 4319 * rng.below(13) / 12 }

@@ -1,0 +1,166 @@
+// No claim says what a view is given or what it draws. So these open the page on generated plans,
+// in which every machine, rank and load differs, and compare what it shows with the plain model.
+// The seeds are few and fixed, since opening a page is slow.
+import json
+import random
+import test_tabs { BrowserTab, css, wait }
+import ./rules/clauses { Clause }
+import ./rules/clock { Minute, time_text }
+import ./rules/model {
+  Counts, Served, applies, counts_of, draw_minute, draw_plan, draw_visits, expected_payment,
+  expected_weekend, is_met, ways_to_pay,
+}
+import ./rules/places { Place }
+import ./rules/plan { Plan }
+import ./rules/weekend { Visit }
+import ./sample { open_with }
+import ./words/figures { average, percent, pesos, time_or_never }
+
+with test_tabs
+
+// The stock from Friday 00:00, and from each withdrawal on.
+type History = List<(Minute, Counts)>
+
+fn history_at(place: Place, setup: Plan, visits: [Visit]) -> History {
+  var history: History = [(0, counts_of(setup.loads[Int(place)]))]
+  for it in expected_weekend(setup, place, visits) { history.push((it.minute, it.after)) }
+  history
+}
+
+fn first_time(history: History, holds: fn(Counts) -> Bool) -> Minute? {
+  history.first_where(((_, stock)) => holds(stock)).map(((minute, _)) => minute)
+}
+
+fn stock_then(history: History, now: Minute) -> Counts {
+  (_, stock) = history.last_where(((minute, _)) => minute <= now) else panic("it starts at 0")
+  stock
+}
+
+fn expected_figures(setup: Plan, visits: [Visit]) -> List<Text> {
+  served = Place.all.flat_map(place => expected_weekend(setup, place, visits))
+  (paid, refused) = (served.filter_map(it => it.paid), served.filter(it => it.paid is none))
+  [
+    "{refused.size}",
+    time_or_never(refused.map(it => it.minute).min()),
+    pesos(refused.sum(it => it.amount)),
+    percent(paid.count(way => way[0] + way[1] > 0), served.size),
+    average(paid.sum(way => way.sum()), paid.size),
+  ]
+}
+
+fn expected_reach(clause: Clause, setup: Plan, visits: [Visit]) -> Text {
+  var ways = List<Counts>()
+  for place in Place.all {
+    for it in expected_weekend(setup, place, visits) {
+      if it.paid is some(way) and applies(clause, place, it.amount, it.before) { ways.push(way) }
+    }
+  }
+
+  payments = ways.size.with_noun("payment", "payments")
+  if not clause.is_on { return "Switched off" }
+  if ways.is_empty() { return "Applied to no payments" }
+  if clause.wish is :fewest_notes | :drain_evenly { return "Applied to {payments}" }
+  "Met in {percent(ways.count(way => is_met(clause.wish, way)), ways.size)} of {payments}"
+}
+
+fn piles(paid: Counts?) -> List<Text> {
+  way = paid else return []
+  [3, 2, 1, 0].filter(n => way[n] > 0).map(n => "{way[n]} × ${[50, 100, 200, 500][n]}")
+}
+
+fn open_drawn(edit rng: random.Rng) -> (BrowserTab, Plan, List<Visit>) {
+  (setup, visits) = (draw_plan(edit rng), draw_visits(edit rng))
+  (open_with(setup, visits), setup, visits)
+}
+
+test "the network's figures and run-out times are the model's" {
+  set_time_limit(120s)
+  var rng = random.new(each(0..5))
+  (tab, setup, visits) = open_drawn(edit rng)
+  expect tab.texts(css(".figure")) == expected_figures(setup, visits)
+  expect tab.texts(css(".reach")) == setup.clauses.map(it => expected_reach(it, setup, visits))
+  for place in Place.all {
+    refused = expected_weekend(setup, place, visits).count(it => it.paid is none)
+    expect tab.texts(css("#card-{place.name} .outcome"))
+      == [if refused == 0 { "All paid" } else { "{refused} refused" }]
+
+    history = history_at(place, setup, visits)
+    ends = [0, 1, 2, 3].map(n => first_time(history, stock => stock[n] == 0))
+    expect tab.texts(css("#card-{place.name} .until"))
+      == ends.map(end => end.map(time_text) else "lasts")
+  }
+
+  expect tab.texts(css(".compared"))
+    == expected_figures(Plan { ..setup, clauses: [] }, visits).map(it => "No rules: {it}")
+
+  pinned = draw_plan(edit rng)
+  tab.store(:local, "pinned", json.encode(pinned))
+  expect tab.texts(css(".compared")) == expected_figures(pinned, visits).map(it => "Pinned: {it}")
+}
+
+test "a machine's stock, grid and trial at any moment are the model's" {
+  set_time_limit(120s)
+  place = Place.all[each(0..5)]
+  var rng = random.new(10 + Int(place))
+  (tab, setup, visits) = open_drawn(edit rng)
+  now = draw_minute(edit rng)
+  tab.click(css("#card-{place.name}"))
+  tab.type("Time", "{now}")
+
+  history = history_at(place, setup, visits)
+  (load, stock) = (history[0].1, stock_then(history, now))
+  refused = expected_weekend(setup, place, visits).count(it => it.paid is none and it.minute <= now)
+  expect tab.texts(css(".cassettes .left")) == [0, 1, 2, 3].map(n => "{stock[n]} of {load[n]}")
+  expect tab.texts(css(".so-far")) == ["{refused} refused so far"]
+
+  amounts = List.filled_by(180, n => 50 * (n + 1))
+  lost = amounts.filter(amount => ways_to_pay(amount, stock, setup.slot).is_empty())
+  expect tab.texts(css(".cell.lost")) == lost.map(amount => amount.with_commas())
+
+  for amount in rng.sample(amounts[..30], 4) {
+    since = first_time(history, left => ways_to_pay(amount, left, setup.slot).is_empty())
+    fate = since.map(it => "is impossible from {time_text(it)}") else "can be paid all weekend"
+    expect tab.name_of(css("#amount-{amount} input")) == "{pesos(amount)} {fate}"
+
+    tab.type("Amount to try", "{amount}")
+    expect tab.texts(css(".trial .pile-count"))
+      == piles(expected_payment(setup.clauses, place, amount, stock, setup.slot))
+  }
+}
+
+test "the journal's rows, and their explanations, are the model's" {
+  set_time_limit(120s)
+  place = Place.all[each(0..5)]
+  var rng = random.new(20 + Int(place))
+  (tab, setup, visits) = open_drawn(edit rng)
+  tab.click(css("#card-{place.name}"))
+  served = expected_weekend(setup, place, visits)
+  expect tab.texts(css(".journal tbody tr > :first-child"))
+    == served.map(it => time_text(it.minute))
+  expect tab.texts(css(".journal tbody tr > :nth-child(2)")) == served.map(it => pesos(it.amount))
+  expect tab.texts(css(".note-chip")) == served.flat_map(it => piles(it.paid))
+
+  for row in rng.sample(List.filled_by(served.size, n => n), 3) {
+    tab.click(css(".journal tbody tr:nth-child({row + 1}) button"))
+    expect tab.texts(css(".why .pile-count")) == piles(served[row].paid)
+    tab.click("Close")
+  }
+}
+
+test "the forecast for an edit is the model's, and so is what saving it gives" {
+  set_time_limit(120s)
+  var rng = random.new(each(0..5))
+  (tab, setup, visits) = open_drawn(edit rng)
+  rank = rng.below(setup.clauses.size)
+  var edited = copy setup
+  edited.clauses[rank].wish = :drain_evenly
+  (before, after) = (expected_figures(setup, visits), expected_figures(edited, visits))
+
+  tab.click("Edit rule {rank + 1}")
+  tab.type("Kind of preference", "Drain the cassettes evenly")
+  wait(1s)
+  expect tab.texts(css(".forecast span"))
+    == ["Refused: {before[0]} → {after[0]}", "Got a small note: {before[3]} → {after[3]}"]
+  tab.click("Save")
+  expect tab.texts(css(".figure")) == after
+}
