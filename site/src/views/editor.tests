@@ -1,4 +1,4 @@
-import test_tabs { css, role, wait }
+import test_tabs { css, open_tab, role, wait }
 import ../sample { open_clash, open_sample }
 
 with test_tabs
@@ -105,4 +105,31 @@ test "the forecast leaves an edited rule at its rank" {
 
   // If it were on top, the Mall's $1,000 would get a $100, which would make 63%.
   expect tab.texts(css(".forecast span")) == ["Refused: 2 → 2", "Got a small note: 50% → 50%"]
+}
+
+test "a rule can count one kind of note and watch any other" {
+  tab = open_sample()
+  tab.click("Edit rule 1")
+  tab.type("Kind of preference", "Use at most")
+  tab.type("Stock condition", "Only once")
+  for watched in ["$50", "$100", "$200", "$500"] {
+    tab.type("Notes to watch", "{watched} notes")
+    expect tab.texts(css(".preview > p"))[0]
+      == "Use at most two $100 notes. Everywhere, once {watched} notes are below 3."
+  }
+
+  tab.type("Notes to count", "$200 notes")
+  tab.click("Save")
+  expect tab.texts(css(".wish, .scope"))
+    == ["Use at most two $200 notes", "Everywhere, once $500 notes are below 3"]
+}
+
+test "the forecast follows a change that another tab makes to the plan" {
+  tab = open_clash()
+  tab.click("Edit rule 2")
+  wait(1s)
+  expect tab.texts(css(".forecast span"))[1] == "Got a small note: 50% → 50%"
+  open_tab("/").click("Use rule 1")
+  wait(1s)
+  expect tab.texts(css(".forecast span"))[1] == "Got a small note: 63% → 63%"
 }

@@ -1,5 +1,7 @@
 import test_tabs { css, open_tab }
-import ../sample { open_sample }
+import ../rules/notes { Bundle }
+import ../rules/plan { Plan }
+import ../sample { open_clash, open_sample, open_with }
 
 with test_tabs
 
@@ -57,4 +59,23 @@ test "Undo can't erase what another tab has done" {
   tab.click("Use rule 1")
   open_tab("/").click("Delete rule 1")
   expect tab.count(css(".rule")) == 0 and tab.is_disabled("Undo")
+}
+
+test "switching and deleting act on the rule that's chosen, and leave the others" {
+  tab = open_clash()
+  tab.click("Use rule 2")
+  expect tab.texts(css(".reach")) == ["Met in 100% of 1 payment", "Switched off"]
+  tab.click("Use rule 2")
+  expect tab.texts(css(".reach")) == ["Met in 100% of 1 payment", "Met in 50% of 2 payments"]
+  tab.click("Delete rule 2")
+  expect tab.texts(css(".wish")) == ["Avoid $100 notes"]
+}
+
+test "an example replaces the rules, and keeps the slot and the loads" {
+  tab = open_with(Plan { loads: List.filled(5, Bundle { hundreds: 7 }), slot: 11 }, [])
+  tab.click("Examples")
+  tab.click("Last the weekend")
+  expect tab.texts(css(".wish")) == ["Avoid $50 notes", "Drain the cassettes evenly"]
+  expect tab.texts(css(".cassettes .left")) == ["0 of 0", "7 of 7", "0 of 0", "0 of 0"]
+  expect tab.has_text(css(".promises"), "fit the 11-note slot")
 }

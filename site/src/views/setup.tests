@@ -1,5 +1,6 @@
 import test_tabs { css }
-import ../sample { open_sample }
+import ../rules/plan { Plan }
+import ../sample { open_sample, open_with }
 
 with test_tabs
 
@@ -42,4 +43,15 @@ test "a load that doesn't fit a cassette can't be saved, but an empty machine ca
   expect tab.texts(css(".fate")) == List.filled(4, Text("Not loaded"))
   expect tab.texts(css(".gaps, .refusal span"))
     == ["No amount can be paid.", "The machine is empty."]
+}
+
+test "the dialog starts from the saved load and slot, so saving it untouched changes nothing" {
+  load = Bundle { fifties: 1, hundreds: 2, two_hundreds: 3, five_hundreds: 4 }
+  tab = open_with(Plan { loads: List.filled(5, load), slot: 11 }, [])
+  before = tab.stored(:local, "plan")
+  tab.click("Load and slot")
+  expect Note.all.map(note => tab.value("{note_name(note)} notes")) == ["1", "2", "3", "4"]
+  expect tab.value("Slot capacity") == "11"
+  tab.click("Save")
+  expect tab.stored(:local, "plan") == before
 }
