@@ -43,6 +43,14 @@ test "a withdrawal is explained by the rules in order of rank, and with its row'
   tab.click(css("#card-mall"))
   expect tab.texts(css(".note-chip")) == ["2 × $500"]
   tab.click("Why? $1,000 at Sat 11:30")
+  expect tab.texts(css(".why h2")) == ["$1,000 at Sat 11:30"]
   expect tab.texts(css(".why .pile-count")) == ["2 × $500"]
   expect tab.texts(css(".why .reasons small")) == ["Met", "Missed by 2 notes, for a higher rule"]
+}
+
+test "the journal sorts by how many notes were paid" {
+  tab = open_sample()
+  tab.click(css(".journal th:nth-child(4) button"))
+  expect tab.texts(css(".journal tbody tr > :nth-child(2)"))
+    == ["$350", "$150", "$250", "$400", "$700", "$750"]
 }

@@ -57,6 +57,9 @@ test "a trial follows the rules for the machine that's picked" {
   tab.type("Amount to try", "400")
   expect tab.texts(css(".pile-count")) == ["1 × $200", "2 × $100"]
   expect tab.texts(css(".reasons small")) == ["Not for this machine", "Met"]
+  expect tab.texts(css(".remaining")) == ["5 mixes", "5 mixes", "3 mixes", "1 mix"]
+  expect tab.has_text(css(".reasons li:nth-child(2)"), "Avoid $100 notes")
+  expect tab.has_text(css(".reasons li:nth-child(3)"), "Include at least two $100 notes")
 
   tab.click(css("#card-mall"))
   expect tab.texts(css(".pile-count")) == ["2 × $200"]

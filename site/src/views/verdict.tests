@@ -1,5 +1,6 @@
 import test_tabs { css }
-import ../sample { open_sample }
+import ../rules/plan { Plan }
+import ../sample { open_sample, open_with }
 
 with test_tabs
 
@@ -52,4 +53,10 @@ test "a pinned plan keeps its own slot and loads" {
   expect tab.texts(css(".figure"))[..3] == ["1", "Sun 08:00", "$350"]
   expect tab.texts(css(".compared"))
     == ["Pinned: 2", "Pinned: Sat 11:00", "Pinned: $2,350", "Pinned: 63%", "Pinned: 2.8"]
+}
+
+test "a weekend with no withdrawals has no refusals, and no shares or averages" {
+  tab = open_with(Plan {}, [])
+  expect tab.texts(css(".headline")) == ["Every machine pays every customer"]
+  expect tab.texts(css(".figure")) == ["0", "Never", "$0", "–", "–"]
 }

@@ -15,3 +15,13 @@ test "a scope names only the limits that it has" {
   expect describe_scope(Clause { ..clause, stock_test: :only_if_low(:small, 1200) })
     == "Everywhere, once small notes are below 1,200"
 }
+
+test "each reason for skipping a rule has its own words" {
+  expect Standing.all[1..].map(standing => describe_outcome(:skipped(standing))) == [
+    "Switched off",
+    "Not for this machine",
+    "Not for this amount",
+    "Paused, since stock is low",
+    "Waiting until stock is low",
+  ]
+}
