@@ -10,6 +10,7 @@ import ./rules/model {
   Counts, Served, applies, counts_of, draw_minute, draw_plan, draw_visits, expected_payment,
   expected_weekend, is_met, ways_to_pay,
 }
+import ./rules/notes { Note }
 import ./rules/places { Place }
 import ./rules/plan { Plan }
 import ./rules/weekend { Visit }
@@ -125,6 +126,33 @@ test "a machine's stock, grid and trial at any moment are the model's" {
     tab.type("Amount to try", "{amount}")
     expect tab.texts(css(".trial .pile-count"))
       == piles(expected_payment(setup.clauses, place, amount, stock, setup.slot))
+  }
+}
+
+test "a machine's chart plots the model's stock, and flags each cassette that runs out" {
+  set_time_limit(120s)
+  place = Place.all[each(0..5)]
+  var rng = random.new(30 + Int(place))
+  (tab, setup, visits) = open_drawn(edit rng)
+  tab.click(css("#card-{place.name}"))
+  history = history_at(place, setup, visits)
+  load = history[0].1
+
+  top = tab.texts(css(".mark")).last()?.to_int() else panic("the axis has marks")
+  expect load.all(count => count <= top)
+  expect tab.attribute(css(".stock-plot svg"), "viewBox") == "0 0 4319 {top}"
+  for n, note in Note.all {
+    var corners: List<Text> = ["0,{load[n]}"]
+    for it in expected_weekend(setup, place, visits) {
+      if it.after[n] < it.before[n] {
+        corners.push("{it.minute},{it.before[n]} {it.minute},{it.after[n]}")
+      }
+    }
+
+    left = stock_then(history, 4319)[n]
+    expect tab.attribute(css("polyline.note-{note.name}"), "points")
+      == "{corners.join(" ")} 4319,{left}"
+    expect tab.count(css(".flag.note-{note.name}")) == if load[n] > 0 and left == 0 { 1 } else { 0 }
   }
 }
 

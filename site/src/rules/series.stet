@@ -20,6 +20,12 @@ pub fn stock_line(run: Run, note: Note) -> List<(Minute, Int)> {
 pub data Hour { visits: Int = 0, refused: Int = 0 }
 
 pub fn by_hour(run: Run) -> List<Hour> {
+  claim result.size == 72
+  claim every n, hour in result {
+    hour.visits == run.entries.count(entry => entry.minute / 60 == n)
+      and hour.refused == run.entries.count(entry => entry.minute / 60 == n and entry.paid is none)
+  }
+
   var hours = List.filled(weekend_minutes / 60, Hour {})
   for entry in run.entries {
     edit hour = hours[entry.minute / 60]

@@ -7,6 +7,7 @@ test "a cassette's line steps down at each withdrawal that draws on it" {
   tab = open_sample()
   expect tab.texts(css(".mark")) == ["0", "1", "2", "3", "4", "5"]
   expect tab.attribute(css(".stock-plot svg"), "viewBox") == "0 0 4319 5"
+  expect tab.attribute(css(".mark", text: "4"), "style") == "bottom: 80%;"
   expect tab.attribute(css("polyline.note-five_hundred"), "points")
     == "0,2 540,2 540,1 1110,1 1110,0 4319,0"
   expect tab.attribute(css("polyline.note-hundred"), "points")
@@ -25,6 +26,7 @@ test "a refusal is drawn in its hour" {
   expect tab.attribute(css("rect.refused"), "x") == "56.1"
 
   tab.click(css("#card-mall"))
+  expect tab.attribute(css(".hour-plot"), "viewBox") == "0 0 72 2"
   expect tab.attribute(css("rect.visits"), "height") == "2"
   expect tab.attribute(css("rect.refused"), "height") == "1"
 }

@@ -41,6 +41,7 @@ test "a load that doesn't fit a cassette can't be saved, but an empty machine ca
   for note in Note.all { tab.type("{note_name(note)} notes", "0") }
   tab.click("Save")
   expect tab.texts(css(".fate")) == List.filled(4, Text("Not loaded"))
+  expect tab.count(css(".flag")) == 0
   expect tab.texts(css(".gaps, .refusal span"))
     == ["No amount can be paid.", "The machine is empty."]
 }
