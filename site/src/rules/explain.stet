@@ -89,11 +89,6 @@ pub fn explain(request: Request, clauses: [Clause]) -> Explanation {
   var left = mixes, steps = List<Step>()
   for rank, clause in clauses {
     invariant left == rivals(mixes, paid, clauses[..rank], request) and steps.size == rank
-    invariant every n, step in steps {
-      step.clause == clauses[n]
-        and step.outcome.is_true_of(clauses[n], paid, request)
-        and step.mixes_left == rivals(mixes, paid, clauses[..n + 1], request).size
-    }
 
     standing = clause.standing(request)
     var outcome = Outcome.skipped(standing)

@@ -34,6 +34,8 @@ pub fn all_mixes(amount: Amount, stock: Bundle, slot: Slot) -> List<Bundle> {
   var found = List<Bundle>()
   for five_hundreds in 0..min(stock.five_hundreds, amount / 500) + 1 {
     invariant has_no_repeats(found) and every mix in found { mix.five_hundreds < five_hundreds }
+
+    // Every payment with fewer $500s has been found.
     invariant every mix: Bundle {
       if is_payment(mix, amount, stock, slot) and mix.five_hundreds < five_hundreds {
         found.has(mix)
@@ -42,10 +44,6 @@ pub fn all_mixes(amount: Amount, stock: Bundle, slot: Slot) -> List<Bundle> {
 
     rest = amount - 500 * five_hundreds
     for two_hundreds in 0..min(stock.two_hundreds, rest / 200) + 1 {
-      invariant has_no_repeats(found) and every mix in found {
-        (mix.five_hundreds, mix.two_hundreds) < (five_hundreds, two_hundreds)
-      }
-
       invariant every mix: Bundle {
         is_done = mix.five_hundreds < five_hundreds
           or (mix.five_hundreds == five_hundreds and mix.two_hundreds < two_hundreds)

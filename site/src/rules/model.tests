@@ -145,7 +145,11 @@ pub fn draw_plan(edit rng: random.Rng) -> Plan {
 // There are few times to choose from, so that visits often share one. They're in no order, and each
 // machine has ten, which fill one page of its journal.
 pub fn draw_visits(edit rng: random.Rng) -> List<Visit> {
-  List.filled_by(50, n => Visit { place: Place.all[n % 5], minute: draw_minute(edit rng), amount: 50 * rng.between(1, 24) })
+  List.filled_by(50, n => Visit {
+    place: Place.all[n % 5],
+    minute: draw_minute(edit rng),
+    amount: 50 * rng.between(1, 24),
+  })
 }
 
 // This can be the weekend's first minute or its last.

@@ -113,13 +113,8 @@ proof fn shares_are_exact(
   // Put both shares over one denominator, which is less than `share_parts`.
   (mine, theirs) = (share(taken, held), share(other_taken, other_held))
   common = held * other_held
-  prove 0 < common <= share_parts
-  prove mine * held <= taken * share_parts < (mine + 1) * held
-  prove theirs * other_held <= other_taken * share_parts < (theirs + 1) * other_held
   prove mine * common <= taken * other_held * share_parts < (mine + 1) * common
   prove theirs * common <= other_taken * held * share_parts < (theirs + 1) * common
-  prove (mine < theirs) == ((mine + 1) * common <= theirs * common)
-  prove (mine < theirs) == (mine * common < theirs * common)
 }
 
 pub proof fn cost_follows_meaning(wish: Wish, mix: Bundle, other: Bundle, stock: Bundle) {
