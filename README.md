@@ -19,23 +19,36 @@ It runs in the browser, with no server. It's written in Stet, whose pages are ex
 
 ## What's proved
 
-These hold for every amount, stock, slot and list of rules. The claims are in site/src/rules, and are about calls that return.
+These hold for every amount, stock, slot, list of rules and weekend. The claims are in site/src/rules.
 
 | Rule | Claimed by |
 |-|-|
 | The notes add up to the exact amount, and never exceed the stock or the slot's capacity. | `pay` in clauses.stet |
 | A withdrawal is refused only if no mix of the notes that are left could pay it within the slot. So it's never refused because a preference can't be met. | `pay` |
-| No possible mix scores better than the one that's paid, going through the preferences by rank. Which rules apply, and how each scores a mix, are only tested. | `pay`, and `best_mix` in wishes.stet |
-| A replay pays each withdrawal that it's given in that way, and the stock falls by just the notes that were paid. | `replay` in replay.stet |
-| After any withdrawal, an amount counts as impossible exactly when no mix could pay it, and then stays so. Turning that into a time of day is only tested. | `stocks_that_pay` in gaps.stet |
+| A rule applies exactly when it's on, and the location, amount and stock fit it. | `Clause.standing` |
+| A rule gives way only to a higher one. What the rules leave open goes to the fewest notes, then the fewest small ones, and then the fewest $50s, which always leaves one mix. | `pay`. What each preference means is `Wish.prefers` in wishes.stet |
+| Each machine replays just its own withdrawals, in order of time, with its own load and the plan's rules and slot. Those in the same minute keep their order. | `replay_all` in plan.stet, and `queue_at` in weekend.stet |
+| The stock at any minute is the load, less the notes that were paid by the end of that minute. | `Run` and `stock_at` in replay.stet |
+| A cassette is empty from the time that's given for it, and not before. If no time is given, it's never empty. | `runs_out_at` |
+| An amount can't be paid from the time that's given for it, and can be until then. If no time is given, it can be paid all weekend. No withdrawal in the replay contradicts that. | `lost_at` in gaps.stet |
+| An explanation is of the mix that's paid. What it says of each rule is true: skipped and why, met, or missed by so many notes, either for a higher rule or because no mix meets it. So are its counts of mixes. | `explain` in explain.stet, and `all_mixes` in mixes.stet |
+| The reason for a refusal is true. If it says how many notes are needed, that many would do and no fewer. | `obstacle` in gaps.stet |
+| The counts behind the network's figures, the first refusal, the refusals so far and the hourly bars are those of the replay. | `Tally.of` in tally.stet, `refusals_by`, and `by_hour` in series.stet |
+| Saving a rule leaves it at its rank, or puts a new one on top with an id of its own. Nothing else changes. | `Plan.put` |
+| Paying, replaying, explaining, and finding a stock or one of those times always end, and never panic, unless memory runs out. | `pay`, `replay_all`, `explain`, `stock_at`, `runs_out_at` and `lost_at` |
 
-A rule can still lead to a refusal later, by using up notes. Showing that is what the page is for.
+A time is a whole minute, and means after all of that minute's withdrawals. A rule can still lead to a refusal later, by using up notes. Showing that is what the page is for.
 
 ## What's only tested
 
-- Which rules apply and what each preference means. Generated weekends are compared with a slow, plain model in rules/model.tests.
-- That the page gives the replay the right rules and withdrawals, and all that it shows: totals, run-out times, the chart, the grid, the reasons and the journal. Page tests read these back from a small weekend that's worked out by hand in sample.tests.
-- Editing, ranking, undo, saving, CSV files and the made-up weekends.
+The proofs stop at the answers of those functions. They don't cover what the page passes in, or what it draws.
+
+- That the results, the trial, "Why?", the forecast and the comparison each get the right plan, machine and moment, and show their answers. Page tests read these back from a small weekend that's worked out by hand in sample.tests. readback.tests compares 25 generated plans with a slow, plain model, which is in rules/model.tests.
+- Percentages and averages, how often a rule was met, the refusals on each machine's card, and the chart's lines.
+- All wording, including times of day and the sentence that sums up the impossible amounts.
+- The editor's fields, ranking, switching, deleting, undo, pinning, saving, CSV files and the made-up weekends.
+
+The limits on an amount, a time, a load and a slot are checked at run time, as each is typed, or read from a file or the browser's storage.
 
 ## What was decided where the brief is silent
 
