@@ -180,6 +180,7 @@ spec fn holds_at(
 
 spec fn applying_above(rank: Size, clauses: [Clause], request: Request) -> Int {
   require rank <= clauses.size
+  claim result <= clauses.count(clause => clause.standing(request) == :applies)
 
   clauses[..rank].count(clause => clause.standing(request) == :applies)
 }
