@@ -3,7 +3,7 @@
 import json { Json }
 import ./clauses { Clause }
 import ./mixes { Slot }
-import ./notes { Bundle }
+import ./notes { Bundle, Note }
 import ./places { Place }
 import ./replay { Run }
 import ./weekend { Visit, queue_at }
@@ -49,7 +49,17 @@ pub fn Plan.replay_all(self, visits: [Visit]) -> List<Run> {
 
 // Replaces the clause that has this one's id. If there's none, the clause is new, and goes to the
 // top so that it's sure to have a say.
-pub fn Plan.put(edit self, clause: Clause) {
+pub fn Plan.put(edit self, opened: Clause, clause: Clause) {
+  // Whatever has happened since the editor opened, no clause is lost but the one that it showed.
+  claim every other in old @clauses {
+    @clauses.has(other) or Clause { ..other, is_on: opened.is_on } == opened
+  }
+
+  // No clause is switched on or off.
+  claim every other in old @clauses {
+    any kept in @clauses { kept.id == other.id and kept.is_on == other.is_on }
+  }
+
   spec before = old @clauses
   claim @loads == old @loads and @slot == old @slot
   claim if before.find_where(other => other.id == clause.id) is some(rank) {
@@ -67,4 +77,25 @@ pub fn Plan.put(edit self, clause: Clause) {
     id = 1 + (@clauses.map(other => other.id).max() else unsaved_id)
     @clauses.insert(0, Clause { ..clause, id })
   }
+}
+
+// What a machine starts the weekend with.
+pub data Fitting { load: Bundle, slot: Slot }
+
+// Saves what the operator has changed since she opened the machine's fitting.
+pub fn Plan.set_up(edit self, place: Place, opened: Fitting, edited: Fitting) {
+  claim @clauses == old @clauses
+  claim every other: Place {
+    other == place or @loads[Int(other)] == (old @loads)[Int(other)]
+  }
+
+  // What she left alone stays as it is now, though another tab may have changed it.
+  claim @slot == if edited.slot == opened.slot { old @slot } else { edited.slot }
+  claim every note: Note {
+    (now, typed) = ((old @loads)[Int(place)].count(note), edited.load.count(note))
+    @loads[Int(place)].count(note) == if typed == opened.load.count(note) { now } else { typed }
+  }
+
+  @loads[Int(place)] = edited.load
+  @slot = edited.slot
 }

@@ -3,10 +3,8 @@ import storage
 import extra/sortable
 import extra/undo
 import ../rules/clauses { Clause }
-import ../rules/mixes { Slot }
-import ../rules/notes { Bundle }
 import ../rules/places { Place }
-import ../rules/plan { Plan }
+import ../rules/plan { Fitting, Plan }
 import ../rules/presets { Preset }
 
 var history = undo.History<Plan>.new()
@@ -42,7 +40,7 @@ pub fn redo_change() {
 
 pub fn start_from(preset: Preset) { change(it => it.clauses = preset.clauses()) }
 
-pub fn put_clause(clause: Clause) { change(it => it.put(clause)) }
+pub fn put_clause(opened: Clause, edited: Clause) { change(it => it.put(opened, edited)) }
 
 pub fn move_clause(move: sortable.Move<Int>) {
   change(it => move.apply(edit it.clauses, clause => clause.id))
@@ -56,9 +54,6 @@ pub fn switch_clause(id: Int, is_on: Bool) {
 
 pub fn delete_clause(id: Int) { change(it => it.clauses.retain(clause => clause.id != id)) }
 
-pub fn set_up(place: Place, load: Bundle, slot: Slot) {
-  change(it => {
-    it.loads[Int(place)] = load
-    it.slot = slot
-  })
+pub fn set_up(place: Place, opened: Fitting, edited: Fitting) {
+  change(it => it.set_up(place, opened, edited))
 }

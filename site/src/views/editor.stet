@@ -23,7 +23,7 @@ pub view Editor(original: Clause, on.close) {
   live title = if @is_new { "New rule" } else { "Edit rule" }
 
   fn save() {
-    desk.put_clause(@draft.clause() else return)
+    desk.put_clause(original, @draft.clause() else return)
     on.close()
   }
 
@@ -37,7 +37,7 @@ pub view Editor(original: Clause, on.close) {
       <StockFields draft={edit @draft}/>
       <div class="preview" role="status">
         if @draft.clause() is some(clause) {
-          <Forecast clause={clause}/>
+          <Forecast original={original} clause={clause}/>
         } else if @draft.count is none and @draft.wish_kind is :at_least | :at_most {
           <p class="bad">"Say how many notes, from 0 to 60."</p>
         } else {
@@ -54,7 +54,7 @@ pub view Editor(original: Clause, on.close) {
   </dialog.AlertDialog>
 }
 
-view Forecast(clause: Clause) {
+view Forecast(original: Clause, clause: Clause) {
   var after: Tally? = none
   live before = results.totals
 
@@ -65,7 +65,7 @@ view Forecast(clause: Clause) {
     @after = none
     await sleep(200ms)
     var proposal = copy desk.current
-    proposal.put(clause)
+    proposal.put(original, clause)
     @after = Tally.of(proposal.replay_all(demand.visits))
   }
 

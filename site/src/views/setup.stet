@@ -2,6 +2,7 @@
 import widgets/dialog
 import ../rules/mixes { Slot }
 import ../rules/notes { Bundle, Note, NoteCount }
+import ../rules/plan { Fitting }
 import ../rules/replay { Run }
 import ../state/desk
 import ../words/figures { note_name, pesos }
@@ -13,13 +14,15 @@ fn bundle_of(counts: [NoteCount?]) -> Bundle? {
 }
 
 pub view Setup(run: Run, on.close) {
+  var opened = Fitting { load: run.load(), slot: run.slot }
   var counts: List<NoteCount?> = Note.all.map(note => some(run.load().count(note)))
   var slot: Slot? = run.slot
   live load = bundle_of(@counts)
   live wanted = run.entries.sum(entry => Int(entry.amount))
 
   fn save() {
-    desk.set_up(run.place, @load else return, @slot else return)
+    edited = Fitting { load: @load else return, slot: @slot else return }
+    desk.set_up(run.place, @opened, edited)
     on.close()
   }
 
