@@ -34,7 +34,8 @@ These hold for every amount, stock, slot, list of rules and weekend. The claims 
 | An explanation is of the mix that's paid. What it says of each rule is true: skipped and why, met, or missed by so many notes, either for a higher rule or because no mix meets it. So are its counts of mixes. | `explain` in explain.stet, and `all_mixes` in mixes.stet |
 | The reason for a refusal is true. If it says how many notes are needed, that many would do and no fewer. | `obstacle` in gaps.stet |
 | The counts behind the network's figures, the first refusal, the refusals so far and the hourly bars are those of the replay. | `Tally.of` in tally.stet, `refusals_by`, and `by_hour` in series.stet |
-| Saving a rule leaves it at its rank, or puts a new one on top with an id of its own. Nothing else changes. | `Plan.put` |
+| Saving a rule leaves it at its rank, and on or off as it is by then. A new rule goes on top with an id of its own, and so does an edit of one that has been rewritten or deleted meanwhile. No other rule changes. | `Plan.put` |
+| Saving a load changes just the cassettes and the slot whose numbers were changed in the dialog. | `Plan.set_up` |
 | Paying, replaying, explaining, and finding a stock or one of those times always end, and never panic, unless memory runs out. | `pay`, `replay_all`, `explain`, `stock_at`, `runs_out_at` and `lost_at` |
 
 A time is a whole minute, and means after all of that minute's withdrawals. A rule can still lead to a refusal later, by using up notes. Showing that is what the page is for.

@@ -13,7 +13,8 @@ test "saving a rule that another tab has deleted leaves the rule that took its i
   other.click("Add a rule")
   other.click("Add as rule 1")
 
-  tab.click(css(".editor .primary"))
+  expect tab.has_text(css(".editor"), "Another tab has changed or deleted this rule")
+  tab.click("Add as rule 1")
   expect tab.texts(css(".wish"))
     == ["Avoid $100 notes", "Include at least two small notes", "Include at least two $100 notes"]
 }
@@ -28,7 +29,7 @@ test "saving a rule that another tab has rewritten keeps both versions" {
   other.type("How many notes", "4")
   other.click("Save")
 
-  tab.click(css(".editor .primary"))
+  tab.click("Add as rule 1")
   expect tab.texts(css(".wish"))
     == ["Include at least three $100 notes", "Include at least four $100 notes"]
 }
@@ -39,6 +40,7 @@ test "saving a rule that another tab has switched off leaves it off" {
   tab.type("How many notes", "3")
   open_tab("/").click("Use rule 1")
 
+  expect not tab.has_text(css(".editor"), "Another tab")
   tab.click("Save")
   expect tab.texts(css(".wish, .reach")) == ["Include at least three $100 notes", "Switched off"]
 }

@@ -32,6 +32,15 @@ pub fn Bundle.count(self, note: Note) -> NoteCount {
   }
 }
 
+pub fn Bundle.with_count(self, note: Note, count: NoteCount) -> Bundle {
+  match note {
+    :fifty => Bundle { ..self, fifties: count }
+    :hundred => Bundle { ..self, hundreds: count }
+    :two_hundred => Bundle { ..self, two_hundreds: count }
+    :five_hundred => Bundle { ..self, five_hundreds: count }
+  }
+}
+
 pub fn Bundle.note_count(self) -> Int {
   claim result == Note.all.sum(note => Int(@count(note)))
 

@@ -47,35 +47,42 @@ pub fn Plan.replay_all(self, visits: [Visit]) -> List<Run> {
   )
 }
 
-// Replaces the clause that has this one's id. If there's none, the clause is new, and goes to the
-// top so that it's sure to have a say.
-pub fn Plan.put(edit self, opened: Clause, clause: Clause) {
+// Where a clause that the operator was shown is now, or none if another tab has since deleted or
+// rewritten it. Its id can't tell, since ids are used again. It may have been switched on or off.
+pub fn Plan.rank_of(self, shown: Clause) -> Size? {
+  @clauses.find_where(clause => Clause { ..clause, is_on: shown.is_on } == shown)
+}
+
+// Saves an edit in place of the clause that was opened. If that isn't there, the edit is a new
+// clause, and goes to the top so that it's sure to have a say.
+pub fn Plan.put(edit self, opened: Clause, edited: Clause) {
+  spec before = old @clauses
+  claim @loads == old @loads and @slot == old @slot
+  claim if before.find_where(other => Clause { ..other, is_on: opened.is_on } == opened) is some(rank) {
+    saved = Clause { ..edited, id: opened.id, is_on: before[rank].is_on }
+    @clauses == before[..rank] + [saved] + before[rank + 1..]
+  } else {
+    @clauses.size == before.size + 1
+      and @clauses[1..] == before
+      and Clause { ..@clauses[0], id: edited.id } == edited
+      and every other in before { other.id != @clauses[0].id }
+  }
+
   // Whatever has happened since the editor opened, no clause is lost but the one that it showed.
-  claim every other in old @clauses {
+  claim every other in before {
     @clauses.has(other) or Clause { ..other, is_on: opened.is_on } == opened
   }
 
   // No clause is switched on or off.
-  claim every other in old @clauses {
+  claim every other in before {
     any kept in @clauses { kept.id == other.id and kept.is_on == other.is_on }
   }
 
-  spec before = old @clauses
-  claim @loads == old @loads and @slot == old @slot
-  claim if before.find_where(other => other.id == clause.id) is some(rank) {
-    @clauses == before[..rank] + [clause] + before[rank + 1..]
-  } else {
-    @clauses.size == before.size + 1
-      and @clauses[1..] == before
-      and Clause { ..@clauses[0], id: clause.id } == clause
-      and every other in before { other.id != @clauses[0].id }
-  }
-
-  if @clauses.find_where(other => other.id == clause.id) is some(rank) {
-    @clauses[rank] = clause
+  if @rank_of(opened) is some(rank) {
+    @clauses[rank] = Clause { ..edited, id: opened.id, is_on: @clauses[rank].is_on }
   } else {
     id = 1 + (@clauses.map(other => other.id).max() else unsaved_id)
-    @clauses.insert(0, Clause { ..clause, id })
+    @clauses.insert(0, Clause { ..edited, id })
   }
 }
 
@@ -96,6 +103,12 @@ pub fn Plan.set_up(edit self, place: Place, opened: Fitting, edited: Fitting) {
     @loads[Int(place)].count(note) == if typed == opened.load.count(note) { now } else { typed }
   }
 
-  @loads[Int(place)] = edited.load
-  @slot = edited.slot
+  var load = @load_at(place)
+  for note in Note.all {
+    typed = edited.load.count(note)
+    if typed != opened.load.count(note) { load = load.with_count(note, typed) }
+  }
+
+  @loads[Int(place)] = load
+  if edited.slot != opened.slot { @slot = edited.slot }
 }

@@ -20,6 +20,7 @@ pub const suggested_clause = Clause {
 pub view Editor(original: Clause, on.close) {
   var draft = ClauseForm.of(original)
   live is_new = original.id == unsaved_id
+  live replaces = desk.current.rank_of(original) is not none
   live title = if @is_new { "New rule" } else { "Edit rule" }
 
   fn save() {
@@ -44,10 +45,15 @@ pub view Editor(original: Clause, on.close) {
           <p class="bad">"Say what counts as low, from 1 to 6,000 notes."</p>
         }
       </div>
+      if not @is_new and not @replaces {
+        <p class="alert" role="alert">
+          "Another tab has changed or deleted this rule, so yours will be added as a new one."
+        </p>
+      }
       <footer>
         <button type="button" on.click={on.close()}>"Cancel"</button>
         <button class="primary" disabled={@draft.clause() is none}>
-          if @is_new { "Add as rule 1" } else { "Save" }
+          if @replaces { "Save" } else { "Add as rule 1" }
         </button>
       </footer>
     </form>
