@@ -87,3 +87,55 @@ test "a tab that hasn't heard of a new rule doesn't take it for the one that had
   tab.reload()
   expect tab.texts(css(".wish")) == ["Drain the cassettes evenly"] and tab.is_checked("Use rule 1")
 }
+
+// Every way in which the page changes the plan.
+type Edit = add | rewrite | switch | delete | rank | example | load | undo | redo
+
+fn Edit.make(self, tab: BrowserTab) {
+  match self {
+    :add => for label in ["Add a rule", "Add as rule 1"] { tab.click(label) }
+    :rewrite => {
+      tab.click("Edit rule 2")
+      tab.type("How many notes", "3")
+      tab.click("Save")
+    }
+    :switch => tab.click("Use rule 2")
+    :delete => tab.click("Delete rule 2")
+    :rank => {
+      tab.press_in(css(".rules > li:nth-child(2) > button"), "space")
+      for key in ["up", "space"] { tab.press(key) }
+    }
+    :example => for label in ["Examples", "No rules"] { tab.click(label) }
+    :load => {
+      tab.click("Load and slot")
+      tab.type("$50 notes", "7")
+      tab.click("Save")
+    }
+    :undo => tab.press("ctrl+z")
+    :redo => tab.press("ctrl+shift+z")
+  }
+}
+
+// What's saved after the edit, and after undoing all that can then be undone.
+fn plans_after(chosen: Edit, is_heard: Bool) -> (Text?, Text?) {
+  tab = open_clash()
+  for label in ["Use rule 1", "Use rule 2", "Undo"] { tab.click(label) }
+  change_elsewhere(tab, is_heard, it => {
+    it.clauses.push(Clause { id: 9, wish: :drain_evenly })
+    it.loads[0].five_hundreds = 8
+    it.slot = 9
+  })
+
+  chosen.make(tab)
+  edited = tab.stored(:local, "plan")
+  for _ in 0..2 { tab.press("ctrl+z") }
+  undone = tab.stored(:local, "plan")
+  tab.close()
+  (edited, undone)
+}
+
+test "every edit saves the same plan, whether or not the tab has heard of another's change" {
+  set_time_limit(180s)
+  chosen = Edit.all[each(0..Edit.all.size)]
+  expect plans_after(chosen, false) == plans_after(chosen, true)
+}
