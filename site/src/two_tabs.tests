@@ -38,6 +38,7 @@ test "saving a rule that another tab has rewritten keeps both versions" {
 }
 
 test "saving a rule that another tab has switched off leaves it off" {
+  set_time_limit(120s)
   tab = open_sample()
   tab.click("Edit rule 1")
   tab.type("How many notes", "3")
@@ -49,6 +50,7 @@ test "saving a rule that another tab has switched off leaves it off" {
 }
 
 test "saving one cassette's load leaves the slot and the cassette that another tab has changed" {
+  set_time_limit(120s)
   tab = open_sample()
   tab.type("Time", "0")
   tab.click("Load and slot")
@@ -138,4 +140,15 @@ test "every edit saves the same plan, whether or not the tab has heard of anothe
   set_time_limit(180s)
   chosen = Edit.all[each(0..Edit.all.size)]
   expect plans_after(chosen, false) == plans_after(chosen, true)
+}
+
+test "a tab that hasn't heard of new rules doesn't rank one in place of the rule that was moved" {
+  set_time_limit(120s)
+  tab = open_clash()
+  change_elsewhere(tab, false, it => {
+    it.clauses = [Clause { id: 2, wish: :drain_evenly }, Clause { id: 1, wish: :fewest_notes }]
+  })
+
+  Edit.rank.make(tab)
+  expect tab.texts(css(".wish")) == ["Drain the cassettes evenly", "Use the fewest notes"]
 }

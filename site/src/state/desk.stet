@@ -22,20 +22,39 @@ pub live is_first_draft = @current.clauses == Preset.first_draft.clauses()
 pub live can_undo = @history.can_undo()
 pub live can_redo = @history.can_redo()
 
-fn change(make_change: fn(edit Plan)) {
-  var next = copy @current
-  @history.change(edit next, make_change)
-  @saved.set(next)
+// Changes the newest saved plan, which this tab may not have heard of yet.
+fn change(make_change: pure fn(edit Plan)) {
+  shown = copy @current
+  before = @saved.change(it => {
+    newest = copy it
+    make_change(edit it)
+    newest
+  })
+
+  if before != shown { @history.clear() }
+  if @current != before { @history.record(before) }
+}
+
+// Goes to a plan from the history, unless another tab turns out to have saved meanwhile.
+fn restore(step: Plan) {
+  shown = copy @current
+  is_restored = @saved.change(it => {
+    if it != shown { return false }
+    it = step
+    true
+  })
+
+  if not is_restored { @history.clear() }
 }
 
 pub fn undo_change() {
-  var next = copy @current
-  if @history.undo(edit next) { @saved.set(next) }
+  var step = copy @current
+  if @history.undo(edit step) { restore(step) }
 }
 
 pub fn redo_change() {
-  var next = copy @current
-  if @history.redo(edit next) { @saved.set(next) }
+  var step = copy @current
+  if @history.redo(edit step) { restore(step) }
 }
 
 pub fn start_from(preset: Preset) { change(it => it.clauses = preset.clauses()) }
@@ -43,16 +62,23 @@ pub fn start_from(preset: Preset) { change(it => it.clauses = preset.clauses()) 
 pub fn put_clause(opened: Clause, edited: Clause) { change(it => it.put(opened, edited)) }
 
 pub fn move_clause(move: sortable.Move<Int>) {
-  change(it => move.apply(edit it.clauses, clause => clause.id))
-}
-
-pub fn switch_clause(id: Int, is_on: Bool) {
+  shown = @current.clauses.first_where(clause => clause.id == move.id) else return
   change(it => {
-    if edit it.clauses.first_where(clause => clause.id == id) is some(found) { found.is_on = is_on }
+    if it.rank_of(shown) is not none { move.apply(edit it.clauses, clause => clause.id) }
   })
 }
 
-pub fn delete_clause(id: Int) { change(it => it.clauses.retain(clause => clause.id != id)) }
+pub fn switch_clause(shown: Clause, is_on: Bool) {
+  change(it => {
+    if it.rank_of(shown) is some(rank) { it.clauses[rank].is_on = is_on }
+  })
+}
+
+pub fn delete_clause(shown: Clause) {
+  change(it => {
+    if it.rank_of(shown) is some(rank) { _ = it.clauses.remove(rank) }
+  })
+}
 
 pub fn set_up(place: Place, opened: Fitting, edited: Fitting) {
   change(it => it.set_up(place, opened, edited))

@@ -132,7 +132,7 @@ view Rule(clause: Clause, rank: Int, on.open) {
         role="switch"
         aria-label="Use rule {rank}"
         checked={clause.is_on}
-        on.change={desk.switch_clause(clause.id, checked)}
+        on.change={desk.switch_clause(clause, checked)}
       />
     </div>
     <p class="scope">{describe_scope(clause)}</p>
@@ -150,7 +150,7 @@ view Rule(clause: Clause, rank: Int, on.open) {
         class="icon ghost small"
         aria-label="Delete rule {rank}"
         data-tip="Delete"
-        on.click={desk.delete_clause(clause.id)}
+        on.click={desk.delete_clause(clause)}
       >
         <Icon name={icons.trash_2}/>
       </button>

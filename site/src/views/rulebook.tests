@@ -79,3 +79,15 @@ test "an example replaces the rules, and keeps the slot and the loads" {
   expect tab.texts(css(".cassettes .left")) == ["0 of 0", "7 of 7", "0 of 0", "0 of 0"]
   expect tab.has_text(css(".promises"), "fit the 11-note slot")
 }
+
+test "while storage is full the page says so, and its changes still build on each other" {
+  tab = open_clash()
+  tab.set_storage_full(true)
+  tab.click("Use rule 1")
+  tab.click("Delete rule 2")
+  expect tab.texts(css(".reach")) == ["Switched off"]
+  expect tab.has_text(css("body"), "Your changes couldn't be saved")
+
+  tab.click("Undo")
+  expect tab.texts(css(".reach")) == ["Switched off", "Met in 100% of 2 payments"]
+}
