@@ -1,4 +1,4 @@
-import test_tabs { css }
+import test_tabs { css, role, wait }
 import ../sample { at, open_sample }
 
 with test_tabs
@@ -21,4 +21,15 @@ test "an amount turns impossible in the minute that its label names" {
   expect tab.count(css("#amount-350.doomed")) == 1
   tab.type("Time", "{at(:saturday, 12, 15)}")
   expect tab.count(css("#amount-350.lost")) == 1
+}
+
+test "the keyboard shows when an amount is lost, as the pointer does" {
+  tab = open_sample()
+  tab.hover(css("#amount-350 input"))
+  wait(1s)
+  expect tab.texts(role(:tooltip)) == ["$350 is impossible from Sat 12:15"]
+
+  tab.press_in(css("#amount-250 input"), "right")
+  wait(1s)
+  expect tab.texts(role(:tooltip)) == ["$300 can be paid all weekend"]
 }
