@@ -38,15 +38,12 @@ pub view Amounts(run: Run, now: Minute, chosen: Amount?, on.choose: Amount) {
     // As radio buttons, the cells are one stop for the Tab key, and the arrows move among them.
     <div class="grid" role="radiogroup" aria-label="Amounts">
       for cell in @cells {
-        <label
-          id="amount-{cell.amount}"
-          class="cell {cell.outlook(now).name}"
-          data-tip={cell.description()}
-        >
+        <label id="amount-{cell.amount}" class="cell {cell.outlook(now).name}">
           <input
             type="radio"
             name="amount"
             aria-label={cell.description()}
+            data-tip={cell.description()}
             checked={chosen == cell.amount}
             on.change={on.choose(cell.amount)}
           />
