@@ -45,3 +45,11 @@ test "the weekend can be downloaded, to start a file from" {
   text = tab.downloads()[0].text()
   expect text.lines().size == 9 and text.lines()[4] == "Mall,Sat,11:00,2000"
 }
+
+test "in a file that lists the newest first, whoever came seconds earlier is paid first" {
+  tab = open_sample()
+  pick(tab, "Use your own withdrawals…")
+  drop_file(tab, "newest.csv", "Metro,Fri,09:00:50,1500\nMetro,Fri,09:00:05,1200")
+  expect tab.is_visible("Replayed 2 withdrawals from newest.csv.")
+  expect tab.texts(css(".figure"))[..3] == ["1", "Fri 09:00", "$1,500"]
+}
