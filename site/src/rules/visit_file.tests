@@ -1,3 +1,6 @@
+import random
+import ./weekend { queue_at }
+
 fn reason_for(rows: Str) -> Text {
   _ = read_visits("machine,day,time,amount\n{rows}") catch problem { return problem.reason }
   "It was read."
@@ -29,4 +32,18 @@ test "a file needs its columns, and from 1 to 10,000 rows" {
   expect reason_for("") == "It has no withdrawals."
   expect reason_for("Mall,Fri,10:00,50\n".repeat(10_000)) == "It was read."
   expect reason_for("Mall,Fri,10:00,50\n".repeat(10_001)) == "It has more than 10,000 withdrawals."
+}
+
+// The times are close together, and cross midnight. The amounts rise with them.
+test "rows in any order are replayed in order of time, to the second" (seed: Int) {
+  var rng = random.new(seed), rows = List<Text>(), second = 86_300
+  for n in 1..=12 {
+    second += rng.between(1, 30)
+    seconds = if second % 60 == 0 { "" } else { ":{(second % 60).zero_pad(2)}" }
+    rows.push("Mall,{day_of(second / 60).short},{time_of_day(second / 60)}{seconds},{50 * n}")
+  }
+
+  rng.shuffle(edit rows)
+  queue = queue_at(:mall, read_visits("machine,day,time,amount\n{rows.join("\n")}"))
+  expect queue.map(withdrawal => Int(withdrawal.amount)) == List.filled_by(12, n => 50 * (n + 1))
 }
