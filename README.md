@@ -60,7 +60,7 @@ The limits on an amount, a time, a load and a slot are checked at run time, as e
 - Stock is judged just before each withdrawal. A condition on small notes counts both cassettes together.
 - A customer who's refused leaves, and doesn't try another amount. "Got a small note" is a share of all customers, including those.
 - The plan, the pinned plan and the weekend are saved in the browser. Undo (Ctrl+Z) covers rules, loads and the slot, until a reload or a change in another tab.
-- A CSV file can have 10,000 withdrawals, and one bad row rejects it. Choosing a built-in weekend forgets it.
+- A CSV file can have 10,000 withdrawals, and one bad row rejects it. Its rows can be in any order. Seconds, if it has them, order the withdrawals within a minute, and aren't shown. Choosing a built-in weekend forgets it.
 
 ## The code
 
