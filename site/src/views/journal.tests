@@ -1,5 +1,7 @@
 import test_tabs { css }
-import ../sample { open_clash, open_sample }
+import ../rules/plan { Plan }
+import ../rules/weekend { Visit }
+import ../sample { open_clash, open_sample, open_with }
 
 with test_tabs
 
@@ -53,4 +55,11 @@ test "the journal sorts by how many notes were paid" {
   tab.click(css(".journal th:nth-child(4) button"))
   expect tab.texts(css(".journal tbody tr > :nth-child(2)"))
     == ["$350", "$150", "$250", "$400", "$700", "$750"]
+}
+
+test "a search for 50 doesn't find a withdrawal of $100 at midnight" {
+  tab = open_with(Plan {}, List.filled(60, Visit { place: :metro, minute: 0, amount: 100 }))
+  tab.type(css(".journal input[type=search]"), "50")
+  test_tabs.wait(1s)
+  expect tab.texts(css(".journal tbody .status")) == []
 }
