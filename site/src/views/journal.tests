@@ -63,3 +63,17 @@ test "a search for 50 doesn't find a withdrawal of $100 at midnight" {
   test_tabs.wait(1s)
   expect tab.texts(css(".journal tbody .status")) == []
 }
+
+test "a search finds just the rows whose time, amount or outcome shows it" {
+  tab = open_sample()
+  cells_shown = css(".journal tbody tr > :nth-child(-n + 3)")
+  rows = tab.texts(cells_shown).chunks(3).map(cells => cells.join(" "))
+  expect rows.size == 6
+
+  for word in List.filled_by(10, digit => "{digit}") + ["Sat", "12:15", "$750", "Refused"] {
+    tab.type(css(".journal input[type=search]"), word)
+    test_tabs.wait(1s)
+    found = tab.texts(cells_shown).chunks(3).filter(cells => cells.size == 3)
+    expect found.map(cells => cells.join(" ")) == rows.filter(row => row.contains(word))
+  }
+}
