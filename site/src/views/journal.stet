@@ -33,7 +33,8 @@ pub view Journal(run: Run) {
   var asked_about: Int? = none
   live lines = lines_of(run)
   live columns = [
-    data_table.column("index", "When", also_shows: ["time"]),
+    // The index only sorts the rows. It's the time that's shown and searched.
+    data_table.column("index", "When", searchable: false, also_shows: ["time"]),
     data_table.column("amount", "Amount", also_shows: ["amount_text"]),
     data_table.column("outcome", "Outcome", filter: true),
     data_table.column("notes", "Notes paid", searchable: false),
