@@ -38,6 +38,14 @@ test "a saved plan that's damaged is reported, and the page still works" {
   expect tab.count(css(".rule")) == 2 and tab.count(css(".advice")) == 0
 }
 
+test "a saved weekend that's damaged is reported, since a made-up one takes its place" {
+  tab = open_sample()
+  tab.store(:local, "weekend", `{"recorded":`)
+  tab.reload()
+  expect tab.texts(css("#weekend")) == ["Payday weekend"]
+  expect tab.has_text(css("main"), "Your saved weekend couldn't be read")
+}
+
 test "clicking and typing at random never breaks the page" {
   set_time_limit(120s)
   open_sample().run_random_steps(120)
