@@ -1,4 +1,4 @@
-import test_tabs { css, open_blank_tab, open_tab }
+import test_tabs { css, open_blank_tab, open_tab, role }
 import ./sample { open_sample }
 
 with test_tabs
@@ -44,6 +44,21 @@ test "a saved weekend that's damaged is reported, since a made-up one takes its 
   tab.reload()
   expect tab.texts(css("#weekend")) == ["Payday weekend"]
   expect tab.has_text(css("main"), "Your saved weekend couldn't be read")
+}
+
+test "whatever the page saves is reported while it can't be read" {
+  tab = open_sample()
+  tab.click("Pin to compare")
+  keys = tab.stored_keys(:local)
+  expect keys.size >= 3
+  for key in keys {
+    saved = tab.stored(:local, key)
+    tab.store(:local, key, "[")
+    tab.reload()
+    expect tab.count(role(:alert), showing: "couldn't be read") == 1
+    tab.store(:local, key, saved)
+    expect tab.count(role(:alert), showing: "couldn't be read") == 0
+  }
 }
 
 test "clicking and typing at random never breaks the page" {
