@@ -9,6 +9,7 @@ live pinned = storage.slot<Plan?>("pinned", none)
 live compared = @pinned.value else Plan { ..desk.current, clauses: [] }
 
 pub live is_pinned = @pinned.value is not none
+pub live is_unreadable = @pinned.is_unreadable
 pub live totals = Tally.of(@compared.replay_all(demand.visits))
 
 pub fn pin() { @pinned.set(desk.current) }

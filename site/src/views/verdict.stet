@@ -45,6 +45,14 @@ pub view Verdict() {
       </div>
       <div class="row"><PinButton/><WeekendMenu/></div>
     </header>
+    if demand.is_unreadable {
+      <p class="alert" role="alert">"Your saved weekend couldn't be read, so this one is made up."</p>
+    }
+    if baseline.is_unreadable {
+      <p class="alert" role="alert">
+        "Your pinned plan couldn't be read, so the figures are compared with no rules."
+      </p>
+    }
     <dl class="figures">
       for figure in Figure.all {
         <div>
