@@ -3,6 +3,7 @@ import json
 import test_tabs { BrowserTab, css, open_tab }
 import ./rules/clauses { Clause }
 import ./rules/plan { Plan }
+import ./rules/weekend { Visit, Weekend }
 import ./sample { open_clash, open_sample }
 
 with test_tabs
@@ -151,4 +152,18 @@ test "a tab that hasn't heard of new rules doesn't rank one in place of the rule
 
   Edit.rank.make(tab)
   expect tab.texts(css(".wish")) == ["Drain the cassettes evenly", "Use the fewest notes"]
+}
+
+fn replay_elsewhere(tab: BrowserTab, withdrawals: Size) {
+  visits = List.filled(withdrawals, Visit { place: :metro, minute: 0, amount: 100 })
+  tab.store(:local, "weekend", json.encode(Weekend.recorded("other.csv", visits)))
+}
+
+test "an explanation that another tab's weekend has closed doesn't open again by itself" {
+  tab = open_sample()
+  tab.click("Why? $400 at Sun 20:00")
+  expect tab.texts(css(".why h2")) == ["$400 at Sun 20:00"]
+  replay_elsewhere(tab, 1)
+  replay_elsewhere(tab, 9)
+  expect tab.texts(css(".why h2")) == []
 }
