@@ -167,3 +167,15 @@ test "an explanation that another tab's weekend has closed doesn't open again by
   replay_elsewhere(tab, 9)
   expect tab.texts(css(".why h2")) == []
 }
+
+test "an explanation follows another tab's rules, and closes when its weekend is replaced" {
+  tab = open_sample()
+  row = each(1, 6)
+  tab.click(css(".journal tbody tr:nth-child({row}) button"))
+  asked = tab.texts(css(".why h2"))
+  change_elsewhere(tab, true, it => it.clauses[0].is_on = false)
+  expect tab.texts(css(".why h2, .why small")) == asked + ["Switched off"]
+
+  replay_elsewhere(tab, each(1, 6, 9))
+  expect tab.count(css(".why")) == 0
+}
