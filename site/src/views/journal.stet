@@ -5,6 +5,7 @@ import widgets/dialog
 import ../rules/clock { time_text }
 import ../rules/notes { Bundle, Note }
 import ../rules/replay { Run }
+import ../state/demand
 import ../state/desk
 import ../words/figures { note_name, pesos }
 import ./payout { Payout }
@@ -42,6 +43,13 @@ pub view Journal(run: Run) {
   ]
   live table =
     data_table.table(@lines, line => "{line.index}", @columns, @query, on.query: @query = value)
+
+  // Another tab can change the weekend, and the index would then be someone else's.
+  task forget_question {
+    restart on demand.current
+
+    @asked_about = none
+  }
 
   <section class="panel journal">
     <header class="panel-heading"><h3>"Every withdrawal at the {run.place.label}"</h3></header>
