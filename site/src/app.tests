@@ -38,6 +38,15 @@ test "a saved plan that's damaged is reported, and the page still works" {
   expect tab.count(css(".rule")) == 2 and tab.count(css(".advice")) == 0
 }
 
+test "saved rules that share an id are reported as damaged" {
+  tab = open_blank_tab()
+  rules = `[{"id":1,"wish":"drain_evenly"},{"id":1,"wish":"fewest_notes"}]`
+  tab.store(:local, "plan", `{"clauses":` + rules + "}")
+  tab.visit("/")
+  expect tab.texts(css(".rule .rank")) == ["1", "2", "3"]
+  expect tab.has_text(css(".advice"), "Your saved rules couldn't be read")
+}
+
 test "a saved weekend that's damaged is reported, since a made-up one takes its place" {
   tab = open_sample()
   tab.store(:local, "weekend", `{"recorded":`)
