@@ -58,13 +58,15 @@ pub fn Plan.rank_of(self, shown: Clause) -> Size? {
 pub fn Plan.put(edit self, opened: Clause, edited: Clause) {
   spec before = old @clauses
   claim @loads == old @loads and @slot == old @slot
-  claim if before.find_where(other => Clause { ..other, is_on: opened.is_on } == opened) is some(rank) {
+  claim if before.find_where(other => Clause { ..other, is_on: opened.is_on } == opened)
+      is some(rank) {
     saved = Clause { ..edited, id: opened.id, is_on: before[rank].is_on }
     @clauses == before[..rank] + [saved] + before[rank + 1..]
   } else {
     @clauses.size == before.size + 1
       and @clauses[1..] == before
       and Clause { ..@clauses[0], id: edited.id } == edited
+      and @clauses[0].id != unsaved_id
       and every other in before { other.id != @clauses[0].id }
   }
 
