@@ -46,7 +46,9 @@ pub view Verdict() {
       <div class="row"><PinButton/><WeekendMenu/></div>
     </header>
     if demand.is_unreadable {
-      <p class="alert" role="alert">"Your saved weekend couldn't be read, so this one is made up."</p>
+      <p class="alert" role="alert">
+        "Your saved weekend couldn't be read, so this one is made up."
+      </p>
     }
     if baseline.is_unreadable {
       <p class="alert" role="alert">
