@@ -38,13 +38,14 @@ test "a saved plan that's damaged is reported, and the page still works" {
   expect tab.count(css(".rule")) == 2 and tab.count(css(".advice")) == 0
 }
 
-test "saved rules that share an id are reported as damaged" {
+test "saved rules that share an id are kept, each at its own rank" {
   tab = open_blank_tab()
   rules = `[{"id":1,"wish":"drain_evenly"},{"id":1,"wish":"fewest_notes"}]`
   tab.store(:local, "plan", `{"clauses":` + rules + "}")
   tab.visit("/")
-  expect tab.texts(css(".rule .rank")) == ["1", "2", "3"]
-  expect tab.has_text(css(".advice"), "Your saved rules couldn't be read")
+  expect tab.texts(css(".rule .rank")) == ["1", "2"]
+  tab.click("Delete rule 2")
+  expect tab.texts(css(".wish")) == ["Drain the cassettes evenly"]
 }
 
 test "a saved weekend that's damaged is reported, since a made-up one takes its place" {

@@ -29,6 +29,18 @@ pub data Plan {
 
 Plan is Json
 
+// The page draws and ranks the clauses by their ids, so if a saved plan's won't do, it gets new
+// ones.
+pub fn read_plan(text: Str) -> Plan? {
+  var saved = try json.try_decode<Plan>(text)
+  ids = saved.clauses.map(clause => clause.id)
+  if ids.any(id => id <= unsaved_id) or Set.of(ids).size < ids.size {
+    for n in 0..ids.size { saved.clauses[n].id = n + 1 }
+  }
+
+  saved
+}
+
 pub fn Plan.load_at(self, place: Place) -> Bundle { @loads[Int(place)] }
 
 // Replays every machine, in the order of `Place.all`.
@@ -83,7 +95,7 @@ pub fn Plan.put(edit self, opened: Clause, edited: Clause) {
   if @rank_of(opened) is some(rank) {
     @clauses[rank] = Clause { ..edited, id: opened.id, is_on: @clauses[rank].is_on }
   } else {
-    id = 1 + (@clauses.map(other => other.id).max() else unsaved_id)
+    id = 1 + max(unsaved_id, @clauses.map(other => other.id).max() else unsaved_id)
     @clauses.insert(0, Clause { ..edited, id })
   }
 }

@@ -4,7 +4,7 @@ import extra/sortable
 import extra/undo
 import ../rules/clauses { Clause }
 import ../rules/places { Place }
-import ../rules/plan { Fitting, Plan }
+import ../rules/plan { Fitting, Plan, read_plan }
 import ../rules/presets { Preset }
 
 var history = undo.History<Plan>.new()
@@ -13,6 +13,7 @@ var history = undo.History<Plan>.new()
 live saved = storage.slot(
   "plan",
   Plan { clauses: Preset.first_draft.clauses() },
+  from_text: read_plan,
   on.outside_change: @history.clear(),
 )
 
