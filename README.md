@@ -9,6 +9,13 @@ It runs in the browser, with no server. It's written in Stet, whose pages are ex
     stet prove          # proves the claims
     stet release        # writes the site to site/dist
 
+## Open questions for the owner
+
+1. **May a rule cause refusals later?** The brief says that a withdrawal is never refused just because a preference can't be met, and the page takes that one withdrawal at a time. But meeting a rule uses up notes, so the opening rules refuse 201 withdrawals where no rules refuse 12. The other reading would need a reserve that no rule can touch.
+2. **Should the page ask before it forgets something?** Choosing a built-in weekend forgets a CSV file's withdrawals, and Unpin forgets the pinned plan. Undo covers neither. An example replaces all the rules, and Undo brings them back only until a reload or another tab's change. The page could ask first, or keep the last of each.
+3. **Should a location that's typed, but not picked, stop a rule from being saved?** For now the text is ignored, and a rule with no location applies everywhere, as its preview says.
+4. **Is a wait acceptable for extreme plans?** The page doesn't respond while it replays. In the tests' build, a change takes about 0.25 s for the opening weekend and 0.6 s for 9,600 ordinary withdrawals. It took 8 s with 20 rules, full cassettes, a slot of 60 and 10,000 withdrawals of $6,000. The replay could move to a worker.
+
 ## Using it
 
 1. **Write rules.** Each has a preference, and can be limited by location, amount and remaining stock, as in "include at least two $100 notes, unless $100 notes are below 100". The editor forecasts a rule's effect before you save it. Drag rules to rank them.
@@ -48,6 +55,7 @@ The proofs stop at the answers of those functions. They don't cover what the pag
 - Percentages and averages, how often a rule was met, the refusals on each machine's card, and the chart's lines.
 - All wording, including times of day and the sentence that sums up the impossible amounts.
 - The editor's fields, ranking, switching, deleting, undo, pinning, saving, CSV files and the made-up weekends.
+- That one tab doesn't erase another's changes to the plan (two_tabs.tests). The browser's storage has no lock, so it can still lose one of two saves that come within a few milliseconds.
 
 The limits on an amount, a time, a load and a slot are checked at run time, as each is typed, or read from a file or the browser's storage.
 
@@ -59,7 +67,8 @@ The limits on an amount, a time, a load and a slot are checked at run time, as e
 - A higher rule always outweighs all the lower ones together. A rule that can't be met is missed by as few notes as possible. Ties go to the fewest notes, then the fewest small ones, and then the fewest $50s.
 - Stock is judged just before each withdrawal. A condition on small notes counts both cassettes together.
 - A customer who's refused leaves, and doesn't try another amount. "Got a small note" is a share of all customers, including those.
-- The plan, the pinned plan and the weekend are saved in the browser. Undo (Ctrl+Z) covers rules, loads and the slot, until a reload or a change in another tab.
+- The plan, the pinned plan and the weekend are saved in the browser. Undo (Ctrl+Z) covers rules, loads and the slot, until a reload or a change in another tab. If one of the three can't be read, the page says so.
+- Tabs share them. If another tab rewrites or deletes a rule that's being edited, the edit is added as a new rule. If two tabs change the same cassette or the slot, the later save wins.
 - A CSV file can have 10,000 withdrawals, and one bad row rejects it. Its rows can be in any order. Seconds, if it has them, order the withdrawals within a minute, and aren't shown. Choosing a built-in weekend forgets it.
 
 ## The code
