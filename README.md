@@ -11,10 +11,8 @@ It runs in the browser, with no server. It's written in Stet, whose pages are ex
 
 ## Open questions for the owner
 
-1. **May a rule cause refusals later?** The brief says that a withdrawal is never refused just because a preference can't be met, and the page takes that one withdrawal at a time. But meeting a rule uses up notes, so the opening rules refuse 201 withdrawals where no rules refuse 12. The other reading would need a reserve that no rule can touch.
-2. **Should the page ask before it forgets something?** Choosing a built-in weekend forgets a CSV file's withdrawals, and Unpin forgets the pinned plan. Undo covers neither. An example replaces all the rules, and Undo brings them back only until a reload or another tab's change. The page could ask first, or keep the last of each.
-3. **Should a location that's typed, but not picked, stop a rule from being saved?** For now the text is ignored, and a rule with no location applies everywhere, as its preview says.
-4. **Is a wait acceptable for extreme plans?** The page doesn't respond while it replays. In the tests' build, a change takes about 0.25 s for the opening weekend and 0.6 s for 9,600 ordinary withdrawals. It took 8 s with 20 rules, full cassettes, a slot of 60 and 10,000 withdrawals of $6,000. The replay could move to a worker.
+1. **Should the page ask before it forgets something?** Choosing a built-in weekend forgets a CSV file's withdrawals, and Unpin forgets the pinned plan. Undo covers neither. An example replaces all the rules, and Undo brings them back only until a reload or another tab's change. The page could ask first, or keep the last of each.
+2. **Should a location that's typed, but not picked, stop a rule from being saved?** For now the text is ignored, and a rule with no location applies everywhere, as its preview says.
 
 ## Using it
 
@@ -45,7 +43,7 @@ These hold for every amount, stock, slot, list of rules and weekend. The claims 
 | Saving a load changes just the cassettes and the slot whose numbers were changed in the dialog. | `Plan.set_up` |
 | Paying, replaying, explaining, and finding a stock or one of those times always end, and never panic, unless memory runs out. | `pay`, `replay_all`, `explain`, `stock_at`, `runs_out_at` and `lost_at` |
 
-A time is a whole minute, and means after all of that minute's withdrawals. A rule can still lead to a refusal later, by using up notes. Showing that is what the page is for.
+A time is a whole minute, and means after all of that minute's withdrawals. A rule can still lead to a refusal later, by using up notes.
 
 ## What's only tested
 
@@ -65,11 +63,16 @@ The limits on an amount, a time, a load and a slot are checked at run time, as e
 - There are five machines, one at each location. Each has cassettes of $50, $100, $200 and $500 notes, which hold up to 3,000 notes and aren't refilled. Small notes are $50 and $100.
 - Amounts are multiples of $50, up to $9,000. Every machine has the same slot, which takes 40 notes unless you change it.
 - A higher rule always outweighs all the lower ones together. A rule that can't be met is missed by as few notes as possible. Ties go to the fewest notes, then the fewest small ones, and then the fewest $50s.
+- A rule may cause a later refusal by using up notes: the opening rules refuse 201 withdrawals, where no rules refuse 12. Showing that cost is what the page is for, so there's no reserve.
 - Stock is judged just before each withdrawal. A condition on small notes counts both cassettes together.
 - A customer who's refused leaves, and doesn't try another amount. "Got a small note" is a share of all customers, including those.
 - The plan, the pinned plan and the weekend are saved in the browser. Undo (Ctrl+Z) covers rules, loads and the slot, until a reload or a change in another tab. If one of the three can't be read, the page says so.
 - Tabs share them. If another tab rewrites or deletes a rule that's being edited, the edit is added as a new rule. If two tabs change the same cassette or the slot, the later save wins.
 - A CSV file can have 10,000 withdrawals, and one bad row rejects it. Its rows can be in any order. Seconds, if it has them, order the withdrawals within a minute, and aren't shown. Choosing a built-in weekend forgets it.
+
+## Limits
+
+The page doesn't respond while it replays, and the owner accepts that wait for an extreme plan. In the tests' build, a change takes about 0.25 s for the opening weekend and 0.6 s for 9,600 ordinary withdrawals. It took 8 s with 20 rules, full cassettes, a slot of 60 and 10,000 withdrawals of $6,000.
 
 ## The code
 
