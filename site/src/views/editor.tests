@@ -1,4 +1,4 @@
-import test_tabs { css, open_tab, role, wait }
+import test_tabs { BrowserTab, css, open_tab, role, wait }
 import ../sample { open_clash, open_sample }
 
 with test_tabs
@@ -132,4 +132,50 @@ test "the forecast follows a change that another tab makes to the plan" {
   open_tab("/").click("Use rule 1")
   wait(1s)
   expect tab.texts(css(".forecast span"))[1] == "Got a small note: 63% → 63%"
+}
+
+const pick_or_clear = "Pick a location from the list, or clear the field."
+
+fn type_metro_without_picking() -> BrowserTab {
+  tab = open_tab("/")
+  tab.click("Add a rule")
+  tab.type("Kind of preference", "Use the fewest notes")
+  tab.type("Stock condition", "Whatever is left")
+  tab.type("Locations", "Metro")
+  tab.press("tab")
+  tab
+}
+
+test "a location that's typed has to be picked before the rule can be saved" {
+  set_time_limit(120s)
+  tab = type_metro_without_picking()
+  expect tab.is_disabled("Add as rule 1") and tab.texts(css(".preview p")) == [pick_or_clear]
+
+  tab.click("Locations")
+  tab.click(role(:option, "Metro"))
+  tab.click("Add as rule 1")
+  expect tab.texts(css(".scope"))[0] == "At the Metro"
+  expect tab.texts(css(".figure")) == ["95", "Sat 20:26", "$91,400", "67%", "5.6"]
+}
+
+test "a location that's cleared, or is only spaces, means everywhere" {
+  set_time_limit(120s)
+  tab = type_metro_without_picking()
+  tab.type("Locations", each("", "  "))
+  tab.click("Add as rule 1")
+  expect tab.texts(css(".scope"))[0] == "Everywhere"
+  expect tab.texts(css(".figure")) == ["12", "Sat 16:32", "$103,100", "49%", "4.7"]
+}
+
+test "typed text also holds back a rule that has locations, and goes with Cancel" {
+  set_time_limit(120s)
+  tab = open_tab("/")
+  tab.click("Edit rule 1")
+  tab.type("Locations", "Mal")
+  tab.press_in("How many notes", "enter")
+  expect tab.is_disabled("Save") and tab.texts(css(".preview p")) == [pick_or_clear]
+
+  tab.click("Cancel")
+  tab.click("Edit rule 1")
+  expect tab.value("Locations") == "" and tab.is_enabled("Save")
 }
