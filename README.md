@@ -12,7 +12,6 @@ It runs in the browser, with no server. It's written in Stet, whose pages are ex
 ## Open questions for the owner
 
 1. **Should the page ask before it forgets something?** Choosing a built-in weekend forgets a CSV file's withdrawals, and Unpin forgets the pinned plan. Undo covers neither. An example replaces all the rules, and Undo brings them back only until a reload or another tab's change. The page could ask first, or keep the last of each.
-2. **Should a location that's typed, but not picked, stop a rule from being saved?** For now the text is ignored, and a rule with no location applies everywhere, as its preview says.
 
 ## Using it
 
@@ -65,6 +64,7 @@ The limits on an amount, a time, a load and a slot are checked at run time, as e
 - A higher rule always outweighs all the lower ones together. A rule that can't be met is missed by as few notes as possible. Ties go to the fewest notes, then the fewest small ones, and then the fewest $50s.
 - A rule may cause a later refusal by using up notes: the opening rules refuse 201 withdrawals, where no rules refuse 12. Showing that cost is what the page is for, so there's no reserve.
 - Stock is judged just before each withdrawal. A condition on small notes counts both cassettes together.
+- A rule can't be saved while Location holds text that hasn't been picked, other than spaces. An empty field with nothing picked means everywhere.
 - A customer who's refused leaves, and doesn't try another amount. "Got a small note" is a share of all customers, including those.
 - The plan, the pinned plan and the weekend are saved in the browser. Undo (Ctrl+Z) covers rules, loads and the slot, until a reload or a change in another tab. If one of the three can't be read, the page says so.
 - Tabs share them. If another tab rewrites or deletes a rule that's being edited, the edit is added as a new rule. If two tabs change the same cassette or the slot, the later save wins.

@@ -71,9 +71,7 @@ fn option_for(place: Place) -> combobox.Option {
   combobox.Option { value: place.name, label: place.label }
 }
 
-pub view PlaceFields(edit chosen: List<Place>) {
-  var search = ""
-
+pub view PlaceFields(edit chosen: List<Place>, edit search: Text) {
   <fieldset>
     <legend>"Location"</legend>
     <combobox.MultiSelect

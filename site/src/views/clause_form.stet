@@ -19,12 +19,20 @@ pub table TestKind | label: Str {
   only_if_low      | "Only once"
 }
 
+pub table Problem | message: Str {
+  no_count        | "Say how many notes, from 0 to 60."
+  unpicked_place  | "Pick a location from the list, or clear the field."
+  no_mark         | "Say what counts as low, from 1 to 6,000 notes."
+}
+
 pub data ClauseForm {
   id: Int,
   wish_kind: WishKind,
   count: WishedCount?,
   counted: Counted,
   places: List<Place>,
+  // What has been typed under Location, and not yet picked.
+  place_search: Text = "",
   amounts: Range,
   test_kind: TestKind,
   watched: Counted,
@@ -73,8 +81,21 @@ pub fn ClauseForm.set_counted(edit self, counted: Counted) {
   @counted = counted
 }
 
-// This is none while a field that's needed is blank.
+// All that stops the clause from being saved, in the order of the fields.
+pub fn ClauseForm.problems(self) -> List<Problem> {
+  var found = List<Problem>()
+  if @wish_kind is :at_least | :at_most and @count is none { found.push(:no_count) }
+  if not @place_search.is_blank() { found.push(:unpicked_place) }
+  if @test_kind != :always and @mark is none { found.push(:no_mark) }
+  found
+}
+
+// The clause that the fields show, or none while they have a problem.
 pub fn ClauseForm.clause(self) -> Clause? {
+  claim if result is some(clause) { clause.places == @places and @place_search.is_blank() }
+
+  if not @problems().is_empty() { return none }
+
   wish: Wish = match @wish_kind {
     :at_least => :at_least(try @count, @counted)
     :at_most => :at_most(try @count, @counted)

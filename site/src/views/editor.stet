@@ -33,16 +33,14 @@ pub view Editor(original: Clause, on.close) {
     <form on.submit={save()}>
       <h2>{@title}</h2>
       <WishFields draft={edit @draft}/>
-      <PlaceFields chosen={edit @draft.places}/>
+      <PlaceFields chosen={edit @draft.places} search={edit @draft.place_search}/>
       <AmountFields amounts={edit @draft.amounts}/>
       <StockFields draft={edit @draft}/>
       <div class="preview" role="status">
         if @draft.clause() is some(clause) {
           <Forecast original={original} clause={clause}/>
-        } else if @draft.count is none and @draft.wish_kind is :at_least | :at_most {
-          <p class="bad">"Say how many notes, from 0 to 60."</p>
         } else {
-          <p class="bad">"Say what counts as low, from 1 to 6,000 notes."</p>
+          for problem in @draft.problems() { <p class="bad">{problem.message}</p> }
         }
       </div>
       if not @is_new and not @replaces {

@@ -179,3 +179,11 @@ test "typed text also holds back a rule that has locations, and goes with Cancel
   tab.click("Edit rule 1")
   expect tab.value("Locations") == "" and tab.is_enabled("Save")
 }
+
+test "the editor gives every reason why a rule can't be saved" {
+  tab = open_sample()
+  tab.click("Edit rule 1")
+  tab.type("How many notes", "")
+  tab.type("Locations", "Airport")
+  expect tab.texts(css(".preview p")) == ["Say how many notes, from 0 to 60.", pick_or_clear]
+}

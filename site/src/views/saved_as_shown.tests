@@ -1,6 +1,7 @@
 // However the editor's fields are filled in, a rule is saved with just what they show, or isn't
 // saved.
 import json
+import random
 import test_tabs { BrowserTab, css }
 import ../rules/places { Place }
 import ../rules/plan { Plan }
@@ -8,54 +9,50 @@ import ../sample { open_clash }
 
 with test_tabs
 
-table Search | text: Str {
-  nothing    | ""
-  spaces     | " \u{a0}"
-  part       | "ma"
-  whole      | "Metro"
-  unknown    | "Airport"
-}
+const searches: List<Text> = ["", " \u{a0}", "ma", "Metro", "Airport"]
 
-type Step = search(Search) | paste(Search) | pick | unpick | leave
+type Step = type_place | paste_place | pick | unpick | leave
 
-fn Step.make(self, tab: BrowserTab) {
+fn one_of<T: Copy>(edit rng: random.Rng, choices: [T]) -> T { choices[rng.below(choices.size)] }
+
+fn Step.make(self, tab: BrowserTab, edit rng: random.Rng) {
   match self {
-    :search(search) => tab.type("Locations", search.text)
-    :paste(search) => tab.paste("Locations", search.text)
+    :type_place => tab.type("Locations", one_of(edit rng, searches))
+    :paste_place => tab.paste("Locations", one_of(edit rng, searches))
     :pick => {
       tab.press_in("Locations", "down")
-      if tab.count(css("li[role=option], div[role=option]")) > 0 { tab.press("enter") }
+      if tab.count(css("[role=option]")) > 0 { tab.press("enter") }
     }
     :unpick => tab.press_in("Locations", "backspace")
     :leave => tab.press_in("Locations", "tab")
   }
 }
 
-test "a rule is saved with the locations that its field shows, unless that has text in it" (
-  steps: [Step; 4],
-  by_enter: Bool,
-) {
-  set_time_limit(120s)
-  tab = open_clash()
-  tab.click("Edit rule 1")
-  tab.type("How many notes", "7")
-  for step in steps { step.make(tab) }
-
+// Tries to save rule 1, by the button or by Enter in a field, and closes the editor.
+fn expect_saved_as_shown(tab: BrowserTab, by_button: Bool) {
   shown = Place.all.filter(place => tab.count("Remove: {place.label}") == 1)
   is_complete = tab.value("Locations").is_blank()
   expect tab.is_enabled("Save") == is_complete
 
   before = tab.stored(:local, "plan")
-  if is_complete and not by_enter {
-    tab.press_in("Save", "enter")
-  } else {
-    tab.press_in("How many notes", "enter")
-  }
-
+  tab.press_in(if is_complete and by_button { "Save" } else { "How many notes" }, "enter")
   after = tab.stored(:local, "plan")
   expect (after != before) == is_complete
-  if not is_complete { return }
+  if not is_complete { return tab.click("Cancel") }
 
   saved = json.decode<Plan>(after else panic("it has been saved")).clauses[0]
   expect Place.all.filter(place => saved.places.has(place)) == shown
+}
+
+// Opening a page is slow, so each one is used for several edits.
+test "a rule is saved with just what the editor's fields show, or isn't saved" {
+  set_time_limit(180s)
+  var rng = random.new(each(0..4))
+  tab = open_clash()
+  for round in 1..=8 {
+    tab.click("Edit rule 1")
+    tab.type("How many notes", "{round}")
+    for _ in 0..4 { one_of(edit rng, Step.all).make(tab, edit rng) }
+    expect_saved_as_shown(tab, rng.chance(0.5))
+  }
 }
