@@ -65,6 +65,7 @@ The limits on an amount, a time, a load and a slot are checked at run time, as e
 - A rule may cause a later refusal by using up notes: the opening rules refuse 201 withdrawals, where no rules refuse 12. Showing that cost is what the page is for, so there's no reserve.
 - Stock is judged just before each withdrawal. A condition on small notes counts both cassettes together.
 - A rule can't be saved while Location holds text that hasn't been picked, other than spaces. An empty field with nothing picked means everywhere.
+- A rule's amounts can be typed, as 1200 or $1,200, or set on the slider. It can't be saved unless both are multiples of $50 from $50 to $9,000, with the smallest not above the largest. What's typed is never rounded. The slider follows each amount that it can show, and moving a thumb changes just that end's field.
 - A customer who's refused leaves, and doesn't try another amount. "Got a small note" is a share of all customers, including those.
 - The plan, the pinned plan and the weekend are saved in the browser. Undo (Ctrl+Z) covers rules, loads and the slot, until a reload or a change in another tab. If one of the three can't be read, the page says so.
 - Tabs share them. If another tab rewrites or deletes a rule that's being edited, the edit is added as a new rule. If two tabs change the same cassette or the slot, the later save wins.

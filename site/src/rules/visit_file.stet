@@ -92,7 +92,7 @@ fn read_time(text: Str) -> (Int, Int)? {
 }
 
 // Reads "1200" or "$1,200.00". A comma anywhere else may be a decimal mark, so it isn't guessed at.
-fn read_amount(text: Str) -> Amount? {
+pub fn read_amount(text: Str) -> Amount? {
   unsigned = text.strip_prefix("$") else text
   whole = unsigned.strip_suffix(".00") else unsigned
   number = try whole.replace(",", "").parse_digits(10)

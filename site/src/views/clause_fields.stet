@@ -6,8 +6,7 @@ import ../rules/mixes { amount_step, max_amount }
 import ../rules/places { Place }
 import ../rules/wishes { Counted }
 import ../words/clause_words { counted_name }
-import ../words/figures { pesos }
-import ./clause_form { ClauseForm, TestKind, WishKind }
+import ./clause_form { ClauseForm, TestKind, TypedAmount, WishKind }
 
 const countable: List<Counted> = [
   :small, :only(:fifty), :only(:hundred), :only(:two_hundred), :only(:five_hundred),
@@ -87,16 +86,47 @@ pub view PlaceFields(edit chosen: List<Place>, edit search: Text) {
   </fieldset>
 }
 
-pub view AmountFields(edit amounts: Range) {
+// The fields decide what's saved. The slider can't show what's half typed, so it has its own range.
+pub view AmountFields(edit smallest: TypedAmount, edit largest: TypedAmount) {
+  var thumbs = Range { low: @smallest.amount() else amount_step, high: @largest.amount() else max_amount }
+  var last_thumbs = @thumbs
+
+  fn follow_fields() {
+    (low, high) = (@smallest.amount() else @thumbs.low, @largest.amount() else @thumbs.high)
+    if low <= high { @thumbs = Range { low, high } }
+    @last_thumbs = @thumbs
+  }
+
+  // Moving one thumb leaves whatever she has typed for the other end.
+  fn follow_slider() {
+    if @thumbs.low != @last_thumbs.low { @smallest = TypedAmount.of(@thumbs.low) }
+    if @thumbs.high != @last_thumbs.high { @largest = TypedAmount.of(@thumbs.high) }
+    follow_fields()
+  }
+
   <fieldset>
-    <legend>"Amounts from {pesos(@amounts.low)} to {pesos(@amounts.high)}"</legend>
+    <legend>"Amounts"</legend>
+    <div class="sentence" on.input={follow_fields()}>
+      <span>"From"</span>
+      <AmountField label="Smallest amount" typed={edit @smallest}/>
+      <span>"to"</span>
+      <AmountField label="Largest amount" typed={edit @largest}/>
+    </div>
     <range_slider.Slider
       min={amount_step}
       max={max_amount}
       step={amount_step}
-      low_label="Smallest amount"
-      high_label="Largest amount"
-      value={edit @amounts}
+      low_label="Smallest amount, on the slider"
+      high_label="Largest amount, on the slider"
+      value={edit @thumbs}
+      on.input={follow_slider()}
     />
   </fieldset>
+}
+
+view AmountField(label: Str, edit typed: TypedAmount) {
+  <div class="input">
+    "$"
+    <input aria-label={label} aria-invalid={@typed.amount() is none} inputmode="numeric" value={edit @typed.text}/>
+  </div>
 }

@@ -1,9 +1,9 @@
 // A clause as its form holds it. Unlike a Clause, this can be half filled in, and it remembers the
 // fields that the current choices hide.
-import widgets/range_slider { Range }
 import ../rules/clauses { Clause, LowMark, StockTest }
 import ../rules/mixes { Amount }
 import ../rules/places { Place }
+import ../rules/visit_file { read_amount }
 import ../rules/wishes { Counted, Wish, WishedCount }
 
 pub table WishKind | label: Str                   | hint: Str {
@@ -22,8 +22,18 @@ pub table TestKind | label: Str {
 pub table Problem | message: Str {
   no_count        | "Say how many notes, from 0 to 60."
   unpicked_place  | "Pick a location from the list, or clear the field."
+  bad_smallest    | "The smallest amount has to be a multiple of $50, from $50 to $9,000."
+  bad_largest     | "The largest amount has to be a multiple of $50, from $50 to $9,000."
+  crossed_amounts | "The smallest amount can't be above the largest."
   no_mark         | "Say what counts as low, from 1 to 6,000 notes."
 }
+
+// One end of a clause's amounts, just as it was typed.
+pub data TypedAmount { text: Text }
+
+pub fn TypedAmount.of(amount: Int) -> TypedAmount { TypedAmount { text: "{amount}" } }
+
+pub fn TypedAmount.amount(self) -> Amount? { read_amount(@text.trim()) }
 
 pub data ClauseForm {
   id: Int,
@@ -33,7 +43,8 @@ pub data ClauseForm {
   places: List<Place>,
   // What has been typed under Location, and not yet picked.
   place_search: Text = "",
-  amounts: Range,
+  smallest: TypedAmount,
+  largest: TypedAmount,
   test_kind: TestKind,
   watched: Counted,
   mark: LowMark?,
@@ -43,14 +54,14 @@ pub data ClauseForm {
 pub fn ClauseForm.of(clause: Clause) -> ClauseForm {
   (wish_kind, count, counted) = wish_fields(clause.wish)
   (test_kind, watched, mark) = test_fields(clause.stock_test, counted)
-  amounts = Range { low: clause.from, high: clause.to }
   ClauseForm {
     id: clause.id,
     wish_kind,
     count,
     counted,
     places: clause.places,
-    amounts,
+    smallest: TypedAmount.of(clause.from),
+    largest: TypedAmount.of(clause.to),
     test_kind,
     watched,
     mark,
@@ -86,6 +97,12 @@ pub fn ClauseForm.problems(self) -> List<Problem> {
   var found = List<Problem>()
   if @wish_kind is :at_least | :at_most and @count is none { found.push(:no_count) }
   if not @place_search.is_blank() { found.push(:unpicked_place) }
+
+  (from, to) = (@smallest.amount(), @largest.amount())
+  if from is none { found.push(:bad_smallest) }
+  if to is none { found.push(:bad_largest) }
+  if from is some(low) and to is some(high) and low > high { found.push(:crossed_amounts) }
+
   if @test_kind != :always and @mark is none { found.push(:no_mark) }
   found
 }
@@ -93,6 +110,12 @@ pub fn ClauseForm.problems(self) -> List<Problem> {
 // The clause that the fields show, or none while they have a problem.
 pub fn ClauseForm.clause(self) -> Clause? {
   claim if result is some(clause) { clause.places == @places and @place_search.is_blank() }
+  claim if result is some(clause) {
+    @smallest.amount() == clause.from and @largest.amount() == clause.to
+  }
+
+  // A form that's refused has a reason to show.
+  claim (result is none) == not @problems().is_empty()
 
   if not @problems().is_empty() { return none }
 
@@ -109,6 +132,6 @@ pub fn ClauseForm.clause(self) -> Clause? {
     :only_if_low => :only_if_low(@watched, try @mark)
   }
 
-  (from, to) = (try Amount.of(@amounts.low), try Amount.of(@amounts.high))
+  (from, to) = (try @smallest.amount(), try @largest.amount())
   Clause { id: @id, wish, places: @places, from, to, stock_test, is_on: @is_on }
 }

@@ -7,3 +7,16 @@ test "a clause that's opened and saved is unchanged" (
   clause = Clause { id: 7, wish, places: chosen, from: 150, to: 800, stock_test, is_on }
   expect ClauseForm.of(clause).clause() == clause
 }
+
+test "a typed number is taken as it is if it's an amount, and is otherwise refused" {
+  for number in -100..=9200 {
+    expected = if number % 50 == 0 and 50 <= number <= 9000 { some(number) } else { none }
+    for text in ["{number}", " {number} ", "${number.with_commas()}"] {
+      expect TypedAmount { text }.amount().map(amount => Int(amount)) == expected
+    }
+
+    for text in ["{number}.5", "{number},50", "{number}x", "{number} 0"] {
+      expect TypedAmount { text }.amount() is none
+    }
+  }
+}

@@ -34,7 +34,7 @@ pub view Editor(original: Clause, on.close) {
       <h2>{@title}</h2>
       <WishFields draft={edit @draft}/>
       <PlaceFields chosen={edit @draft.places} search={edit @draft.place_search}/>
-      <AmountFields amounts={edit @draft.amounts}/>
+      <AmountFields smallest={edit @draft.smallest} largest={edit @draft.largest}/>
       <StockFields draft={edit @draft}/>
       <div class="preview" role="status">
         if @draft.clause() is some(clause) {

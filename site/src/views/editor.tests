@@ -187,3 +187,54 @@ test "the editor gives every reason why a rule can't be saved" {
   tab.type("Locations", "Airport")
   expect tab.texts(css(".preview p")) == ["Say how many notes, from 0 to 60.", pick_or_clear]
 }
+
+fn amount_fields(tab: BrowserTab) -> [Text; 2] {
+  [tab.value("Smallest amount"), tab.value("Largest amount")]
+}
+
+fn thumbs(tab: BrowserTab) -> [Text; 2] {
+  [tab.value("Smallest amount, on the slider"), tab.value("Largest amount, on the slider")]
+}
+
+test "typed amounts are never rounded, and can be saved only if they make a range" {
+  set_time_limit(120s)
+  tab = open_tab("/")
+  tab.click("Edit rule 1")
+  expect amount_fields(tab) == ["50", "500"]
+  for largest in ["325", "", "9050"] {
+    tab.type("Largest amount", largest)
+    tab.press("enter")
+    tab.press("tab")
+    expect tab.is_disabled("Save") and amount_fields(tab) == ["50", largest]
+    expect tab.texts(css(".preview p"))
+      == ["The largest amount has to be a multiple of $50, from $50 to $9,000."]
+  }
+
+  tab.type("Smallest amount", "350")
+  tab.type("Largest amount", "300")
+  expect tab.is_disabled("Save")
+  expect tab.texts(css(".preview p")) == ["The smallest amount can't be above the largest."]
+
+  tab.type("Smallest amount", "50")
+  expect thumbs(tab) == ["50", "300"]
+  tab.click("Save")
+  expect tab.texts(css(".scope"))[0] == "At the Metro and Market, up to $300"
+  expect tab.texts(css(".figure")) == ["75", "Sun 13:06", "$55,000", "74%", "5.8"]
+}
+
+test "a thumb sets its own field, and leaves what's typed in the other" {
+  tab = open_sample()
+  tab.click("Edit rule 1")
+  tab.type("Smallest amount", "325")
+  tab.type("Largest amount, on the slider", "1000")
+  expect amount_fields(tab) == ["325", "1000"]
+  expect tab.texts(css(".preview p"))
+    == ["The smallest amount has to be a multiple of $50, from $50 to $9,000."]
+
+  tab.type("Largest amount", "$1,200")
+  expect thumbs(tab) == ["50", "1200"]
+  tab.type("Smallest amount, on the slider", "500")
+  expect amount_fields(tab) == ["500", "$1,200"]
+  tab.click("Save")
+  expect tab.texts(css(".scope"))[0].starts_with("Everywhere, from $500 to $1,200,")
+}
