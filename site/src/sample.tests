@@ -60,3 +60,8 @@ pub fn open_clash() -> BrowserTab {
   clashing = Clause { id: 2, wish: :at_most(0, :only(:hundred)), places: [:mall] }
   open_with(Plan { ..sample_plan, clauses: [clashing] + sample_plan.clauses }, sample_visits)
 }
+
+pub fn choose_example(tab: BrowserTab, label: Str) {
+  tab.click("Examples")
+  tab.click(label)
+}
