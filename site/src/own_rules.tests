@@ -1,0 +1,92 @@
+// An example never takes away rules of the operator's own without asking, whichever tab wrote them.
+import json
+import test_tabs { BrowserTab, css }
+import ./rules/clauses { Clause }
+import ./rules/plan { Plan }
+import ./rules/presets { Preset }
+import ./sample { choose_example, open_sample }
+
+with test_tabs
+
+// Each part of a list of rules that can differ from an example's.
+table Difference | is_her_own: Bool {
+  nothing        | false
+  ids            | false
+  picking_order  | false
+  emptied        | false
+  wish           | true
+  place          | true
+  smallest       | true
+  largest        | true
+  stock          | true
+  switch         | true
+  rank           | true
+  deleted        | true
+  added          | true
+}
+
+fn Difference.applied_to(self, preset: Preset) -> List<Clause> {
+  var rules = preset.clauses()
+  match self {
+    :nothing => {}
+    :ids => for edit rule in rules { rule.id = 10 - rule.id }
+    :picking_order => rules[0].places.reverse()
+    :emptied => rules.clear()
+    :wish => rules[1].wish = :fewest_notes
+    :place => rules[0].places.push(:village)
+    :smallest => rules[1].from = 100
+    :largest => rules[1].to = 8950
+    :stock => rules[1].stock_test = :unless_low(:only(:hundred), 101)
+    :switch => rules[1].is_on = false
+    :rank => rules.swap(0, 1)
+    :deleted => rules.truncate(rules.size - 1)
+    :added => rules.push(Clause { ..rules[0], id: 9 })
+  }
+
+  rules
+}
+
+fn save_elsewhere(tab: BrowserTab, rules: [Clause], is_heard: Bool) {
+  tab.store(:local, "plan", json.encode(Plan { clauses: rules }), is_heard: is_heard)
+}
+
+fn saved_rules(tab: BrowserTab) -> List<Clause> {
+  json.decode<Plan>(tab.stored(:local, "plan") else panic("the sample is saved")).clauses
+}
+
+test "an example asks just when the saved rules are her own, and they stay until she agrees" {
+  set_time_limit(180s)
+  (start, chosen) = each(
+    (Preset.first_draft, Preset.no_rules),
+    (Preset.generous, Preset.lasting),
+    (Preset.lasting, Preset.first_draft),
+  )
+  is_heard = each(true, false)
+  tab = open_sample()
+  for difference in Difference.all {
+    save_elsewhere(tab, start.clauses(), true)
+    rules = difference.applied_to(start)
+    save_elsewhere(tab, rules, is_heard)
+    choose_example(tab, chosen.label)
+    expect (tab.count(css("dialog")) == 1) == difference.is_her_own
+    if difference.is_her_own {
+      expect tab.has_text(css("dialog"), "your {rules.size} rule") and saved_rules(tab) == rules
+      tab.click("Replace")
+    }
+
+    expect saved_rules(tab) == chosen.clauses()
+  }
+}
+
+test "if another tab changes the rules while she's being asked, she's asked about those" {
+  set_time_limit(120s)
+  tab = open_sample()
+  choose_example(tab, "No rules")
+  rules = Difference.added.applied_to(:first_draft)
+  save_elsewhere(tab, rules, each(true, false))
+  tab.click("Replace")
+  expect tab.is_visible("Replace your 4 rules with “No rules”?") and saved_rules(tab) == rules
+  expect tab.is_focused("Keep my rules")
+  tab.click("Replace")
+  expect saved_rules(tab).is_empty()
+}
