@@ -4,7 +4,7 @@ import test_tabs { BrowserTab, css, open_tab }
 import ./rules/clauses { Clause }
 import ./rules/plan { Plan }
 import ./rules/weekend { Visit, Weekend }
-import ./sample { open_clash, open_sample }
+import ./sample { choose_example, open_clash, open_sample }
 
 with test_tabs
 
@@ -108,7 +108,13 @@ fn Edit.make(self, tab: BrowserTab) {
       tab.press_in(css(".rules > li:nth-child(2) > button"), "space")
       for key in ["up", "space"] { tab.press(key) }
     }
-    :example => for label in ["Examples", "No rules"] { tab.click(label) }
+    :example => {
+      choose_example(tab, "No rules")
+      tab.click("Replace")
+
+      // A tab that hadn't heard of the new rule asks again.
+      if tab.count("Replace") == 1 { tab.click("Replace") }
+    }
     :load => {
       tab.click("Load and slot")
       tab.type("$50 notes", "7")

@@ -5,6 +5,7 @@ import ./clauses { Clause }
 import ./mixes { Slot }
 import ./notes { Bundle, Note }
 import ./places { Place }
+import ./presets { Preset, are_her_own }
 import ./replay { Run }
 import ./weekend { Visit, queue_at }
 
@@ -98,6 +99,26 @@ pub fn Plan.put(edit self, opened: Clause, edited: Clause) {
     id = 1 + max(unsaved_id, @clauses.map(other => other.id).max() else unsaved_id)
     @clauses.insert(0, Clause { ..edited, id })
   }
+}
+
+// Replaces the clauses with a preset's, unless they're the operator's own and aren't the ones that
+// she has agreed to give up, as when another tab has changed them since.
+pub fn Plan.start_from(edit self, preset: Preset, given_up: [Clause]) {
+  spec before = old @clauses
+  claim @loads == old @loads and @slot == old @slot
+  claim @clauses == if before == given_up or not are_her_own(before) { preset.clauses() } else { before }
+
+  // No clause goes without her consent, unless a preset can bring it back.
+  claim @clauses == before or before == given_up or every lost in before {
+    any source: Preset {
+      any same in source.clauses() {
+        Clause { ..lost, id: same.id, places: same.places } == same
+          and every place: Place { lost.places.has(place) == same.places.has(place) }
+      }
+    }
+  }
+
+  if @clauses == given_up or not are_her_own(@clauses) { @clauses = preset.clauses() }
 }
 
 // What a machine starts the weekend with.

@@ -1,5 +1,6 @@
 // Sets of clauses to start from.
 import ./clauses { Clause }
+import ./places { Place }
 
 pub table Preset | label: Str         | summary: Str {
   first_draft    | "First draft"      | "Small notes for most people, with room to do better."
@@ -38,4 +39,15 @@ pub fn Preset.clauses(self) -> List<Clause> {
     ]
     :no_rules => []
   }
+}
+
+// A clause's id, and the order in which its places were picked, aren't part of what it says.
+fn as_read(clause: Clause) -> Clause {
+  Clause { ..clause, id: 0, places: Place.all.filter(place => clause.places.has(place)) }
+}
+
+// Clauses are the operator's own unless they're some preset's, in what each says, their order and
+// their switches.
+pub fn are_her_own(clauses: [Clause]) -> Bool {
+  not Preset.all.any(preset => preset.clauses().map(as_read) == clauses.map(as_read))
 }

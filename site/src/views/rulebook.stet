@@ -1,10 +1,11 @@
 // The operator's rules, in order of rank.
 import icons { Icon }
 import extra/sortable { Sortable }
+import widgets/dialog
 import widgets/menus
 import widgets/toasts
 import ../rules/clauses { Clause }
-import ../rules/presets { Preset }
+import ../rules/presets { Preset, are_her_own }
 import ../rules/tally { Reach }
 import ../state/desk
 import ../state/results
@@ -75,9 +76,28 @@ view Advice() {
   }
 }
 
-fn try_example(preset: Preset) {
+fn ask_to_replace(count: Int, preset: Preset) -> Bool {
+  await dialog.confirm(
+    "Replace your {count.with_noun("rule", "rules")} with “{preset.label}”?",
+    detail: "Undo can bring {if count == 1 { "it" } else { "them" }} back only until a reload.",
+    accept: "Replace",
+    decline: "Keep my rules",
+    is_destructive: true,
+  )
+}
+
+action try_example(preset: Preset) {
+  skip if running
+
   if desk.current.clauses == preset.clauses() { return }
-  desk.start_from(preset)
+
+  // This goes round again if another tab turns out to have saved rules that she wasn't asked about.
+  while desk.current.clauses != preset.clauses() {
+    shown = copy desk.current.clauses
+    if are_her_own(shown) and not await ask_to_replace(shown.size, preset) { return }
+    desk.start_from(preset, given_up: shown)
+  }
+
   toasts.show("Now using “{preset.label}”. Undo brings back the rules that you had.")
 }
 

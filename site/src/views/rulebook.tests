@@ -23,8 +23,8 @@ test "switching a rule off replays the weekend without it, and outlasts a reload
 
 test "ranking a rule higher changes what's paid" {
   tab = open_sample()
-  tab.click("Examples")
-  tab.click("Last the weekend")
+  choose_example(tab, "Last the weekend")
+  tab.click("Replace")
   tab.type("Time", "0")
   tab.type("Amount to try", "1300")
   expect tab.texts(css(".pile-count")) == ["1 × $500", "3 × $200", "2 × $100"]
