@@ -1,4 +1,4 @@
-import test_tabs { BrowserTab, css }
+import test_tabs { BrowserTab, css, open_tab }
 import ../sample { open_sample }
 
 with test_tabs
@@ -52,4 +52,48 @@ test "in a file that lists the newest first, whoever came seconds earlier is pai
   drop_file(tab, "newest.csv", "Metro,Fri,09:00:50,1500\nMetro,Fri,09:00:05,1200")
   expect tab.is_visible("Replayed 2 withdrawals from newest.csv.")
   expect tab.texts(css(".figure"))[..3] == ["1", "Fri 09:00", "$1,500"]
+}
+
+const made_up: List<Text> = ["Quiet weekend", "Payday weekend", "Aguinaldo weekend"]
+
+fn open_file(tab: BrowserTab, name: Str, rows: Str) {
+  pick(tab, "Use your own withdrawals…")
+  drop_file(tab, name, rows)
+}
+
+// The weekends in the menu, and those of them that are ticked.
+fn menu(tab: BrowserTab) -> (List<Text>, List<Text>) {
+  tab.click(css("#weekend"))
+  listed = tab.texts(css("[role=menuitemradio]"))
+  ticked = tab.texts(css("[role=menuitemradio][aria-checked=true]"))
+  tab.press("escape")
+  (listed, ticked)
+}
+
+test "her file outlasts a made-up weekend, a reload and a bad file, until the next is accepted" {
+  set_time_limit(180s)
+  tab = open_tab("/")
+  expect menu(tab) == (made_up, ["Payday weekend"])
+  open_file(tab, "real.csv", "Metro,Fri,09:00,500\nMall,Sat,11:00,1000")
+  expect tab.is_visible("Replayed 2 withdrawals from real.csv.")
+  expect tab.texts(css(".figure")) == ["0", "Never", "$0", "100%", "5.0"]
+
+  pick(tab, "Quiet weekend")
+  expect tab.has_text(css("main"), "2,080 withdrawals in a made-up weekend")
+  pick(tab, "Draw different customers")
+  tab.reload()
+  pick(tab, "real.csv")
+  expect tab.has_text(css("main"), "2 withdrawals in a recorded weekend")
+  expect tab.texts(css(".figure")) == ["0", "Never", "$0", "100%", "5.0"]
+  expect menu(tab) == (made_up + ["real.csv"], ["real.csv"])
+
+  pick(tab, "Payday weekend")
+  open_file(tab, "bad.csv", "Metro,Thu,09:00,500")
+  expect tab.is_visible("bad.csv wasn't used. On line 2, the day has to be Fri, Sat or Sun.")
+  tab.click("Close")
+  expect menu(tab) == (made_up + ["real.csv"], ["Payday weekend"])
+
+  open_file(tab, "next.csv", "Village,Sun,12:10,1500")
+  expect tab.is_visible("Replayed 1 withdrawal from next.csv.")
+  expect menu(tab) == (made_up + ["next.csv"], ["next.csv"])
 }
