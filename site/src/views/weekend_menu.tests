@@ -1,5 +1,8 @@
-import test_tabs { BrowserTab, css, open_tab }
-import ../sample { open_sample }
+import random
+import test_tabs { BrowserTab, becomes_true, css, open_tab }
+import ../rules/plan { Plan }
+import ../rules/weekend { Visit }
+import ../sample { open_sample, open_with }
 
 with test_tabs
 
@@ -96,4 +99,104 @@ test "her file outlasts a made-up weekend, a reload and a bad file, until the ne
   open_file(tab, "next.csv", "Village,Sun,12:10,1500")
   expect tab.is_visible("Replayed 1 withdrawal from next.csv.")
   expect menu(tab) == (made_up + ["next.csv"], ["next.csv"])
+}
+
+// Goes back to the file, and reads its withdrawals from a download.
+fn expect_replays(tab: BrowserTab, name: Str, rows: Str) {
+  pick(tab, name)
+  pick(tab, "Use your own withdrawals…")
+  tab.click("Download this weekend")
+  tab.click("Close")
+  downloads = tab.downloads()
+  expect downloads[downloads.size - 1].text().lines()[1..] == rows.lines()
+}
+
+fn accept_file(tab: BrowserTab, name: Str, rows: Str) {
+  open_file(tab, name, rows)
+  expect becomes_true(5s, () => tab.count(css("dialog")) == 0)
+}
+
+// This has the file only as the weekend in use, as the page's earlier versions saved it.
+fn open_with_old_file() -> BrowserTab {
+  open_with(Plan {}, [900, 300].map(amount => Visit { place: :metro, minute: 0, amount }))
+}
+
+const old_rows = "Metro,Fri,00:00,900\nMetro,Fri,00:00,300"
+
+type Step = crowd | good_file | bad_file | go_back | reload
+
+test "whatever is done in either tab, the menu has the last file that was accepted" {
+  set_time_limit(180s)
+  var rng = random.new(each(0..3))
+  tabs = [open_with_old_file(), open_tab("/")]
+  var name = "sample.csv", rows = Text(old_rows), in_use = "sample.csv"
+  var steps = Step.all[..] + Step.all + [Step.crowd, :crowd]
+  rng.shuffle(edit steps)
+  for n, step in steps {
+    tab = tabs[rng.below(2)]
+    match step {
+      :crowd => {
+        in_use = made_up[rng.below(3)]
+        pick(tab, in_use)
+        if rng.chance(0.3) { pick(tab, "Draw different customers") }
+      }
+      :good_file => {
+        name = if rng.chance(0.5) { name } else { "{n}.csv" }
+        rows = "Mall,Sat,11:00,{n + 2}00\nMall,Sat,11:00,50"
+        accept_file(tab, name, rows)
+        in_use = name
+      }
+      :bad_file => {
+        open_file(tab, "bad.csv", "Metro,Thu,09:00,500")
+        tab.click("Close")
+      }
+      :go_back => {
+        expect_replays(tab, name, rows)
+        in_use = name
+      }
+      :reload => tab.reload()
+    }
+
+    expect menu(tabs[rng.below(2)]) == (made_up + [name], [in_use])
+  }
+
+  expect_replays(tabs[0], name, rows)
+}
+
+test "a tab that hasn't heard of a newer file doesn't put the older one back" {
+  set_time_limit(180s)
+  tab = open_with_old_file()
+  other = open_tab("/", browser: "other")
+  accept_file(other, "new.csv", "Mall,Sat,11:00,50")
+  if each(false, true) { pick(other, "Quiet weekend") }
+  for key in other.stored_keys(:local) {
+    tab.store(:local, key, other.stored(:local, key), is_heard: false)
+  }
+
+  pick(tab, each("Quiet weekend", "sample.csv"))
+  tab.reload()
+  expect_replays(tab, "new.csv", "Mall,Sat,11:00,50")
+}
+
+test "while storage is full, she can look at a made-up weekend and still has her file" {
+  set_time_limit(120s)
+  tab = open_with_old_file()
+  tab.set_storage_full(true)
+  pick(tab, "Quiet weekend")
+  expect tab.has_text(css("body"), "Your changes couldn't be saved")
+  expect menu(tab) == (made_up + ["sample.csv"], ["Quiet weekend"])
+
+  if each(false, true) { tab.reload() }
+  expect_replays(tab, "sample.csv", old_rows)
+}
+
+test "a file that's opened while storage is full is kept until a reload" {
+  set_time_limit(120s)
+  tab = open_with_old_file()
+  tab.set_storage_full(true)
+  accept_file(tab, "new.csv", "Mall,Sat,11:00,50")
+  pick(tab, "Quiet weekend")
+  expect_replays(tab, "new.csv", "Mall,Sat,11:00,50")
+  tab.reload()
+  expect_replays(tab, "sample.csv", old_rows)
 }
