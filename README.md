@@ -9,10 +9,6 @@ It runs in the browser, with no server. It's written in Stet, whose pages are ex
     stet prove          # proves the claims
     stet release        # writes the site to site/dist
 
-## Open questions for the owner
-
-1. **Should the page ask before it forgets something?** Choosing a built-in weekend forgets a CSV file's withdrawals, and Unpin forgets the pinned plan. Undo covers neither. The page could ask first, or keep the last of each.
-
 ## Using it
 
 1. **Write rules.** Each has a preference, and can be limited by location, amount and remaining stock, as in "include at least two $100 notes, unless $100 notes are below 100". The editor forecasts a rule's effect before you save it. Drag rules to rank them.
@@ -67,10 +63,12 @@ The limits on an amount, a time, a load and a slot are checked at run time, as e
 - A rule can't be saved while Location holds text that hasn't been picked, other than spaces. An empty field with nothing picked means everywhere.
 - A rule's amounts can be typed, as 1200 or $1,200, or set on the slider. It can't be saved unless both are multiples of $50 from $50 to $9,000, with the smallest not above the largest. What's typed is never rounded. The slider follows each amount that it can show, and moving a thumb changes just that end's field.
 - A customer who's refused leaves, and doesn't try another amount. "Got a small note" is a share of all customers, including those.
-- The plan, the pinned plan and the weekend are saved in the browser. Undo (Ctrl+Z) covers rules, loads and the slot, until a reload or a change in another tab. If one of the three can't be read, the page says so.
+- The plan, the pinned plan, the weekend and the last file are saved in the browser. Undo (Ctrl+Z) covers rules, loads and the slot, until a reload or a change in another tab. If one of the four can't be read, the page says so.
 - An example asks before it replaces rules of her own. They're her own unless they're exactly some example's, in what each says, their order and their switches, so an empty list is never asked about. If another tab changes them before she answers, she's asked again.
 - Tabs share what's saved. If another tab rewrites or deletes a rule that's being edited, the edit is added as a new rule. If two tabs change the same cassette or the slot, the later save wins.
-- A CSV file can have 10,000 withdrawals, and one bad row rejects it. Its rows can be in any order. Seconds, if it has them, order the withdrawals within a minute, and aren't shown. Choosing a built-in weekend forgets it.
+- A CSV file can have 10,000 withdrawals, and one bad row rejects it. Its rows can be in any order. Seconds, if it has them, order the withdrawals within a minute, and aren't shown.
+- The last file that was accepted is kept, and the weekend menu lists it after the made-up weekends. The next accepted file replaces it, and a rejected one doesn't. If storage is too full to keep a file that's in use, a made-up weekend is shown without being saved, so a reload goes back to the file.
+- Unpin forgets the pinned plan without asking.
 
 ## Limits
 

@@ -57,10 +57,13 @@ test "a saved weekend that's damaged is reported, since a made-up one takes its 
 }
 
 test "whatever the page saves is reported while it can't be read" {
+  set_time_limit(120s)
   tab = open_sample()
   tab.click("Pin to compare")
+  tab.click(css("#weekend"))
+  tab.click("Quiet weekend")
   keys = tab.stored_keys(:local)
-  expect keys.size >= 3
+  expect keys.size >= 4
   for key in keys {
     saved = tab.stored(:local, key)
     tab.store(:local, key, "[")

@@ -30,6 +30,16 @@ pub fn Weekend.visits(self) -> List<Visit> {
   }
 }
 
+// The withdrawals from one of the operator's files.
+pub data Recording { name: Text, visits: List<Visit> }
+
+Recording is Json
+
+pub fn Weekend.recording(self) -> Recording? {
+  :recorded(name, visits) = self else return none
+  Recording { name, visits }
+}
+
 // These are plausible guesses, and aren't measured. `odd_share` is the share of amounts that end in
 // 50, and `days` says how busy each day is.
 data Habits { visits: Int, usual_amount: Int, odd_share: F64, days: [F64; 3] }

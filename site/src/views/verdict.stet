@@ -50,6 +50,9 @@ pub view Verdict() {
         "Your saved weekend couldn't be read, so this one is made up."
       </p>
     }
+    if demand.is_file_unreadable {
+      <p class="alert" role="alert">"Your kept file couldn't be read. Open it again to replace it."</p>
+    }
     if baseline.is_unreadable {
       <p class="alert" role="alert">
         "Your pinned plan couldn't be read, so the figures are compared with no rules."

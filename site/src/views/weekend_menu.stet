@@ -33,14 +33,22 @@ pub view WeekendMenu() {
     for crowd in Crowd.all {
       <menus.RadioItem
         checked={demand.current is :invented(current, _) and current == crowd}
-        on.click={demand.use(:invented(crowd, 1))}
+        on.click={demand.use_made_up(crowd, 1)}
       >
         {crowd.label}
       </menus.RadioItem>
     }
+    if demand.last_file is some(file) {
+      <menus.RadioItem
+        checked={demand.current is :recorded(_, _)}
+        on.click={demand.use_last_file()}
+      >
+        <span class="file-name">{file.name}</span>
+      </menus.RadioItem>
+    }
     <hr/>
     if demand.current is :invented(crowd, seed) {
-      <menus.MenuItem on.click={demand.use(:invented(crowd, seed + 1))}>
+      <menus.MenuItem on.click={demand.use_made_up(crowd, seed + 1)}>
         <Icon name={icons.dices}/>"Draw different customers"
       </menus.MenuItem>
     }
@@ -74,7 +82,7 @@ view OpenFile(on.close) {
       "Replayed {visits.size.with_noun("withdrawal", "withdrawals")} from {name}.",
       kind: :success,
     )
-    demand.use(:recorded(name, visits))
+    demand.use_file(name, visits)
     await on.close()
   }
 

@@ -8,7 +8,7 @@ with test_tabs
 
 fn pick(tab: BrowserTab, item: Str) {
   tab.click(css("#weekend"))
-  tab.click(item)
+  tab.click(css("[role^=menuitem]", text: item))
 }
 
 // The file begins with a byte-order mark, as Excel's do.
@@ -199,4 +199,18 @@ test "a file that's opened while storage is full is kept until a reload" {
   expect_replays(tab, "new.csv", "Mall,Sat,11:00,50")
   tab.reload()
   expect_replays(tab, "sample.csv", old_rows)
+}
+
+test "a kept file that's damaged is reported until another takes its place" {
+  set_time_limit(120s)
+  notice = "Your kept file couldn't be read. Open it again to replace it."
+  tab = open_sample()
+  pick(tab, "Quiet weekend")
+  tab.store(:local, "file", `{"name":"sample.csv"`)
+  tab.reload()
+  pick(tab, "Payday weekend")
+  expect tab.is_visible(notice) and menu(tab) == (made_up, ["Payday weekend"])
+
+  accept_file(tab, "new.csv", "Mall,Sat,11:00,50")
+  expect not tab.is_visible(notice)
 }
