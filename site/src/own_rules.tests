@@ -90,3 +90,15 @@ test "if another tab changes the rules while she's being asked, she's asked abou
   tab.click("Replace")
   expect saved_rules(tab).is_empty()
 }
+
+test "while storage is full, an example still asks about rules that this tab hasn't heard of" {
+  set_time_limit(120s)
+  tab = open_sample()
+  save_elsewhere(tab, Preset.lasting.clauses(), true)
+  save_elsewhere(tab, Difference.added.applied_to(:first_draft), false)
+  tab.set_storage_full(true)
+  choose_example(tab, "No rules")
+  expect tab.is_visible("Replace your 4 rules with “No rules”?")
+  tab.click("Replace")
+  expect tab.count(css(".rule")) == 0 and tab.count(css("dialog")) == 0
+}

@@ -214,3 +214,15 @@ test "a kept file that's damaged is reported until another takes its place" {
   accept_file(tab, "new.csv", "Mall,Sat,11:00,50")
   expect not tab.is_visible(notice)
 }
+
+test "the largest file fits in storage, both in use and kept" {
+  set_time_limit(180s)
+  rows = List.filled_by(10_000, n => "Village,Sun,23:59,{9000 - n % 170 * 50}").join("\n")
+  tab = open_sample()
+  accept_file(tab, "largest.csv", rows)
+  pick(tab, "Quiet weekend")
+  tab.reload()
+  expect tab.texts(css("#weekend")) == ["Quiet weekend"]
+  expect_replays(tab, "largest.csv", rows)
+  expect not tab.has_text(css("body"), "couldn't be saved")
+}
