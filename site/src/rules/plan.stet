@@ -106,7 +106,8 @@ pub fn Plan.put(edit self, opened: Clause, edited: Clause) {
 pub fn Plan.start_from(edit self, preset: Preset, given_up: [Clause]) {
   spec before = old @clauses
   claim @loads == old @loads and @slot == old @slot
-  claim @clauses == if before == given_up or not are_her_own(before) { preset.clauses() } else { before }
+  claim @clauses
+    == if before == given_up or not are_her_own(before) { preset.clauses() } else { before }
 
   // No clause goes without her consent, unless a preset can bring it back.
   claim @clauses == before or before == given_up or every lost in before {

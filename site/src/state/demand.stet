@@ -5,7 +5,9 @@ import ../rules/weekend { Crowd, Recording, Visit, Weekend }
 // A made-up weekend that can't be saved, since it would overwrite the only copy of the file.
 var unsaved: Weekend? = none
 
-live saved = storage.slot("weekend", Weekend.invented(:payday, 1), on.outside_change: @unsaved = none)
+live saved =
+  storage.slot("weekend", Weekend.invented(:payday, 1), on.outside_change: @unsaved = none)
+
 live kept = storage.slot<Recording?>("file", none)
 
 pub live current = @unsaved else @saved.value

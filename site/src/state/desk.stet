@@ -58,7 +58,9 @@ pub fn redo_change() {
   if @history.redo(edit step) { restore(step) }
 }
 
-pub fn start_from(preset: Preset, given_up: [Clause]) { change(it => it.start_from(preset, given_up)) }
+pub fn start_from(preset: Preset, given_up: [Clause]) {
+  change(it => it.start_from(preset, given_up))
+}
 
 pub fn put_clause(opened: Clause, edited: Clause) { change(it => it.put(opened, edited)) }
 

@@ -88,7 +88,11 @@ pub view PlaceFields(edit chosen: List<Place>, edit search: Text) {
 
 // The fields decide what's saved. The slider can't show what's half typed, so it has its own range.
 pub view AmountFields(edit smallest: TypedAmount, edit largest: TypedAmount) {
-  var thumbs = Range { low: @smallest.amount() else amount_step, high: @largest.amount() else max_amount }
+  var thumbs = Range {
+    low: @smallest.amount() else amount_step,
+    high: @largest.amount() else max_amount,
+  }
+
   var last_thumbs = @thumbs
 
   fn follow_fields() {
@@ -127,6 +131,11 @@ pub view AmountFields(edit smallest: TypedAmount, edit largest: TypedAmount) {
 view AmountField(label: Str, edit typed: TypedAmount) {
   <div class="input">
     "$"
-    <input aria-label={label} aria-invalid={@typed.amount() is none} inputmode="numeric" value={edit @typed.text}/>
+    <input
+      aria-label={label}
+      aria-invalid={@typed.amount() is none}
+      inputmode="numeric"
+      value={edit @typed.text}
+    />
   </div>
 }

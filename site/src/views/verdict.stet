@@ -51,7 +51,9 @@ pub view Verdict() {
       </p>
     }
     if demand.is_file_unreadable {
-      <p class="alert" role="alert">"Your kept file couldn't be read. Open it again to replace it."</p>
+      <p class="alert" role="alert">
+        "Your kept file couldn't be read. Open it again to replace it."
+      </p>
     }
     if baseline.is_unreadable {
       <p class="alert" role="alert">
