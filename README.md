@@ -15,11 +15,11 @@ It runs in the browser, with no server. It's written in Stet, whose pages are ex
 2. **Read the result.** Every change replays the weekend. The figures are compared with having no rules, or with a plan that you pin.
 3. **Pick a machine,** and press Replay or drag along its chart. The grid marks each amount that's impossible at that moment, or will be later.
 4. **Ask why.** Try any amount at any moment, or press "Why?" beside a withdrawal, to see the notes and how each rule narrowed the choice.
-5. **Change the conditions:** a machine's load, the slot, the crowd, or your own withdrawals from a CSV file with the columns `machine,day,time,amount`.
+5. **Change the conditions:** a machine's load, the slot, the crowd, or your own withdrawals from a CSV file with the columns `machine,day,time,amount`. The weekend menu keeps your last file, so you can compare it with the made-up weekends.
 
 ## What's proved
 
-These hold for every amount, stock, slot, list of rules and weekend. The claims are in site/src/rules.
+These hold for every amount, stock, slot, list of rules and weekend. The claims are in site/src/rules, unless a row says otherwise.
 
 | Rule | Claimed by |
 |-|-|
@@ -35,6 +35,8 @@ These hold for every amount, stock, slot, list of rules and weekend. The claims 
 | The reason for a refusal is true. If it says how many notes are needed, that many would do and no fewer. | `obstacle` in gaps.stet |
 | The counts behind the network's figures, the first refusal, the refusals so far and the hourly bars are those of the replay. | `Tally.of` in tally.stet, `refusals_by`, and `by_hour` in series.stet |
 | Saving a rule leaves it at its rank, and on or off as it is by then. A new rule goes on top with an id of its own, and so does an edit of one that has been rewritten or deleted meanwhile. No other rule changes. | `Plan.put` |
+| The editor gives a rule only while Location has no unpicked text, and then with just the locations that were picked and the amounts that its two fields read as. Whenever it gives none, it has a reason to show. | `ClauseForm.clause` in views/clause_form.stet |
+| An example changes only the rules. It takes away a rule only if some example has that same rule, or if the rules are just those that it was told she has given up. | `Plan.start_from` |
 | Saving a load changes just the cassettes and the slot whose numbers were changed in the dialog. | `Plan.set_up` |
 | Paying, replaying, explaining, and finding a stock or one of those times always end, and never panic, unless memory runs out. | `pay`, `replay_all`, `explain`, `stock_at`, `runs_out_at` and `lost_at` |
 
@@ -47,7 +49,11 @@ The proofs stop at the answers of those functions. They don't cover what the pag
 - That the results, the trial, "Why?", the forecast and the comparison each get the right plan, machine and moment, and show their answers. Page tests read these back from a small weekend that's worked out by hand in sample.tests. readback.tests compares 25 generated plans with a slow, plain model, which is in rules/model.tests.
 - Percentages and averages, how often a rule was met, the refusals on each machine's card, and the chart's lines.
 - All wording, including times of day and the sentence that sums up the impossible amounts.
-- The editor's fields, ranking, switching, deleting, undo, pinning, saving, CSV files and the made-up weekends.
+- That the editor's fields show what the rule is made from, that a sound rule can be saved, and which reason is given (saved_as_shown.tests and editor.tests).
+- Reading a typed amount, which is tried on every whole number from -100 to 9,200.
+- Which lists of rules count as her own, and that the page asks before it gives them up (own_rules.tests).
+- That the last file is kept, across made-up weekends, reloads and tabs (weekend_menu.tests).
+- Ranking, switching, deleting, undo, pinning, saving, CSV files and the made-up weekends.
 - That one tab doesn't erase another's changes to the plan (two_tabs.tests). The browser's storage has no lock, so it can still lose one of two saves that come within a few milliseconds.
 
 The limits on an amount, a time, a load and a slot are checked at run time, as each is typed, or read from a file or the browser's storage.
