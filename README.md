@@ -17,6 +17,24 @@ It runs in the browser, with no server. It's written in Stet, whose pages are ex
 4. **Ask why.** Try any amount at any moment, or press "Why?" beside a withdrawal, to see the notes and how each rule narrowed the choice.
 5. **Change the conditions:** a machine's load, the slot, the crowd, or your own withdrawals from a CSV file with the columns `machine,day,time,amount`. The weekend menu keeps your last file, so you can compare it with the made-up weekends.
 
+## Her machines
+
+These must always hold:
+
+- Every withdrawal is replayed at exactly one machine, with that machine's stock, slot and location, or is reported as left out.
+- Adding, editing or removing one machine never changes another's customers or notes.
+- A plan and a weekend that were saved when there were five fixed machines give the same notes and figures as they did.
+
+The other rules:
+
+- **A plan has 1 to 20 machines,** each with a name, one of the five locations, a load and a slot. A rule applies to every machine at the locations that it names. The opening plan has Metro, Market, Factory, Mall and Village.
+- **Adding, editing or removing a machine** is one Undo step. A new one goes last, with its location's usual load and a slot of 40. If the machine on show is removed, the first is shown.
+- **A name** has 1 to 24 characters, without its outer spaces. Names match whatever their case, and no two machines' may match.
+- **A file** has up to 20,000 withdrawals, at up to 20 names. If some are names that no machine has, she gives each a location, and may remove the machines that the file doesn't name. Going on accepts the file and changes the machines, in one Undo step that leaves the file in use.
+- **A file's withdrawal belongs to whichever machine has its name now.** If none does, it stays in the file and counts in no figure, and the page says how many are left out and where.
+- **In a made-up weekend** each machine has its own customers, with its location's habits and numbers. They outlast a renaming and a reload.
+- **A pinned plan** is replayed with its own machines, and the page says if their names or locations aren't the current plan's.
+
 ## What's proved
 
 These hold for every amount, stock, slot, list of rules and weekend. The claims are in site/src/rules, unless a row says otherwise.
@@ -61,8 +79,8 @@ The limits on an amount, a time, a load and a slot are checked at run time, as e
 ## What was decided where the brief is silent
 
 - **The built-in weekends and loads are made up,** so their results say nothing about real machines.
-- There are five machines, one at each location. Each has cassettes of $50, $100, $200 and $500 notes, which hold up to 3,000 notes and aren't refilled. Small notes are $50 and $100.
-- Amounts are multiples of $50, up to $9,000. Every machine has the same slot, which takes 40 notes unless you change it.
+- Each machine has cassettes of $50, $100, $200 and $500 notes, which hold up to 3,000 notes and aren't refilled. Small notes are $50 and $100.
+- Amounts are multiples of $50, up to $9,000. A slot takes 1 to 60 notes.
 - A higher rule always outweighs all the lower ones together. A rule that can't be met is missed by as few notes as possible. Ties go to the fewest notes, then the fewest small ones, and then the fewest $50s.
 - A rule may cause a later refusal by using up notes: the opening rules refuse 201 withdrawals, where no rules refuse 12. Showing that cost is what the page is for, so there's no reserve.
 - Stock is judged just before each withdrawal. A condition on small notes counts both cassettes together.
@@ -72,7 +90,7 @@ The limits on an amount, a time, a load and a slot are checked at run time, as e
 - The plan, the pinned plan, the weekend and the last file are saved in the browser. Undo (Ctrl+Z) covers rules, loads and the slot, until a reload or a change in another tab. If one of the four can't be read, the page says so.
 - An example asks before it replaces rules of her own. They're her own unless they're exactly some example's, in what each says, their order and their switches, so an empty list is never asked about. If another tab changes them before she answers, she's asked again.
 - Tabs share what's saved. If another tab rewrites or deletes a rule that's being edited, the edit is added as a new rule. If two tabs change the same cassette or the slot, the later save wins.
-- A CSV file can have 10,000 withdrawals, and one bad row rejects it. Its rows can be in any order. Seconds, if it has them, order the withdrawals within a minute, and aren't shown.
+- One bad row rejects a CSV file. Its rows can be in any order. Seconds, if it has them, order the withdrawals within a minute, and aren't shown.
 - The last file that was accepted is kept, and the weekend menu lists it after the made-up weekends. The next accepted file replaces it, and a rejected one doesn't. If storage is too full to keep a file that's in use, a made-up weekend is shown without being saved, so a reload goes back to the file.
 - Unpin forgets the pinned plan without asking.
 
