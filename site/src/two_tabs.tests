@@ -20,7 +20,7 @@ test "saving a rule that another tab has deleted leaves the rule that took its i
   expect tab.has_text(css(".editor"), "Another tab has changed or deleted this rule")
   tab.click("Add as rule 1")
   expect tab.texts(css(".wish"))
-    == ["Avoid $100 notes", "Include at least two small notes", "Include at least two $100 notes"]
+    == ["Avoid $100 notes", "Avoid $50 notes", "Include at least two $100 notes"]
 }
 
 test "saving a rule that another tab has rewritten keeps both versions" {

@@ -6,11 +6,14 @@ with test_tabs
 test "a rule is built by location, amount and stock, and goes to the top" {
   tab = open_sample()
   tab.click("Add a rule")
+  tab.type("Kind of preference", "Include at least")
+  tab.type("How many notes", "2")
   tab.type("Notes to count", "$50 notes")
   tab.type("Locations", "mal")
   tab.click(role(:option, "Mall"))
   tab.type("Smallest amount", "500")
   tab.type("Largest amount", "1000")
+  tab.type("Stock condition", "Unless")
   tab.type("Low mark", "2")
   tab.click("Add as rule 1")
   expect tab.texts(css(".wish"))
@@ -21,6 +24,13 @@ test "a rule is built by location, amount and stock, and goes to the top" {
   // The Mall's $1,000 is now 500 200 100 100 50 50.
   tab.click(css("#card-mall"))
   expect tab.texts(css(".cassettes .left")) == ["1 of 3", "2 of 4", "4 of 5", "1 of 2"]
+}
+
+test "the suggested rule lowers the opening page's refusals" {
+  tab = open_tab("/")
+  tab.click("Add a rule")
+  wait(1s)
+  expect tab.texts(css(".forecast span")) == ["Refused: 201 → 34", "Got a small note: 70% → 73%"]
 }
 
 test "the forecast is what saving then gives" {
