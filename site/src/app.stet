@@ -4,7 +4,7 @@ import widgets/shortcuts
 import widgets/toasts
 import widgets/tooltips
 import ./state/desk
-import ./views/machine { Machine }
+import ./views/machine { MachinePanel }
 import ./views/network { Network }
 import ./views/rulebook { Rulebook }
 import ./views/verdict { Verdict }
@@ -37,7 +37,7 @@ view Page() {
       <div class="results">
         <Verdict/>
         <Network/>
-        <Machine/>
+        <MachinePanel/>
       </div>
     </main>
     <dialog.ConfirmDialog/>

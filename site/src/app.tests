@@ -6,7 +6,7 @@ with test_tabs
 test "the page opens on a payday weekend that the first draft doesn't survive" {
   tab = open_tab("/")
   expect tab.texts(css(".headline")) == ["3 of 5 machines turn customers away"]
-  expect tab.texts(css("#card-metro .until")) == ["Sat 08:27", "Sun 14:56", "lasts", "lasts"]
+  expect tab.texts(css("[data-card=Metro] .until")) == ["Sat 08:27", "Sun 14:56", "lasts", "lasts"]
 }
 
 test "the page and its editor fit a phone" {
@@ -33,7 +33,7 @@ test "a saved plan that's damaged is reported, and the page still works" {
   tab = open_blank_tab()
   tab.store(:local, "plan", `{"clauses":[],"loads":[],"slot":40}`)
   tab.visit("/")
-  expect tab.has_text(css(".advice"), "Your saved rules couldn't be read")
+  expect tab.has_text(css(".advice"), "Your saved rules and machines couldn't be read")
   tab.click("Delete rule 1")
   expect tab.count(css(".rule")) == 2 and tab.count(css(".advice")) == 0
 }

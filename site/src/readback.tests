@@ -6,12 +6,12 @@ import random
 import test_tabs { BrowserTab, css, wait }
 import ./rules/clauses { Clause }
 import ./rules/clock { Minute, time_text }
+import ./rules/machines { Machine }
 import ./rules/model {
   Counts, Served, applies, counts_of, draw_minute, draw_plan, draw_visits, expected_payment,
   expected_weekend, is_met, ways_to_pay,
 }
 import ./rules/notes { Note }
-import ./rules/places { Place }
 import ./rules/plan { Plan }
 import ./rules/weekend { Visit }
 import ./sample { open_with }
@@ -22,9 +22,9 @@ with test_tabs
 // The stock from Friday 00:00, and from each withdrawal on.
 type History = List<(Minute, Counts)>
 
-fn history_at(place: Place, setup: Plan, visits: [Visit]) -> History {
-  var history: History = [(0, counts_of(setup.loads[Int(place)]))]
-  for it in expected_weekend(setup, place, visits) { history.push((it.minute, it.after)) }
+fn history_at(machine: Machine, setup: Plan, visits: [Visit]) -> History {
+  var history: History = [(0, counts_of(machine.load))]
+  for it in expected_weekend(setup, machine, visits) { history.push((it.minute, it.after)) }
   history
 }
 
@@ -38,7 +38,7 @@ fn stock_then(history: History, now: Minute) -> Counts {
 }
 
 fn expected_figures(setup: Plan, visits: [Visit]) -> List<Text> {
-  served = Place.all.flat_map(place => expected_weekend(setup, place, visits))
+  served = setup.fleet.machines.flat_map(machine => expected_weekend(setup, machine, visits))
   (paid, refused) = (served.filter_map(it => it.paid), served.filter(it => it.paid is none))
   [
     "{refused.size}",
@@ -51,9 +51,11 @@ fn expected_figures(setup: Plan, visits: [Visit]) -> List<Text> {
 
 fn expected_reach(clause: Clause, setup: Plan, visits: [Visit]) -> Text {
   var ways = List<Counts>()
-  for place in Place.all {
-    for it in expected_weekend(setup, place, visits) {
-      if it.paid is some(way) and applies(clause, place, it.amount, it.before) { ways.push(way) }
+  for machine in setup.fleet.machines {
+    for it in expected_weekend(setup, machine, visits) {
+      if it.paid is some(way) and applies(clause, machine.place, it.amount, it.before) {
+        ways.push(way)
+      }
     }
   }
 
@@ -80,14 +82,14 @@ test "the network's figures and run-out times are the model's" {
   (tab, setup, visits) = open_drawn(edit rng)
   expect tab.texts(css(".figure")) == expected_figures(setup, visits)
   expect tab.texts(css(".reach")) == setup.clauses.map(it => expected_reach(it, setup, visits))
-  for place in Place.all {
-    refused = expected_weekend(setup, place, visits).count(it => it.paid is none)
-    expect tab.texts(css("#card-{place.name} .outcome"))
+  for machine in setup.fleet.machines {
+    refused = expected_weekend(setup, machine, visits).count(it => it.paid is none)
+    expect tab.texts(css("[data-card='{machine.name}'] .outcome"))
       == [if refused == 0 { "All paid" } else { "{refused} refused" }]
 
-    history = history_at(place, setup, visits)
+    history = history_at(machine, setup, visits)
     ends = [0, 1, 2, 3].map(n => first_time(history, stock => stock[n] == 0))
-    expect tab.texts(css("#card-{place.name} .until"))
+    expect tab.texts(css("[data-card='{machine.name}'] .until"))
       == ends.map(end => end.map(time_text) else "lasts")
   }
 
@@ -101,41 +103,44 @@ test "the network's figures and run-out times are the model's" {
 
 test "a machine's stock, grid and trial at any moment are the model's" {
   set_time_limit(120s)
-  place = Place.all[each(0..5)]
-  var rng = random.new(10 + Int(place))
+  position = each(0..5)
+  var rng = random.new(10 + position)
   (tab, setup, visits) = open_drawn(edit rng)
+  machine = setup.fleet.machines[position]
   now = draw_minute(edit rng)
-  tab.click(css("#card-{place.name}"))
+  tab.click(css("[data-card='{machine.name}']"))
   tab.type("Time", "{now}")
 
-  history = history_at(place, setup, visits)
+  history = history_at(machine, setup, visits)
   (load, stock) = (history[0].1, stock_then(history, now))
-  refused = expected_weekend(setup, place, visits).count(it => it.paid is none and it.minute <= now)
+  refused =
+    expected_weekend(setup, machine, visits).count(it => it.paid is none and it.minute <= now)
   expect tab.texts(css(".cassettes .left")) == [0, 1, 2, 3].map(n => "{stock[n]} of {load[n]}")
   expect tab.texts(css(".so-far")) == ["{refused} refused so far"]
 
   amounts = List.filled_by(180, n => 50 * (n + 1))
-  lost = amounts.filter(amount => ways_to_pay(amount, stock, setup.slot).is_empty())
+  lost = amounts.filter(amount => ways_to_pay(amount, stock, machine.slot).is_empty())
   expect tab.texts(css(".cell.lost")) == lost.map(amount => amount.with_commas())
 
   for amount in rng.sample(amounts[..30], 4) {
-    since = first_time(history, left => ways_to_pay(amount, left, setup.slot).is_empty())
+    since = first_time(history, left => ways_to_pay(amount, left, machine.slot).is_empty())
     fate = since.map(it => "is impossible from {time_text(it)}") else "can be paid all weekend"
     expect tab.name_of(css("#amount-{amount} input")) == "{pesos(amount)} {fate}"
 
     tab.type("Amount to try", "{amount}")
     expect tab.texts(css(".trial .pile-count"))
-      == piles(expected_payment(setup.clauses, place, amount, stock, setup.slot))
+      == piles(expected_payment(setup.clauses, machine.place, amount, stock, machine.slot))
   }
 }
 
 test "a machine's chart plots the model's stock, and flags each cassette that runs out" {
   set_time_limit(120s)
-  place = Place.all[each(0..5)]
-  var rng = random.new(30 + Int(place))
+  position = each(0..5)
+  var rng = random.new(30 + position)
   (tab, setup, visits) = open_drawn(edit rng)
-  tab.click(css("#card-{place.name}"))
-  history = history_at(place, setup, visits)
+  machine = setup.fleet.machines[position]
+  tab.click(css("[data-card='{machine.name}']"))
+  history = history_at(machine, setup, visits)
   load = history[0].1
 
   top = tab.texts(css(".mark")).last()?.to_int() else panic("the axis has marks")
@@ -143,7 +148,7 @@ test "a machine's chart plots the model's stock, and flags each cassette that ru
   expect tab.attribute(css(".stock-plot svg"), "viewBox") == "0 0 4319 {top}"
   for n, note in Note.all {
     var corners: List<Text> = ["0,{load[n]}"]
-    for it in expected_weekend(setup, place, visits) {
+    for it in expected_weekend(setup, machine, visits) {
       if it.after[n] < it.before[n] {
         corners.push("{it.minute},{it.before[n]} {it.minute},{it.after[n]}")
       }
@@ -158,11 +163,12 @@ test "a machine's chart plots the model's stock, and flags each cassette that ru
 
 test "the journal's rows, and their explanations, are the model's" {
   set_time_limit(120s)
-  place = Place.all[each(0..5)]
-  var rng = random.new(20 + Int(place))
+  position = each(0..5)
+  var rng = random.new(20 + position)
   (tab, setup, visits) = open_drawn(edit rng)
-  tab.click(css("#card-{place.name}"))
-  served = expected_weekend(setup, place, visits)
+  machine = setup.fleet.machines[position]
+  tab.click(css("[data-card='{machine.name}']"))
+  served = expected_weekend(setup, machine, visits)
   expect tab.texts(css(".journal tbody tr > :first-child"))
     == served.map(it => time_text(it.minute))
   expect tab.texts(css(".journal tbody tr > :nth-child(2)")) == served.map(it => pesos(it.amount))

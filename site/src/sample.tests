@@ -15,6 +15,7 @@ import json
 import test_tabs { BrowserTab, open_blank_tab }
 import ./rules/clauses { Clause }
 import ./rules/clock { Day, Minute }
+import ./rules/machines { Fleet }
 import ./rules/notes { Bundle }
 import ./rules/plan { Plan }
 import ./rules/weekend { Visit, Weekend }
@@ -29,8 +30,10 @@ const sample_plan = Plan {
       stock_test: :unless_low(:only(:hundred), 3),
     },
   ],
-  loads: List.filled(5, Bundle { fifties: 3, hundreds: 4, two_hundreds: 5, five_hundreds: 2 }),
-  slot: 6,
+  fleet: Fleet.first_five(
+    loads: List.filled(5, Bundle { fifties: 3, hundreds: 4, two_hundreds: 5, five_hundreds: 2 }),
+    slot: 6,
+  ),
 }
 
 const sample_visits: List<Visit> = [

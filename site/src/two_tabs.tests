@@ -2,6 +2,7 @@
 import json
 import test_tabs { BrowserTab, css, open_tab }
 import ./rules/clauses { Clause }
+import ./rules/machines { Machine }
 import ./rules/plan { Plan }
 import ./rules/weekend { Visit, Weekend }
 import ./sample { choose_example, open_clash, open_sample }
@@ -64,7 +65,7 @@ test "saving one cassette's load leaves the slot and the cassette that another t
 
   tab.click("Save")
   expect tab.texts(css(".cassettes .left")) == ["7 of 7", "4 of 4", "5 of 5", "8 of 8"]
-  expect tab.has_text(css(".promises"), "fit the 9-note slot")
+  expect tab.is_visible("Its slot takes 9 notes.")
 }
 
 // Saves as another tab would. This tab may not have heard of that by its next click.
@@ -131,8 +132,8 @@ fn plans_after(chosen: Edit, is_heard: Bool) -> (Text?, Text?) {
   for label in ["Use rule 1", "Use rule 2", "Undo"] { tab.click(label) }
   change_elsewhere(tab, is_heard, it => {
     it.clauses.push(Clause { id: 9, wish: :drain_evenly })
-    it.loads[0].five_hundreds = 8
-    it.slot = 9
+    metro = copy it.fleet.machines[0]
+    it.fleet.put(metro, Machine { ..metro, load: metro.load.with_count(:five_hundred, 8), slot: 9 })
   })
 
   chosen.make(tab)

@@ -3,6 +3,7 @@
 import random
 import ./clauses { Clause, StockTest }
 import ./clock { Minute }
+import ./machines { Fleet, Machine }
 import ./notes { Bundle, Note }
 import ./places { Place }
 import ./plan { Plan }
@@ -118,12 +119,12 @@ pub fn draw_load(edit rng: random.Rng) -> Bundle {
 // A customer, and what the machine held when they came and when they left.
 pub data Served { minute: Minute, amount: Int, paid: Counts?, before: Counts, after: Counts }
 
-pub fn expected_weekend(setup: Plan, place: Place, visits: [Visit]) -> List<Served> {
-  var served = List<Served>(), stock = counts_of(setup.loads[Int(place)])
+pub fn expected_weekend(setup: Plan, machine: Machine, visits: [Visit]) -> List<Served> {
+  var served = List<Served>(), stock = counts_of(machine.load)
   for visit in visits.sorted_by(visit => visit.minute) {
-    if visit.place != place { continue }
+    if visit.place != machine.place { continue }
     before = stock
-    paid = expected_payment(setup.clauses, place, visit.amount, stock, setup.slot)
+    paid = expected_payment(setup.clauses, machine.place, visit.amount, stock, machine.slot)
     if paid is some(way) {
       for n in 0..4 { stock[n] -= way[n] }
     }
@@ -135,11 +136,12 @@ pub fn expected_weekend(setup: Plan, place: Place, visits: [Visit]) -> List<Serv
 }
 
 pub fn draw_plan(edit rng: random.Rng) -> Plan {
-  Plan {
-    clauses: List.filled_by(rng.between(2, 6), n => draw_clause(edit rng, n + 1)),
-    loads: Place.all.map(_ => draw_load(edit rng)),
-    slot: rng.between(3, 12),
+  var fleet = Fleet.first_five()
+  for machine in copy fleet.machines {
+    fleet.put(machine, Machine { ..machine, load: draw_load(edit rng), slot: rng.between(3, 12) })
   }
+
+  Plan { clauses: List.filled_by(rng.between(2, 6), n => draw_clause(edit rng, n + 1)), fleet }
 }
 
 // There are few times to choose from, so that visits often share one. They're in no order, and each

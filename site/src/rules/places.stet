@@ -1,12 +1,12 @@
-// The network has one machine at each of these places.
+// Where a machine can be. The page calls it a location.
 import json { Json }
 
-pub table Place | label: Str | address: Str {
-  metro         | "Metro"    | "Pantitlán station"
-  market        | "Market"   | "La Merced"
-  factory       | "Factory"  | "Vallejo, gate 2"
-  mall          | "Mall"     | "Polanco"
-  village       | "Village"  | "Tepoztlán square"
+pub table Place | label: Str {
+  metro         | "Metro"
+  market        | "Market"
+  factory       | "Factory"
+  mall          | "Mall"
+  village       | "Village"
 }
 
 Place is Json

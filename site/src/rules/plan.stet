@@ -1,9 +1,9 @@
-// Everything that the operator decides: her clauses, what each machine is loaded with, and the
-// slot.
+// Everything that the operator decides: her clauses and her machines.
 import json { Json }
 import ./clauses { Clause }
+import ./machines { Fleet, usual_load }
 import ./mixes { Slot }
-import ./notes { Bundle, Note }
+import ./notes { Bundle }
 import ./places { Place }
 import ./presets { Preset, are_her_own }
 import ./replay { Run }
@@ -12,23 +12,28 @@ import ./weekend { Visit, queue_at }
 // No clause in a plan has this id.
 pub const unsaved_id = 0
 
-table usual_load(place: Place) -> Bundle {
-  :metro   => Bundle { fifties: 500, hundreds: 1200, two_hundreds: 1300, five_hundreds: 850 }
-  :market  => Bundle { fifties: 500, hundreds: 1100, two_hundreds: 1200, five_hundreds: 800 }
-  :factory => Bundle { fifties: 300, hundreds: 800, two_hundreds: 1700, five_hundreds: 2000 }
-  :mall    => Bundle { fifties: 200, hundreds: 800, two_hundreds: 1500, five_hundreds: 1950 }
-  :village => Bundle { fifties: 300, hundreds: 600, two_hundreds: 800, five_hundreds: 650 }
-}
-
 pub data Plan {
   // These are in order of rank, highest first.
   clauses: List<Clause> = [],
-  // These are in the order of `Place.all`.
+  fleet: Fleet = Fleet.first_five(),
+}
+
+pub Plan is Json {
+  is_saved = true
+  version = 2
+  fn upgrade(take old: PlanV1) -> Plan {
+    Plan { clauses: old.clauses, fleet: Fleet.first_five(loads: old.loads, slot: old.slot) }
+  }
+}
+
+// A plan as it was saved when there was one machine at each place, and they all had one slot.
+data PlanV1 {
+  clauses: List<Clause> = [],
   loads: List<Bundle> = Place.all.map(usual_load),
   slot: Slot = 40,
 } where loads.size == Place.all.size
 
-Plan is Json
+pub PlanV1 is Json
 
 // The page draws and ranks the clauses by their ids, so if a saved plan's won't do, it gets new
 // ones.
@@ -42,21 +47,20 @@ pub fn read_plan(text: Str) -> Plan? {
   saved
 }
 
-pub fn Plan.load_at(self, place: Place) -> Bundle { @loads[Int(place)] }
-
-// Replays every machine, in the order of `Place.all`.
+// Replays every machine, in the plan's order.
 pub fn Plan.replay_all(self, visits: [Visit]) -> List<Run> {
   claim never panics
   claim terminates
-  claim result.size == Place.all.size
+  claim result.size == @fleet.machines.size
   claim every n, run in result {
-    run.place == Place.all[n] and run.slot == @slot and run.load() == @loads[n]
+    machine = @fleet.machines[n]
+    run.place == machine.place and run.slot == machine.slot and run.load() == machine.load
   }
 
   claim every run in result { run.is_replay_of(@clauses, queue_at(run.place, visits)) }
 
-  Place.all.map(
-    place => replay.replay(place, @load_at(place), @slot, @clauses, queue_at(place, visits))
+  @fleet.machines.map(
+    it => replay.replay(it.place, it.load, it.slot, @clauses, queue_at(it.place, visits))
   )
 }
 
@@ -70,7 +74,7 @@ pub fn Plan.rank_of(self, shown: Clause) -> Size? {
 // clause, and goes to the top so that it's sure to have a say.
 pub fn Plan.put(edit self, opened: Clause, edited: Clause) {
   spec before = old @clauses
-  claim @loads == old @loads and @slot == old @slot
+  claim @fleet == old @fleet
   claim if before.find_where(other => Clause { ..other, is_on: opened.is_on } == opened)
       is some(rank) {
     saved = Clause { ..edited, id: opened.id, is_on: before[rank].is_on }
@@ -105,7 +109,7 @@ pub fn Plan.put(edit self, opened: Clause, edited: Clause) {
 // she has agreed to give up, as when another tab has changed them since.
 pub fn Plan.start_from(edit self, preset: Preset, given_up: [Clause]) {
   spec before = old @clauses
-  claim @loads == old @loads and @slot == old @slot
+  claim @fleet == old @fleet
   claim @clauses
     == if before == given_up or not are_her_own(before) { preset.clauses() } else { before }
 
@@ -120,31 +124,4 @@ pub fn Plan.start_from(edit self, preset: Preset, given_up: [Clause]) {
   }
 
   if @clauses == given_up or not are_her_own(@clauses) { @clauses = preset.clauses() }
-}
-
-// What a machine starts the weekend with.
-pub data Fitting { load: Bundle, slot: Slot }
-
-// Saves what the operator has changed since she opened the machine's fitting.
-pub fn Plan.set_up(edit self, place: Place, opened: Fitting, edited: Fitting) {
-  claim @clauses == old @clauses
-  claim every other: Place {
-    other == place or @loads[Int(other)] == (old @loads)[Int(other)]
-  }
-
-  // What she left alone stays as it is now, though another tab may have changed it.
-  claim @slot == if edited.slot == opened.slot { old @slot } else { edited.slot }
-  claim every note: Note {
-    (now, typed) = ((old @loads)[Int(place)].count(note), edited.load.count(note))
-    @loads[Int(place)].count(note) == if typed == opened.load.count(note) { now } else { typed }
-  }
-
-  var load = @load_at(place)
-  for note in Note.all {
-    typed = edited.load.count(note)
-    if typed != opened.load.count(note) { load = load.with_count(note, typed) }
-  }
-
-  @loads[Int(place)] = load
-  if edited.slot != opened.slot { @slot = edited.slot }
 }

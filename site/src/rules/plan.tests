@@ -5,8 +5,9 @@ test "a saved plan keeps its rules, and is read with ids that are positive and a
 ) {
   ids = drawn[..min(drawn.size, 4)].map(n => Int(n) % 8 - 1)
   rules = List.filled_by(ids.size, n => Clause { id: ids[n], wish: :at_least(n, :small) })
-  read_back = read_plan(json.encode(Plan { clauses: rules, slot: 7 })) else panic("it's a plan")
-  expect read_back.slot == 7
+  fleet = Fleet.first_five(slot: 7)
+  read_back = read_plan(json.encode(Plan { clauses: rules, fleet })) else panic("it's a plan")
+  expect read_back.fleet == fleet
   expect read_back.clauses.map(clause => clause.wish) == rules.map(clause => clause.wish)
 
   read_ids = read_back.clauses.map(clause => clause.id)
@@ -16,4 +17,26 @@ test "a saved plan keeps its rules, and is read with ids that are positive and a
 
 fn are_sound(ids: [Int]) -> Bool {
   ids.all(id => id > 0 and ids.count(other => other == id) == 1)
+}
+
+test "a plan from before machines had names is the first five, with its loads and slot" {
+  loads = `[{"fifties":1},{"hundreds":2},{"two_hundreds":3},{"five_hundreds":4},{}]`
+  text = `{"clauses":[{"id":4,"wish":"drain_evenly"}],"slot":7,"loads":` + loads + "}"
+  upgraded = read_plan(text) else panic("it's a plan")
+  expect upgraded.clauses == [Clause { id: 4, wish: :drain_evenly }]
+  expect upgraded.fleet.machines.map(it => "{it.name} {it.place.name} {it.load.pesos()} {it.slot}")
+    == [
+      "Metro metro 50 7",
+      "Market market 200 7",
+      "Factory factory 600 7",
+      "Mall mall 2000 7",
+      "Village village 0 7",
+    ]
+  expect read_plan(json.encode(upgraded)) == upgraded
+}
+
+test "a saved plan isn't read if two of its machines share a name or an id" {
+  text = json.encode(Plan {})
+  (sound, damaged) = each((`"Market"`, `"METRO"`), (`"id":2`, `"id":1`), (`"id":2`, `"id":6`))
+  expect read_plan(text) == Plan {} and read_plan(text.replace(sound, damaged)) is none
 }

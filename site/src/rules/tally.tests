@@ -1,9 +1,13 @@
+import ./machines { Fleet }
 import ./notes { Bundle }
 import ./plan { Plan }
 import ./weekend { Visit }
 
 test "a tally adds up every machine, and finds the earliest refusal among them" {
-  setup = Plan { loads: List.filled(5, Bundle { hundreds: 1, five_hundreds: 4 }) }
+  setup = Plan {
+    fleet: Fleet.first_five(loads: List.filled(5, Bundle { hundreds: 1, five_hundreds: 4 })),
+  }
+
   visits = [
     Visit { place: :metro, minute: 1, amount: 600 },
     Visit { place: :metro, minute: 50, amount: 100 },

@@ -3,8 +3,8 @@ import storage
 import extra/sortable
 import extra/undo
 import ../rules/clauses { Clause }
-import ../rules/places { Place }
-import ../rules/plan { Fitting, Plan, read_plan }
+import ../rules/machines { Machine }
+import ../rules/plan { Plan, read_plan }
 import ../rules/presets { Preset }
 
 var history = undo.History<Plan>.new()
@@ -18,6 +18,7 @@ live saved = storage.slot(
 )
 
 pub live current = @saved.value
+pub live machines = @current.fleet.machines
 pub live is_unreadable = @saved.is_unreadable
 pub live is_first_draft = @current.clauses == Preset.first_draft.clauses()
 pub live can_undo = @history.can_undo()
@@ -83,6 +84,4 @@ pub fn delete_clause(shown: Clause) {
   })
 }
 
-pub fn set_up(place: Place, opened: Fitting, edited: Fitting) {
-  change(it => it.set_up(place, opened, edited))
-}
+pub fn put_machine(opened: Machine, edited: Machine) { change(it => it.fleet.put(opened, edited)) }

@@ -1,15 +1,18 @@
 // What happens when the plan meets the weekend, and which machine is being looked at.
-import ../rules/places { Place }
 import ../rules/tally { Tally }
 import ./demand
 import ./desk
 import ./playhead
 
-pub var place = Place.metro
+var chosen_id: Int? = none
+
+// This is the first machine, until one is chosen and whenever that one has gone.
+live position = desk.machines.find_where(machine => @chosen_id == machine.id) else 0
 
 pub live runs = desk.current.replay_all(demand.visits)
 pub live totals = Tally.of(@runs)
-pub live run = @runs[Int(@place)]
+pub live machine = desk.machines[@position]
+pub live run = @runs[@position]
 pub live stock = @run.stock_at(playhead.minute)
 
-pub fn look_at(chosen: Place) { @place = chosen }
+pub fn look_at(id: Int) { @chosen_id = id }

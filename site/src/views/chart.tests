@@ -25,7 +25,7 @@ test "a refusal is drawn in its hour" {
   expect tab.count(css("rect.visits")) == 6
   expect tab.attribute(css("rect.refused"), "x") == "56.1"
 
-  tab.click(css("#card-mall"))
+  tab.click(css("[data-card=Mall]"))
   expect tab.attribute(css(".hour-plot"), "viewBox") == "0 0 72 2"
   expect tab.attribute(css("rect.visits"), "height") == "2"
   expect tab.attribute(css("rect.refused"), "height") == "1"

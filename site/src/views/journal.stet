@@ -3,6 +3,7 @@ import fields
 import extra/data_table { DataTable, Query }
 import widgets/dialog
 import ../rules/clock { time_text }
+import ../rules/machines { Machine }
 import ../rules/notes { Bundle, Note }
 import ../rules/replay { Run }
 import ../state/demand
@@ -29,7 +30,7 @@ fn lines_of(run: Run) -> List<Line> {
   })
 }
 
-pub view Journal(run: Run) {
+pub view Journal(machine: Machine, run: Run) {
   var query = Query { page_size: 10 }
   var asked_about: Int? = none
   live lines = lines_of(run)
@@ -52,7 +53,7 @@ pub view Journal(run: Run) {
   }
 
   <section class="panel journal">
-    <header class="panel-heading"><h3>"Every withdrawal at the {run.place.label}"</h3></header>
+    <header class="panel-heading"><h3>"Every withdrawal at {machine.name}"</h3></header>
     <DataTable table={@table} label="Withdrawals" empty="Nobody uses this machine this weekend.">
       view cell(line, field) {
         match field {

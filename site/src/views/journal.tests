@@ -7,11 +7,11 @@ with test_tabs
 
 test "the journal lists each withdrawal with the notes that it got" {
   tab = open_sample()
-  tab.click(css("#card-mall"))
+  tab.click(css("[data-card=Mall]"))
   expect tab.texts(css(".journal tbody .status")) == ["Refused", "Paid"]
   expect tab.texts(css(".note-chip")) == ["1 × $500", "1 × $200", "3 × $100"]
 
-  tab.click(css("#card-village"))
+  tab.click(css("[data-card=Village]"))
   expect tab.is_visible("Nobody uses this machine this weekend.")
 }
 
@@ -42,7 +42,7 @@ test "the journal sorts by amount, and keeps each with its time" {
 
 test "a withdrawal is explained by the rules in order of rank, and with its row's notes" {
   tab = open_clash()
-  tab.click(css("#card-mall"))
+  tab.click(css("[data-card=Mall]"))
   expect tab.texts(css(".note-chip")) == ["2 × $500"]
   tab.click("Why? $1,000 at Sat 11:30")
   expect tab.texts(css(".why h2")) == ["$1,000 at Sat 11:30"]

@@ -14,7 +14,7 @@ import ./setup { Setup }
 import ./transport { Transport }
 import ./trial { Trial }
 
-pub view Machine() {
+pub view MachinePanel() {
   var amount: Amount? = 1700
   var is_setting_up = false
 
@@ -22,9 +22,12 @@ pub view Machine() {
     <section class="panel">
       <header class="panel-heading">
         <div>
-          <h2>"{results.place.label} · {results.place.address}"</h2>
+          <h2>"{results.machine.name} · at the {results.machine.place.label}"</h2>
           <p class="cash">
             "{pesos(results.stock.pesos())} of {pesos(results.run.load().pesos())} left at {time_text(playhead.minute)}"
+          </p>
+          <p class="slot-size">
+            "Its slot takes {results.machine.slot.with_noun("note", "notes")}."
           </p>
         </div>
         <button class="small" on.click={@is_setting_up = true}>
@@ -45,10 +48,15 @@ pub view Machine() {
       />
       <Trial amount={edit @amount}/>
     </div>
-    <Journal key={results.place} run={results.run}/>
+    <Journal key={results.machine.id} machine={results.machine} run={results.run}/>
     <Transport/>
   </tabs.Panel>
   if @is_setting_up {
-    <Setup key={results.place} run={results.run} on.close={@is_setting_up = false}/>
+    <Setup
+      key={results.machine.id}
+      machine={results.machine}
+      run={results.run}
+      on.close={@is_setting_up = false}
+    />
   }
 }

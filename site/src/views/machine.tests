@@ -18,8 +18,8 @@ test "the cassettes follow the time" {
 
 test "picking another machine shows its cassettes" {
   tab = open_sample()
-  tab.click(css("#card-mall"))
-  expect tab.is_visible("Mall · Polanco")
+  tab.click(css("[data-card=Mall]"))
+  expect tab.is_visible("Mall · at the Mall")
   expect tab.texts(css(".cassettes .left")) == ["3 of 3", "1 of 4", "4 of 5", "1 of 2"]
 }
 

@@ -1,9 +1,10 @@
 // A tab for each machine, with a bar for how long each of its cassettes lasts.
 import widgets/tabs
 import ../rules/clock { last_minute, time_text }
+import ../rules/machines { Machine }
 import ../rules/notes { Note }
-import ../rules/places { Place }
 import ../rules/replay { Run }
+import ../state/desk
 import ../state/results
 import ../words/figures { note_name }
 
@@ -12,20 +13,23 @@ pub view Network() {
     id="machines"
     class="machines"
     aria-label="Machines"
-    items={Place.all}
-    selected={results.place}
+    items={desk.machines.map(machine => machine.id)}
+    selected={results.machine.id}
     on.select={results.look_at(value)}
   >
-    view label(place) { <MachineCard run={results.runs[Int(place)]}/> }
+    view label(id) {
+      at = desk.current.fleet.position_of(id) else return
+      <MachineCard machine={desk.machines[at]} run={results.runs[at]}/>
+    }
   </tabs.Tabs>
 }
 
-view MachineCard(run: Run) {
+view MachineCard(machine: Machine, run: Run) {
   live refusals = run.refusals()
 
-  <span class="machine-card" id="card-{run.place.name}">
+  <span class="machine-card" data-card={machine.name.text}>
     <span class="title">
-      <strong>{run.place.label}</strong>
+      <strong>{machine.name.text}</strong>
       if @refusals == 0 {
         <span class="outcome good">"All paid"</span>
       } else {

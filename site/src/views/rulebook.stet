@@ -50,7 +50,7 @@ pub view Rulebook() {
     <ul class="promises" aria-label="Whatever the rules say">
       <li>
         <Icon name={icons.lock}/>
-        "The notes always add up exactly, are in stock, and fit the {desk.current.slot}-note slot."
+        "The notes always add up exactly, are in stock, and fit each machine's slot."
       </li>
       <li>
         <Icon name={icons.lock}/>
@@ -66,7 +66,7 @@ pub view Rulebook() {
 view Advice() {
   if desk.is_unreadable {
     <p class="advice" role="alert">
-      "Your saved rules couldn't be read, so these are the ones that the page starts with."
+      "Your saved rules and machines couldn't be read, so these are the ones that the page starts with."
     </p>
   } else if desk.is_first_draft {
     <p class="advice">

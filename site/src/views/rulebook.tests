@@ -1,4 +1,5 @@
 import test_tabs { css, open_tab }
+import ../rules/machines { Fleet }
 import ../rules/notes { Bundle }
 import ../rules/plan { Plan }
 import ../sample { choose_example, open_clash, open_sample, open_with }
@@ -16,7 +17,8 @@ test "switching a rule off replays the weekend without it, and outlasts a reload
   tab = open_sample()
   tab.click("Use rule 1")
   expect tab.texts(css(".figure")) == ["2", "Sat 11:00", "$2,350", "38%", "2.2"]
-  expect tab.texts(css("#card-metro .until")) == ["Sat 12:15", "lasts", "Sun 20:00", "Fri 18:30"]
+  expect tab.texts(css("[data-card=Metro] .until"))
+    == ["Sat 12:15", "lasts", "Sun 20:00", "Fri 18:30"]
   tab.reload()
   expect tab.texts(css(".reach")) == ["Switched off"]
 }
@@ -72,12 +74,15 @@ test "switching and deleting act on the rule that's chosen, and leave the others
 }
 
 test "an example replaces the rules, and keeps the slot and the loads" {
-  tab = open_with(Plan { loads: List.filled(5, Bundle { hundreds: 7 }), slot: 11 }, [])
+  tab = open_with(
+    Plan { fleet: Fleet.first_five(loads: List.filled(5, Bundle { hundreds: 7 }), slot: 11) },
+    [],
+  )
   tab.click("Examples")
   tab.click("Last the weekend")
   expect tab.texts(css(".wish")) == ["Avoid $50 notes", "Drain the cassettes evenly"]
   expect tab.texts(css(".cassettes .left")) == ["0 of 0", "7 of 7", "0 of 0", "0 of 0"]
-  expect tab.has_text(css(".promises"), "fit the 11-note slot")
+  expect tab.is_visible("Its slot takes 11 notes.")
 }
 
 test "while storage is full the page says so, and its changes still build on each other" {

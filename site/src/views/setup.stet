@@ -1,8 +1,8 @@
-// The dialog that sets what a machine is loaded with on Friday, and the size of the slot.
+// The dialog that sets what a machine is loaded with on Friday, and the size of its slot.
 import widgets/dialog
+import ../rules/machines { Machine }
 import ../rules/mixes { Slot }
 import ../rules/notes { Bundle, Note, NoteCount }
-import ../rules/plan { Fitting }
 import ../rules/replay { Run }
 import ../state/desk
 import ../words/figures { note_name, pesos }
@@ -13,22 +13,22 @@ fn bundle_of(counts: [NoteCount?]) -> Bundle? {
   Bundle { fifties, hundreds, two_hundreds, five_hundreds }
 }
 
-pub view Setup(run: Run, on.close) {
-  var opened = Fitting { load: run.load(), slot: run.slot }
+pub view Setup(machine: Machine, run: Run, on.close) {
+  var opened = machine
   var counts: List<NoteCount?> = Note.all.map(note => some(run.load().count(note)))
   var slot: Slot? = run.slot
   live load = bundle_of(@counts)
   live wanted = run.entries.sum(entry => Int(entry.amount))
 
   fn save() {
-    edited = Fitting { load: @load else return, slot: @slot else return }
-    desk.set_up(run.place, @opened, edited)
+    edited = Machine { ..@opened, load: @load else return, slot: @slot else return }
+    desk.put_machine(@opened, edited)
     on.close()
   }
 
-  <dialog.AlertDialog aria-label="Load the {run.place.label} machine" on.close={on.close()}>
+  <dialog.AlertDialog aria-label="Load {machine.name}" on.close={on.close()}>
     <form on.submit={save()}>
-      <h2>"Load the {run.place.label} machine"</h2>
+      <h2>"Load {machine.name}"</h2>
       <div class="counts">
         for n, note in Note.all key note {
           <label class="note-{note.name}">
@@ -51,9 +51,7 @@ pub view Setup(run: Run, on.close) {
       <label>
         "Slot capacity"
         <input aria-label="Slot capacity" inputmode="numeric" value={edit @slot}/>
-        <small class.bad={@slot is none}>
-          "From 1 to 60 notes at once. Every machine has the same slot."
-        </small>
+        <small class.bad={@slot is none}>"From 1 to 60 notes at once."</small>
       </label>
       <footer>
         <button type="button" on.click={on.close()}>"Cancel"</button>

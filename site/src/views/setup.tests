@@ -1,4 +1,5 @@
-import test_tabs { css }
+import test_tabs { css, open_tab }
+import ../rules/machines { Fleet }
 import ../rules/plan { Plan }
 import ../sample { open_sample, open_with }
 
@@ -6,7 +7,7 @@ with test_tabs
 
 test "a new load is for one machine, and the weekend is replayed with it" {
   tab = open_sample()
-  tab.click(css("#card-mall"))
+  tab.click(css("[data-card=Mall]"))
   tab.click("Load and slot")
   expect tab.texts(css(".total"))
     == ["That's $2,550. Customers here ask for $3,000. No rule can make up the missing $450."]
@@ -18,12 +19,13 @@ test "a new load is for one machine, and the weekend is replayed with it" {
   expect tab.texts(css(".cassettes .left")) == ["3 of 3", "4 of 4", "5 of 5", "9 of 9"]
   expect tab.texts(css(".headline")) == ["1 of 5 machines turns customers away"]
 
-  tab.click(css("#card-metro"))
+  tab.click(css("[data-card=Metro]"))
   expect tab.texts(css(".cassettes .left"))[3] == "2 of 2"
 }
 
 test "a slot of seven pays the Mall's $2,000, which leaves too little for its $1,000" {
   tab = open_sample()
+  tab.click(css("[data-card=Mall]"))
   tab.click("Load and slot")
   tab.type("Slot capacity", "7")
   tab.click("Save")
@@ -48,11 +50,22 @@ test "a load that doesn't fit a cassette can't be saved, but an empty machine ca
 
 test "the dialog starts from the saved load and slot, so saving it untouched changes nothing" {
   load = Bundle { fifties: 1, hundreds: 2, two_hundreds: 3, five_hundreds: 4 }
-  tab = open_with(Plan { loads: List.filled(5, load), slot: 11 }, [])
+  tab = open_with(Plan { fleet: Fleet.first_five(loads: List.filled(5, load), slot: 11) }, [])
   before = tab.stored(:local, "plan")
   tab.click("Load and slot")
   expect Note.all.map(note => tab.value("{note_name(note)} notes")) == ["1", "2", "3", "4"]
   expect tab.value("Slot capacity") == "11"
   tab.click("Save")
   expect tab.stored(:local, "plan") == before
+}
+
+test "a slot is one machine's own" {
+  tab = open_tab("/")
+  tab.click(css("[data-card=Factory]"))
+  tab.click("Load and slot")
+  tab.type("Slot capacity", "20")
+  tab.click("Save")
+  expect tab.texts(css(".figure")) == ["203", "Sat 08:57", "$186,000", "70%", "5.8"]
+  expect tab.texts(css(".outcome"))
+    == ["106 refused", "71 refused", "2 refused", "All paid", "24 refused"]
 }

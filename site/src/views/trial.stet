@@ -12,7 +12,7 @@ pub view Trial(edit amount: Amount?) {
     <header class="panel-heading">
       <div>
         <h3>"Try a withdrawal"</h3>
-        <p>"At the {results.place.label}, {time_text(playhead.minute)}"</p>
+        <p>"At {results.machine.name}, {time_text(playhead.minute)}"</p>
       </div>
       <div class="input">
         "$"<input aria-label="Amount to try" inputmode="numeric" value={edit @amount}/>
@@ -20,7 +20,7 @@ pub view Trial(edit amount: Amount?) {
     </header>
     if @amount is some(amount) {
       request = Request {
-        place: results.place,
+        place: results.run.place,
         amount,
         stock: results.stock,
         slot: results.run.slot,

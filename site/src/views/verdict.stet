@@ -81,7 +81,7 @@ view PinButton() {
       if baseline.is_pinned {
         "Compare with no rules again"
       } else {
-        "Compare later changes with these rules and loads"
+        "Compare later changes with these rules and machines"
       }
     }
     on.click={if baseline.is_pinned { baseline.unpin() } else { baseline.pin() }}

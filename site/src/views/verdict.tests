@@ -26,7 +26,7 @@ test "the figures are compared with no rules, until a plan is pinned" {
 
 test "the figures for no rules follow the plan's slot and loads" {
   tab = open_sample()
-  tab.click(css("#card-mall"))
+  tab.click(css("[data-card=Mall]"))
   tab.click("Load and slot")
   tab.type("Slot capacity", "7")
   tab.click("Save")
@@ -45,7 +45,7 @@ test "the figures for no rules follow the plan's slot and loads" {
 test "a pinned plan keeps its own slot and loads" {
   tab = open_sample()
   tab.click("Pin to compare")
-  tab.click(css("#card-mall"))
+  tab.click(css("[data-card=Mall]"))
   tab.click("Load and slot")
   tab.type("Slot capacity", "7")
   tab.type("$500 notes", "9")

@@ -1,0 +1,102 @@
+// The operator's cash machines.
+import json { Json }
+import ./mixes { Slot }
+import ./names { Name }
+import ./notes { Bundle, Note }
+import ./places { Place }
+
+pub const max_machines = 20
+pub const usual_slot = 40
+
+pub table usual_load(place: Place) -> Bundle {
+  :metro   => Bundle { fifties: 500, hundreds: 1200, two_hundreds: 1300, five_hundreds: 850 }
+  :market  => Bundle { fifties: 500, hundreds: 1100, two_hundreds: 1200, five_hundreds: 800 }
+  :factory => Bundle { fifties: 300, hundreds: 800, two_hundreds: 1700, five_hundreds: 2000 }
+  :mall    => Bundle { fifties: 200, hundreds: 800, two_hundreds: 1500, five_hundreds: 1950 }
+  :village => Bundle { fifties: 300, hundreds: 600, two_hundreds: 800, five_hundreds: 650 }
+}
+
+// The load is what it starts the weekend with.
+pub data Machine { key id: Int, name: Name, place: Place, load: Bundle, slot: Slot }
+
+Machine is Json
+
+// An id is never used twice, so it tells a machine from one that has taken its name.
+pub type Fleet { pub readonly machines: List<Machine>, next_id: Int }
+  claim 1 <= @machines.size <= max_machines
+  claim 0 < @next_id and every machine in @machines { 0 < machine.id < @next_id }
+  // allow(slow-guard): there are 20 machines at most.
+  claim every later in 0..@machines.size {
+    every earlier in 0..later {
+      @machines[earlier].id != @machines[later].id
+        and not @machines[earlier].name.matches(@machines[later].name)
+    }
+  }
+
+pub Fleet is Json
+
+pub fn first_id_at(place: Place) -> Int { Int(place) + 1 }
+
+// The five that the page opens with. The loads are in the order of `Place.all`.
+pub fn Fleet.first_five(
+  loads: [Bundle] = Place.all.map(usual_load),
+  slot: Slot = usual_slot,
+) -> Fleet {
+  require loads.size == Place.all.size
+  claim result.machines.size == 5
+  claim every place: Place {
+    result.machines[Int(place)] == Machine {
+      id: first_id_at(place),
+      name: Name.after(place),
+      place,
+      load: loads[Int(place)],
+      slot,
+    }
+  }
+
+  machines = Place.all.map(place => Machine {
+    id: first_id_at(place),
+    name: Name.after(place),
+    place,
+    load: loads[Int(place)],
+    slot,
+  })
+
+  Fleet { machines, next_id: machines.size + 1 }
+}
+
+pub fn Fleet.position_of(self, id: Int) -> Size? {
+  @machines.find_where(machine => machine.id == id)
+}
+
+// The machine with what the operator has changed since she opened it. What she left alone stays as
+// it is now, though another tab may have changed it.
+fn Machine.with_edit(self, opened: Machine, edited: Machine) -> Machine {
+  claim result.id == @id and result.name == @name and result.place == @place
+  claim result.slot == if edited.slot == opened.slot { @slot } else { edited.slot }
+  claim every note: Note {
+    typed = edited.load.count(note)
+    result.load.count(note)
+      == if typed == opened.load.count(note) { @load.count(note) } else { typed }
+  }
+
+  var machine = copy self
+  if edited.slot != opened.slot { machine.slot = edited.slot }
+  for note in Note.all {
+    typed = edited.load.count(note)
+    if typed != opened.load.count(note) { machine.load = machine.load.with_count(note, typed) }
+  }
+
+  machine
+}
+
+pub fn Fleet.put(edit self, opened: Machine, edited: Machine) {
+  claim @machines == (old @machines).map(machine => if machine.id == opened.id {
+    machine.with_edit(opened, edited)
+  } else {
+    machine
+  })
+
+  at = @position_of(opened.id) else return
+  @machines[at] = @machines[at].with_edit(opened, edited)
+}
