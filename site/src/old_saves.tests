@@ -22,3 +22,26 @@ test "a plan that was saved or pinned with a slot of 20 has five slots of 20" {
   tab.reload()
   expect tab.texts(css(".figure")) == figures
 }
+
+// The Mall's $1,000 comes first, so a file that lost its order would pay the other.
+test "a file that was in use, or kept, gives the figures that it did" {
+  set_time_limit(120s)
+  rows = `[{"place":"metro","minute":540,"amount":500},{"place":"mall","minute":2100,"amount":1000},{"place":"mall","minute":2100,"amount":350}]`
+  tab = open_blank_tab()
+  tab.store(:local, "plan", `{"loads":[{"five_hundreds":1},{},{},{"fifties":1,"hundreds":10},{}]}`)
+  if each(false, true) {
+    tab.store(:local, "weekend", `{"recorded":["old.csv",` + rows + "]}")
+  } else {
+    tab.store(:local, "weekend", `{"invented":["quiet",2]}`)
+    tab.store(:local, "file", `{"name":"old.csv","visits":` + rows + "}")
+  }
+
+  tab.visit("/")
+  for choice in ["Quiet weekend", "old.csv"] {
+    tab.click(css("#weekend"))
+    tab.click(css("[role^=menuitem]", text: choice))
+    tab.reload()
+  }
+
+  expect tab.texts(css(".figure")) == ["1", "Sat 11:00", "$350", "33%", "5.5"]
+}

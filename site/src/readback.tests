@@ -8,12 +8,11 @@ import ./rules/clauses { Clause }
 import ./rules/clock { Minute, time_text }
 import ./rules/machines { Machine }
 import ./rules/model {
-  Counts, Served, applies, counts_of, draw_minute, draw_plan, draw_visits, expected_payment,
+  Counts, Served, Visit, applies, counts_of, draw_minute, draw_plan, draw_visits, expected_payment,
   expected_weekend, is_met, ways_to_pay,
 }
 import ./rules/notes { Note }
 import ./rules/plan { Plan }
-import ./rules/weekend { Visit }
 import ./sample { open_with }
 import ./words/figures { average, percent, pesos, time_or_never }
 

@@ -18,7 +18,8 @@ import ./rules/clock { Day, Minute }
 import ./rules/machines { Fleet }
 import ./rules/notes { Bundle }
 import ./rules/plan { Plan }
-import ./rules/weekend { Visit, Weekend }
+import ./rules/model { Visit, traffic_of }
+import ./rules/weekend { Weekend }
 
 pub fn at(day: Day, hour: Int, minute: Int) -> Minute { (Int(day) * 24 + hour) * 60 + minute }
 
@@ -37,20 +38,20 @@ const sample_plan = Plan {
 }
 
 const sample_visits: List<Visit> = [
-  Visit { place: :metro, minute: at(:friday, 9, 0), amount: 700 },
-  Visit { place: :metro, minute: at(:friday, 18, 30), amount: 750 },
-  Visit { place: :metro, minute: at(:saturday, 10, 0), amount: 150 },
-  Visit { place: :metro, minute: at(:saturday, 12, 15), amount: 250 },
-  Visit { place: :metro, minute: at(:sunday, 8, 0), amount: 350 },
-  Visit { place: :metro, minute: at(:sunday, 20, 0), amount: 400 },
-  Visit { place: :mall, minute: at(:saturday, 11, 0), amount: 2000 },
-  Visit { place: :mall, minute: at(:saturday, 11, 30), amount: 1000 },
+  Visit { machine: "Metro", minute: at(:friday, 9, 0), amount: 700 },
+  Visit { machine: "Metro", minute: at(:friday, 18, 30), amount: 750 },
+  Visit { machine: "Metro", minute: at(:saturday, 10, 0), amount: 150 },
+  Visit { machine: "Metro", minute: at(:saturday, 12, 15), amount: 250 },
+  Visit { machine: "Metro", minute: at(:sunday, 8, 0), amount: 350 },
+  Visit { machine: "Metro", minute: at(:sunday, 20, 0), amount: 400 },
+  Visit { machine: "Mall", minute: at(:saturday, 11, 0), amount: 2000 },
+  Visit { machine: "Mall", minute: at(:saturday, 11, 30), amount: 1000 },
 ]
 
 pub fn open_with(saved: Plan, visits: [Visit]) -> BrowserTab {
   tab = open_blank_tab()
   tab.store(:local, "plan", json.encode(saved))
-  tab.store(:local, "weekend", json.encode(Weekend.recorded("sample.csv", visits)))
+  tab.store(:local, "weekend", json.encode(Weekend.recorded("sample.csv", traffic_of(visits))))
   tab.visit("/")
   tab
 }

@@ -4,7 +4,8 @@ import test_tabs { BrowserTab, css, open_tab }
 import ./rules/clauses { Clause }
 import ./rules/machines { Machine }
 import ./rules/plan { Plan }
-import ./rules/weekend { Visit, Weekend }
+import ./rules/model { Visit, traffic_of }
+import ./rules/weekend { Weekend }
 import ./sample { choose_example, open_clash, open_sample }
 
 with test_tabs
@@ -162,8 +163,8 @@ test "a tab that hasn't heard of new rules doesn't rank one in place of the rule
 }
 
 fn replay_elsewhere(tab: BrowserTab, withdrawals: Size) {
-  visits = List.filled(withdrawals, Visit { place: :metro, minute: 0, amount: 100 })
-  tab.store(:local, "weekend", json.encode(Weekend.recorded("other.csv", visits)))
+  visits = List.filled(withdrawals, Visit { machine: "Metro", minute: 0, amount: 100 })
+  tab.store(:local, "weekend", json.encode(Weekend.recorded("other.csv", traffic_of(visits))))
 }
 
 test "an explanation that another tab's weekend has closed doesn't open again by itself" {

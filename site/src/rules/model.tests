@@ -1,13 +1,17 @@
 // A slow, plain model of a machine. It's a second opinion on what the claims say, and it tells the
 // page's tests what to expect. It must share no logic with the code or its claims.
 import random
+import unicode
 import ./clauses { Clause, StockTest }
 import ./clock { Minute }
 import ./machines { Fleet, Machine }
+import ./mixes { Amount }
+import ./names { named }
 import ./notes { Bundle, Note }
 import ./places { Place }
 import ./plan { Plan }
-import ./weekend { Visit }
+import ./replay { Withdrawal }
+import ./weekend { Traffic }
 import ./wishes { Counted, Wish }
 
 // These are numbers of $50s, $100s, $200s and $500s.
@@ -116,13 +120,29 @@ pub fn draw_load(edit rng: random.Rng) -> Bundle {
   }
 }
 
+// A row of a file.
+pub data Visit { machine: Text, minute: Minute, amount: Amount }
+
+pub fn traffic_of(visits: [Visit]) -> List<Traffic> {
+  var by_name = Map<Text, List<Withdrawal>>()
+  for it in visits {
+    by_name.get_or_insert(it.machine, []).push(Withdrawal { minute: it.minute, amount: it.amount })
+  }
+
+  by_name.map((name, withdrawals) => Traffic { name: named(name), withdrawals })
+}
+
+pub fn Visit.is_at(self, machine: Machine) -> Bool {
+  unicode.upper(@machine) == unicode.upper(machine.name.text)
+}
+
 // A customer, and what the machine held when they came and when they left.
 pub data Served { minute: Minute, amount: Int, paid: Counts?, before: Counts, after: Counts }
 
 pub fn expected_weekend(setup: Plan, machine: Machine, visits: [Visit]) -> List<Served> {
   var served = List<Served>(), stock = counts_of(machine.load)
   for visit in visits.sorted_by(visit => visit.minute) {
-    if visit.place != machine.place { continue }
+    if not visit.is_at(machine) { continue }
     before = stock
     paid = expected_payment(setup.clauses, machine.place, visit.amount, stock, machine.slot)
     if paid is some(way) {
@@ -148,7 +168,7 @@ pub fn draw_plan(edit rng: random.Rng) -> Plan {
 // machine has ten, which fill one page of its journal.
 pub fn draw_visits(edit rng: random.Rng) -> List<Visit> {
   List.filled_by(50, n => Visit {
-    place: Place.all[n % 5],
+    machine: Place.all[n % 5].label,
     minute: draw_minute(edit rng),
     amount: 50 * rng.between(1, 24),
   })

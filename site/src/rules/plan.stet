@@ -7,7 +7,7 @@ import ./notes { Bundle }
 import ./places { Place }
 import ./presets { Preset, are_her_own }
 import ./replay { Run }
-import ./weekend { Visit, queue_at }
+import ./weekend { Traffic, queue_at }
 
 // No clause in a plan has this id.
 pub const unsaved_id = 0
@@ -48,7 +48,7 @@ pub fn read_plan(text: Str) -> Plan? {
 }
 
 // Replays every machine, in the plan's order.
-pub fn Plan.replay_all(self, visits: [Visit]) -> List<Run> {
+pub fn Plan.replay_all(self, traffic: [Traffic]) -> List<Run> {
   claim never panics
   claim terminates
   claim result.size == @fleet.machines.size
@@ -57,10 +57,12 @@ pub fn Plan.replay_all(self, visits: [Visit]) -> List<Run> {
     run.place == machine.place and run.slot == machine.slot and run.load() == machine.load
   }
 
-  claim every run in result { run.is_replay_of(@clauses, queue_at(run.place, visits)) }
+  claim every n, run in result {
+    run.is_replay_of(@clauses, queue_at(@fleet.machines[n].name, traffic))
+  }
 
   @fleet.machines.map(
-    it => replay.replay(it.place, it.load, it.slot, @clauses, queue_at(it.place, visits))
+    it => replay.replay(it.place, it.load, it.slot, @clauses, queue_at(it.name, traffic))
   )
 }
 

@@ -1,9 +1,10 @@
 import ./plan { Plan }
 import ./tally { Tally }
-import ./weekend { invent }
+import ./weekend { Weekend }
 
 fn refusals(preset: Preset) -> Int {
-  Tally.of(Plan { clauses: preset.clauses() }.replay_all(invent(:payday, 1))).refused
+  setup = Plan { clauses: preset.clauses() }
+  Tally.of(setup.replay_all(Weekend.invented(:payday, 1).traffic(setup.fleet.machines))).refused
 }
 
 test "on the page's first weekend, the presets do as their summaries say" {

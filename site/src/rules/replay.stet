@@ -1,4 +1,5 @@
 // Replays one machine's weekend, a withdrawal at a time.
+import json { Json }
 import ./clauses { Clause, Request, pay }
 import ./clock { Minute }
 import ./mixes { Amount, Slot, is_payment }
@@ -6,6 +7,8 @@ import ./notes { Bundle, Note }
 import ./places { Place }
 
 pub data Withdrawal { minute: Minute, amount: Amount }
+
+Withdrawal is Json
 
 // A line of the machine's journal. `paid` is none if the withdrawal was refused.
 pub data Entry { minute: Minute, amount: Amount, paid: Bundle? }

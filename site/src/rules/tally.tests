@@ -1,7 +1,7 @@
 import ./machines { Fleet }
 import ./notes { Bundle }
 import ./plan { Plan }
-import ./weekend { Visit }
+import ./model { Visit, traffic_of }
 
 test "a tally adds up every machine, and finds the earliest refusal among them" {
   setup = Plan {
@@ -9,13 +9,13 @@ test "a tally adds up every machine, and finds the earliest refusal among them" 
   }
 
   visits = [
-    Visit { place: :metro, minute: 1, amount: 600 },
-    Visit { place: :metro, minute: 50, amount: 100 },
-    Visit { place: :mall, minute: 20, amount: 250 },
-    Visit { place: :mall, minute: 30, amount: 1500 },
-    Visit { place: :village, minute: 40, amount: 9000 },
+    Visit { machine: "Metro", minute: 1, amount: 600 },
+    Visit { machine: "Metro", minute: 50, amount: 100 },
+    Visit { machine: "Mall", minute: 20, amount: 250 },
+    Visit { machine: "Mall", minute: 30, amount: 1500 },
+    Visit { machine: "Village", minute: 40, amount: 9000 },
   ]
-  expect Tally.of(setup.replay_all(visits)) == Tally {
+  expect Tally.of(setup.replay_all(traffic_of(visits))) == Tally {
     paid: 2,
     refused: 3,
     pesos_refused: 9350,

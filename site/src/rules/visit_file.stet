@@ -1,76 +1,89 @@
 // Reads and writes a weekend's withdrawals as CSV.
 import csv
 import ./clock { Day, day_of, minutes_per_day, time_of_day }
+import ./machines { Machine, max_machines }
 import ./mixes { Amount }
-import ./places { Place }
-import ./weekend { Visit }
+import ./names { Name }
+import ./replay { Withdrawal }
+import ./weekend { Traffic, queue_at }
 
 // The weekend is kept in the browser's storage, and is replayed at every change.
-const max_visits = 10_000
+const max_visits = 20_000
 
 const column_names: List<Text> = ["machine", "day", "time", "amount"]
 
 pub data Unreadable { reason: Text }
 
 // The page's times are whole minutes, so a row's second only orders it within its minute.
-data Row { visit: Visit, second: Int }
+data Row { withdrawal: Withdrawal, second: Int }
 
-pub fn write_visits(visits: [Visit]) -> Text {
+// The rows at one name, which is spelled as in the first of them.
+data NamedRows { name: Name, rows: List<Row> = [] }
+
+// Writes just what these machines replay, so that reading it back gives the same figures.
+pub fn write_visits(machines: [Machine], traffic: [Traffic]) -> Text {
+  visits = machines.flat_map(
+    machine => queue_at(machine.name, traffic).map(withdrawal => (machine.name, withdrawal))
+  )
+
   var writer = csv.Writer.for_programs(',')
   writer.write_row(column_names)
-  for visit in visits.sorted_by(visit => visit.minute) {
-    writer.write_row([
-      visit.place.label,
-      day_of(visit.minute).short,
-      time_of_day(visit.minute),
-      "{visit.amount}",
-    ])
+  for (name, it) in visits.sorted_by(((_, it)) => it.minute) {
+    writer.write_row([name.text, day_of(it.minute).short, time_of_day(it.minute), "{it.amount}"])
   }
 
   writer.take_text()
 }
 
-// One bad row fails the whole file, since a weekend with rows left out would look better than it
-// was.
-pub fn read_visits(text: Str) -> List<Visit> {
+// The names come in the order of their first rows. One bad row fails the whole file, since a
+// weekend with rows left out would look better than it was.
+pub fn read_visits(text: Str) -> List<Traffic> {
   separator = csv.guess_separator(text)
-  rows = read_rows(csv.repair(text, separator), separator) catch csv.ParseError(problem) {
+  by_name = read_rows(csv.repair(text, separator), separator) catch csv.ParseError(problem) {
     fail Unreadable { reason: "Line {problem.line} isn't valid CSV." }
   }
 
-  if rows.is_empty() { fail Unreadable { reason: "It has no withdrawals." } }
-  rows.sorted_by(row => (row.visit.minute, row.second)).map(row => row.visit)
+  if by_name.is_empty() { fail Unreadable { reason: "It has no withdrawals." } }
+  by_name.map(it => {
+    in_order = it.rows.sorted_by(row => (row.withdrawal.minute, row.second))
+    Traffic { name: it.name, withdrawals: in_order.map(row => row.withdrawal) }
+  })
 }
 
-fn read_rows(text: Str, separator: csv.Separator) -> List<Row> {
+fn read_rows(text: Str, separator: csv.Separator) -> List<NamedRows> {
   var reader = csv.named_reader(text, separator)
   reader.rename_columns(name => name.trim().lower_ascii())
   for name in column_names {
     if not reader.names.has(name) { fail Unreadable { reason: "It has no “{name}” column." } }
   }
 
-  var rows = List<Row>()
+  var by_key = Map<Text, NamedRows>(), count = 0
   while reader.next() {
     if reader.row.all(cell => cell.is_blank()) { continue }
-    if rows.size == max_visits {
+    if count == max_visits {
       fail Unreadable { reason: "It has more than {max_visits.with_commas()} withdrawals." }
     }
 
-    rows.push(read_row(reader))
+    name = Name.of(reader.get("machine") else "")
+      else fail bad_row(reader, "the machine's name has to have 1 to 24 characters")
+    if by_key.size == max_machines and not by_key.has(name.key) {
+      fail bad_row(reader, "“{name}” is one name too many, since a plan has 20 machines at most")
+    }
+
+    by_key.get_or_insert(name.key, NamedRows { name }).rows.push(read_row(reader))
+    count += 1
   }
 
-  rows
+  by_key.values()
 }
 
 fn read_row(reader: csv.Reader) -> Row {
-  place = Place.from_name(cell(reader, "machine"))
-    else fail bad_row(reader, "the machine has to be Metro, Market, Factory, Mall or Village")
   day = read_day(cell(reader, "day")) else fail bad_row(reader, "the day has to be Fri, Sat or Sun")
   (minute, second) = read_time(cell(reader, "time"))
     else fail bad_row(reader, "the time has to be from 00:00 to 23:59")
   amount = read_amount(cell(reader, "amount"))
     else fail bad_row(reader, "the amount has to be a multiple of 50, from 50 to 9000")
-  Row { visit: Visit { place, minute: Int(day) * minutes_per_day + minute, amount }, second }
+  Row { withdrawal: Withdrawal { minute: Int(day) * minutes_per_day + minute, amount }, second }
 }
 
 fn cell(reader: csv.Reader, name: Str) -> Text { (reader.get(name) else "").trim().lower_ascii() }

@@ -1,25 +1,55 @@
 import random
-import ./weekend { queue_at }
+import ./machines { Fleet }
+import ./model { Visit, traffic_of }
+import ./names { named }
 
 fn reason_for(rows: Str) -> Text {
   _ = read_visits("machine,day,time,amount\n{rows}") catch problem { return problem.reason }
   "It was read."
 }
 
-test "a weekend that's written reads back" (first: Visit, rest: List<Visit>) {
-  visits = [first] + rest
-  expect read_visits(write_visits(visits)) == visits.sorted_by(visit => visit.minute)
+const awkward_names: List<Text> = ["Peñón, gate \"2\"", "a;b;c;d;e", "=1+1", "two\nlines", "#7"]
+
+test "a weekend that's written reads back" (first: Withdrawal, rest: List<(u8, Withdrawal)>) {
+  traffic = List.filled_by(5, n => Traffic {
+    name: named(awkward_names[n]),
+    withdrawals: ([(u8(0), first)] + rest).filter(((at, _)) => at % 5 == n).map(((_, it)) => it),
+  })
+
+  machines = traffic.map(it => Machine { ..Fleet.first_five().machines[0], name: it.name })
+  read_back = read_visits(write_visits(machines, traffic))
+  expect read_back.all(it => awkward_names.has(it.name.text))
+  for it in traffic {
+    expect queue_at(it.name, read_back) == queue_at(it.name, traffic)
+  }
+}
+
+test "names come in the order of their first rows, and are spelled as there" {
+  rows = "Peñón ,Sun,09:00,50\natm-7,Fri,09:00,100\nPEÑÓN,Fri,09:00,150\nATM-7,Sat,09:00,200"
+  traffic = read_visits("machine,day,time,amount\n{rows}")
+  expect traffic.map(it => "{it.name} {it.withdrawals.sum(row => Int(row.amount))}")
+    == ["Peñón 200", "atm-7 300"]
+}
+
+test "a bad name, or a 21st different one, is a bad row" {
+  expect reason_for("{each("", " ", "x".repeat(25))},Fri,09:00,500")
+    == "On line 2, the machine's name has to have 1 to 24 characters."
+
+  twenty = List.filled_by(20, n => "A{n + 1},Fri,09:00,500\n").join("")
+  expect reason_for("{twenty}a20,Fri,09:00,500") == "It was read."
+  expect reason_for("{twenty}A21,Fri,09:00,500")
+    == "On line 22, “A21” is one name too many, since a plan has 20 machines at most."
 }
 
 test "a spreadsheet's spellings, and its extra columns, are accepted" {
   text = "Amount;Card; Time ;Day;Machine\r\n$1,200.00;x;9:05:59;Saturday;MALL\r\n;;;;\r\n"
-  expect read_visits(text) == [Visit { place: :mall, minute: 1440 + 545, amount: 1200 }]
+  expect read_visits(text)
+    == traffic_of([Visit { machine: "MALL", minute: 1440 + 545, amount: 1200 }])
 }
 
 test "a bad row is named by its line" {
   expect reason_for("Mall,Fri,10:00,50\nMall,Mon,10:00,50")
     == "On line 3, the day has to be Fri, Sat or Sun."
-  expect reason_for("Airport,Fri,10:00,50").starts_with("On line 2, the machine")
   expect reason_for("Mall,Fri,{each("24:00", "10:60", "10", "2:00 PM", "-1:00")},50")
     .starts_with("On line 2, the time")
   expect reason_for("Mall,Fri,10:00,{each("120", "0", "9050", "", `"50,00"`)}")
@@ -27,11 +57,11 @@ test "a bad row is named by its line" {
   expect reason_for("Mall,Fri,10:00,1,200") == "Line 2 isn't valid CSV."
 }
 
-test "a file needs its columns, and from 1 to 10,000 rows" {
+test "a file needs its columns, and from 1 to 20,000 rows" {
   expect read_visits("machine,day,time\n") fails Unreadable { reason: "It has no “amount” column." }
   expect reason_for("") == "It has no withdrawals."
-  expect reason_for("Mall,Fri,10:00,50\n".repeat(10_000)) == "It was read."
-  expect reason_for("Mall,Fri,10:00,50\n".repeat(10_001)) == "It has more than 10,000 withdrawals."
+  expect reason_for("Mall,Fri,10:00,50\n".repeat(20_000)) == "It was read."
+  expect reason_for("Mall,Fri,10:00,50\n".repeat(20_001)) == "It has more than 20,000 withdrawals."
 }
 
 // The times are close together, and cross midnight. The amounts rise with them.
@@ -44,6 +74,6 @@ test "rows in any order are replayed in order of time, to the second" (seed: Int
   }
 
   rng.shuffle(edit rows)
-  queue = queue_at(:mall, read_visits("machine,day,time,amount\n{rows.join("\n")}"))
+  queue = queue_at(named("Mall"), read_visits("machine,day,time,amount\n{rows.join("\n")}"))
   expect queue.map(withdrawal => Int(withdrawal.amount)) == List.filled_by(12, n => 50 * (n + 1))
 }

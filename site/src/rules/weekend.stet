@@ -2,13 +2,30 @@
 import json { Json }
 import random
 import ./clock { Minute, minutes_per_day }
+import ./machines { Machine, first_id_at }
 import ./mixes { Amount, amount_step, max_amount }
+import ./names { Name }
 import ./places { Place }
 import ./replay { Withdrawal, is_in_order }
 
-pub data Visit { place: Place, minute: Minute, amount: Amount }
+// Withdrawals at one name. They belong to whichever machine has that name. A file that an earlier
+// version of the page saved has one of these for each row, so a name can come more than once.
+pub data Traffic { name: Name, withdrawals: List<Withdrawal> }
 
-Visit is Json
+pub Traffic is Json {
+  version = 2
+  fn upgrade(take old: TrafficV1) -> Traffic {
+    withdrawal = Withdrawal { minute: old.minute, amount: old.amount }
+    Traffic { name: Name.after(old.place), withdrawals: [withdrawal] }
+  }
+}
+
+// A file's row, as it was saved when there was one machine at each place.
+data TrafficV1 { place: Place, minute: Minute, amount: Amount }
+
+pub TrafficV1 is Json
+
+pub fn count_withdrawals(traffic: [Traffic]) -> Int { traffic.sum(it => Int(it.withdrawals.size)) }
 
 // The aguinaldo is the bonus that every employer has to pay by December 20.
 pub table Crowd | label: Str          | percent_of_visits: Int | percent_of_amount: Int {
@@ -19,25 +36,31 @@ pub table Crowd | label: Str          | percent_of_visits: Int | percent_of_amou
 
 Crowd is Json
 
-pub type Weekend = invented(crowd: Crowd, seed: Int) | recorded(name: Text, visits: List<Visit>)
+pub type Weekend = invented(crowd: Crowd, seed: Int) | recorded(name: Text, traffic: List<Traffic>)
 
-Weekend is Json
+Weekend is Json { is_saved = true }
 
-pub fn Weekend.visits(self) -> List<Visit> {
+pub fn Weekend.traffic(self, machines: [Machine]) -> List<Traffic> {
   match self {
-    :invented(crowd, seed) => invent(crowd, seed)
-    :recorded(_, visits) => visits
+    :invented(crowd, seed) => machines.map(it => Traffic {
+      name: it.name,
+      withdrawals: invent(crowd, seed, it.id, it.place),
+    })
+    :recorded(_, traffic) => traffic
   }
 }
 
 // The withdrawals from one of the operator's files.
-pub data Recording { name: Text, visits: List<Visit> }
+pub data Recording { name: Text, traffic: List<Traffic> }
 
-Recording is Json
+Recording is Json {
+  is_saved = true
+  traffic as "visits"
+}
 
 pub fn Weekend.recording(self) -> Recording? {
-  :recorded(name, visits) = self else return none
-  Recording { name, visits }
+  :recorded(name, traffic) = self else return none
+  Recording { name, traffic }
 }
 
 // These are plausible guesses, and aren't measured. `odd_share` is the share of amounts that end in
@@ -57,18 +80,25 @@ const busyness_by_hour: [F64; 24] = [
   8.0, 8.5, 9.5, 9.0, 8.0, 9.0, 10.0, 9.0, 7.0, 4.5, 2.5, 1.2,
 ]
 
-// The same seed always gives the same weekend.
-pub fn invent(crowd: Crowd, seed: Int) -> List<Visit> {
-  var rng = random.new(seed), visits = List<Visit>()
-  for place in Place.all {
-    habits = habits_at(place)
-    for _ in 0..habits.visits * crowd.percent_of_visits / 100 {
-      minute = draw_minute(edit rng, habits)
-      visits.push(Visit { place, minute, amount: draw_amount(edit rng, habits, crowd) })
-    }
+// One machine's customers. They depend on its id and its place, and on no other machine.
+fn invent(crowd: Crowd, seed: Int, id: Int, place: Place) -> List<Withdrawal> {
+  var rng = random.stream(seed, id)
+
+  // A saved weekend is only its seed, and the first five have always drawn in turn from one stream.
+  if id == first_id_at(place) {
+    rng = random.new(seed)
+    for earlier in Place.all[..Int(place)] { _ = draw_customers(edit rng, earlier, crowd) }
   }
 
-  visits
+  draw_customers(edit rng, place, crowd)
+}
+
+fn draw_customers(edit rng: random.Rng, place: Place, crowd: Crowd) -> List<Withdrawal> {
+  habits = habits_at(place)
+  List.filled_by(habits.visits * crowd.percent_of_visits / 100, _ => {
+    minute = draw_minute(edit rng, habits)
+    Withdrawal { minute, amount: draw_amount(edit rng, habits, crowd) }
+  })
 }
 
 fn draw_minute(edit rng: random.Rng, habits: Habits) -> Minute {
@@ -87,19 +117,17 @@ fn draw_amount(edit rng: random.Rng, habits: Habits, crowd: Crowd) -> Amount {
   (needed + unit / 2) / unit * unit
 }
 
-spec fn asked_at(place: Place, visits: [Visit]) -> [Withdrawal] {
-  here = visits.filter(visit => visit.place == place)
-  here.map(visit => Withdrawal { minute: visit.minute, amount: visit.amount })
+spec fn asked_at(name: Name, traffic: [Traffic]) -> [Withdrawal] {
+  traffic.filter(it => it.name.key == name.key).flat_map(it => it.withdrawals)
 }
 
 // One machine's withdrawals, in order of time. Those in the same minute keep their order.
-pub fn queue_at(place: Place, visits: [Visit]) -> List<Withdrawal> {
-  claim result.size == visits.count(visit => visit.place == place)
-  claim is_permutation(result, asked_at(place, visits))
+pub fn queue_at(name: Name, traffic: [Traffic]) -> List<Withdrawal> {
+  claim result.size == asked_at(name, traffic).size
+  claim is_permutation(result, asked_at(name, traffic))
   claim is_in_order(result)
-  claim keeps_ties(result, asked_at(place, visits), (a, b) => a.minute < b.minute)
+  claim keeps_ties(result, asked_at(name, traffic), (a, b) => a.minute < b.minute)
 
-  here = visits.filter(visit => visit.place == place)
-  asked = here.map(visit => Withdrawal { minute: visit.minute, amount: visit.amount })
+  asked = traffic.filter(it => it.name.matches(name)).flat_map(it => it.withdrawals)
   asked.sorted_by(withdrawal => withdrawal.minute)
 }

@@ -8,9 +8,15 @@ import ./desk
 live pinned = storage.slot<Plan?>("pinned", none)
 live compared = @pinned.value else Plan { ..desk.current, clauses: [] }
 
+live traffic = if @pinned.value is some(kept) {
+  demand.current.traffic(kept.fleet.machines)
+} else {
+  demand.traffic
+}
+
 pub live is_pinned = @pinned.value is not none
 pub live is_unreadable = @pinned.is_unreadable
-pub live totals = Tally.of(@compared.replay_all(demand.visits))
+pub live totals = Tally.of(@compared.replay_all(@traffic))
 
 pub fn pin() { @pinned.set(desk.current) }
 

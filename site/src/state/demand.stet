@@ -1,6 +1,7 @@
 // The weekend that's being replayed, and the last file that was accepted.
 import storage
-import ../rules/weekend { Crowd, Recording, Visit, Weekend }
+import ../rules/weekend { Crowd, Recording, Traffic, Weekend }
+import ./desk
 
 // A made-up weekend that can't be saved, since it would overwrite the only copy of the file.
 var unsaved: Weekend? = none
@@ -12,7 +13,7 @@ live kept = storage.slot<Recording?>("file", none)
 
 pub live current = @unsaved else @saved.value
 pub live is_unreadable = @saved.is_unreadable
-pub live visits = @current.visits()
+pub live traffic = @current.traffic(desk.machines)
 
 // A file that's in use is the last one, though an earlier version of the page didn't keep it.
 pub live last_file = @saved.value.recording() else @kept.value
@@ -32,7 +33,7 @@ pub fn use_made_up(crowd: Crowd, seed: Int) {
   use(:invented(crowd, seed))
 }
 
-pub fn use_file(name: Str, withdrawals: [Visit]) {
+pub fn use_file(name: Str, withdrawals: [Traffic]) {
   use(:recorded(name, withdrawals))
   @kept.set(@saved.value.recording())
 }
@@ -40,7 +41,7 @@ pub fn use_file(name: Str, withdrawals: [Visit]) {
 pub fn use_last_file() {
   @saved.read_again()
   @kept.read_again()
-  if @last_file is some(file) { use(:recorded(file.name, file.visits)) }
+  if @last_file is some(file) { use(:recorded(file.name, file.traffic)) }
 }
 
 fn use(chosen: Weekend) {

@@ -9,7 +9,7 @@ var chosen_id: Int? = none
 // This is the first machine, until one is chosen and whenever that one has gone.
 live position = desk.machines.find_where(machine => @chosen_id == machine.id) else 0
 
-pub live runs = desk.current.replay_all(demand.visits)
+pub live runs = desk.current.replay_all(demand.traffic)
 pub live totals = Tally.of(@runs)
 pub live machine = desk.machines[@position]
 pub live run = @runs[@position]

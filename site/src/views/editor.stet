@@ -71,7 +71,7 @@ view Forecast(original: Clause, clause: Clause) {
     await sleep(200ms)
     var proposal = copy desk.current
     proposal.put(original, clause)
-    @after = Tally.of(proposal.replay_all(demand.visits))
+    @after = Tally.of(proposal.replay_all(demand.traffic))
   }
 
   <p><strong>"{describe_wish(clause.wish)}. "</strong>"{describe_scope(clause)}."</p>

@@ -1,6 +1,6 @@
 import test_tabs { css }
 import ../rules/plan { Plan }
-import ../rules/weekend { Visit }
+import ../rules/model { Visit }
 import ../sample { open_clash, open_sample, open_with }
 
 with test_tabs
@@ -58,7 +58,7 @@ test "the journal sorts by how many notes were paid" {
 }
 
 test "a search for 50 doesn't find a withdrawal of $100 at midnight" {
-  tab = open_with(Plan {}, List.filled(60, Visit { place: :metro, minute: 0, amount: 100 }))
+  tab = open_with(Plan {}, List.filled(60, Visit { machine: "Metro", minute: 0, amount: 100 }))
   tab.type(css(".journal input[type=search]"), "50")
   test_tabs.wait(1s)
   expect tab.texts(css(".journal tbody .status")) == []

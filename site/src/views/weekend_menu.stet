@@ -6,8 +6,9 @@ import widgets/dialog
 import widgets/menus
 import widgets/toasts
 import ../rules/visit_file { read_visits, write_visits }
-import ../rules/weekend { Crowd, Weekend }
+import ../rules/weekend { Crowd, Weekend, count_withdrawals }
 import ../state/demand
+import ../state/desk
 
 fn title(chosen: Weekend) -> Text {
   match chosen {
@@ -18,7 +19,7 @@ fn title(chosen: Weekend) -> Text {
 }
 
 fn download() {
-  Files.download(File([write_visits(demand.visits)], "withdrawals.csv"))
+  Files.download(File([write_visits(desk.machines, demand.traffic)], "withdrawals.csv"))
 }
 
 pub view WeekendMenu() {
@@ -73,16 +74,16 @@ view OpenFile(on.close) {
     }
 
     // The columns that matter are plain ASCII, so another encoding's accents do no harm.
-    visits = read_visits(bytes.utf8_lossy()) catch unreadable {
+    traffic = read_visits(bytes.utf8_lossy()) catch unreadable {
       @problem = "{name} wasn't used. {unreadable.reason}"
       return
     }
 
     toasts.show(
-      "Replayed {visits.size.with_noun("withdrawal", "withdrawals")} from {name}.",
+      "Replayed {count_withdrawals(traffic).with_noun("withdrawal", "withdrawals")} from {name}.",
       kind: :success,
     )
-    demand.use_file(name, visits)
+    demand.use_file(name, traffic)
     await on.close()
   }
 

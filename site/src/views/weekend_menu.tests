@@ -1,7 +1,7 @@
 import random
 import test_tabs { BrowserTab, becomes_true, css, open_tab }
 import ../rules/plan { Plan }
-import ../rules/weekend { Visit }
+import ../rules/model { Visit }
 import ../sample { open_sample, open_with }
 
 with test_tabs
@@ -118,7 +118,7 @@ fn accept_file(tab: BrowserTab, name: Str, rows: Str) {
 
 // This has the file only as the weekend in use, as the page's earlier versions saved it.
 fn open_with_old_file() -> BrowserTab {
-  open_with(Plan {}, [900, 300].map(amount => Visit { place: :metro, minute: 0, amount }))
+  open_with(Plan {}, [900, 300].map(amount => Visit { machine: "Metro", minute: 0, amount }))
 }
 
 const old_rows = "Metro,Fri,00:00,900\nMetro,Fri,00:00,300"
