@@ -69,6 +69,10 @@ pub fn Fleet.position_of(self, id: Int) -> Size? {
   @machines.find_where(machine => machine.id == id)
 }
 
+pub fn Fleet.has_name(self, name: Name) -> Bool {
+  @machines.any(machine => machine.name.matches(name))
+}
+
 // The machine with what the operator has changed since she opened it. What she left alone stays as
 // it is now, though another tab may have changed it.
 fn Machine.with_edit(self, opened: Machine, edited: Machine) -> Machine {

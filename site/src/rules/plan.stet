@@ -66,6 +66,13 @@ pub fn Plan.replay_all(self, traffic: [Traffic]) -> List<Run> {
   )
 }
 
+// The withdrawals that `replay_all` gives to no machine.
+pub fn Plan.left_out(self, traffic: [Traffic]) -> List<Traffic> {
+  claim result == traffic.filter(it => not @fleet.machines.any(machine => machine.name.key == it.name.key))
+
+  traffic.filter(it => not @fleet.has_name(it.name))
+}
+
 // Where a clause that the operator was shown is now, or none if another tab has since deleted or
 // rewritten it. Its id can't tell, since ids are used again. It may have been switched on or off.
 pub fn Plan.rank_of(self, shown: Clause) -> Size? {

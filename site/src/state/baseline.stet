@@ -16,6 +16,7 @@ live traffic = if @pinned.value is some(kept) {
 
 pub live is_pinned = @pinned.value is not none
 pub live is_unreadable = @pinned.is_unreadable
+pub live left_out = @compared.left_out(@traffic)
 pub live totals = Tally.of(@compared.replay_all(@traffic))
 
 pub fn pin() { @pinned.set(desk.current) }

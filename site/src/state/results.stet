@@ -10,6 +10,7 @@ var chosen_id: Int? = none
 live position = desk.machines.find_where(machine => @chosen_id == machine.id) else 0
 
 pub live runs = desk.current.replay_all(demand.traffic)
+pub live left_out = desk.current.left_out(demand.traffic)
 pub live totals = Tally.of(@runs)
 pub live machine = desk.machines[@position]
 pub live run = @runs[@position]

@@ -11,3 +11,4 @@
 dt, dd { margin: 0; font-size: 0.8125rem }
 dt { color: var(--muted-foreground); font-weight: 400 }
 .figure { font-size: 1.45rem; font-weight: 650; line-height: 1.25; white-space: nowrap }
+.caveats p { margin: 0.75rem 0 0; overflow-wrap: anywhere }

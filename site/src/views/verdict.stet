@@ -5,6 +5,7 @@ import ../state/baseline
 import ../state/demand
 import ../state/results
 import ../words/figures { average, percent, pesos, time_or_never }
+import ../words/machine_words { describe_left_out }
 import ./weekend_menu { WeekendMenu }
 
 table Figure    | label: Str {
@@ -71,7 +72,22 @@ pub view Verdict() {
         </div>
       }
     </dl>
+    <Caveats/>
   </section>
+}
+
+// What the figures don't show.
+view Caveats() {
+  <div class="caveats" role="status">
+    if not results.left_out.is_empty() {
+      <p class="alert warning">
+        "{describe_left_out(results.left_out)}. A withdrawal counts only while a machine has its name."
+      </p>
+    }
+    if baseline.is_pinned and not baseline.left_out.is_empty() {
+      <p class="alert">"With the pinned plan, {describe_left_out(baseline.left_out)}."</p>
+    }
+  </div>
 }
 
 view PinButton() {

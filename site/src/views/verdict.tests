@@ -1,4 +1,5 @@
 import test_tabs { css }
+import ../rules/model { Visit }
 import ../rules/plan { Plan }
 import ../sample { open_sample, open_with }
 
@@ -59,4 +60,22 @@ test "a weekend with no withdrawals has no refusals, and no shares or averages" 
   tab = open_with(Plan {}, [])
   expect tab.texts(css(".headline")) == ["Every machine pays every customer"]
   expect tab.texts(css(".figure")) == ["0", "Never", "$0", "–", "–"]
+}
+
+test "withdrawals at names that no machine has count in no figure, and are reported" {
+  rows = [("ATM-7", 9000), ("mall", 1000), ("Peñón", 50), ("ATM-7", 50)]
+  tab = open_with(Plan {}, rows.map(((machine, amount)) => Visit { machine, minute: 0, amount }))
+  expect tab.has_text(css("main"), "1 withdrawal in a recorded weekend")
+  expect tab.texts(css(".figure")) == ["0", "Never", "$0", "0%", "2.0"]
+  notice = "3 withdrawals are left out, at ATM-7 and Peñón."
+  expect tab.texts(css(".caveats p"))
+    == ["{notice} A withdrawal counts only while a machine has its name."]
+
+  tab.click("Pin to compare")
+  expect tab.texts(css(".caveats p"))[1] == "With the pinned plan, {notice}"
+
+  for target in [css("#weekend"), css("[role=menuitem]")] { tab.click(target) }
+  expect tab.is_visible("In a download, as in the figures, {notice}")
+  tab.click("Download this weekend")
+  expect tab.downloads()[0].text().lines()[1..] == ["Mall,Fri,00:00,1000"]
 }

@@ -9,6 +9,8 @@ import ../rules/visit_file { read_visits, write_visits }
 import ../rules/weekend { Crowd, Weekend, count_withdrawals }
 import ../state/demand
 import ../state/desk
+import ../state/results
+import ../words/machine_words { describe_left_out }
 
 fn title(chosen: Weekend) -> Text {
   match chosen {
@@ -105,6 +107,9 @@ view OpenFile(on.close) {
       <p>"or drop one here"</p>
     </uploads.DropZone>
     if not @problem.is_empty() { <p class="alert danger" role="alert">{@problem}</p> }
+    if not results.left_out.is_empty() {
+      <p class="muted download-note">"In a download, as in the figures, {describe_left_out(results.left_out)}."</p>
+    }
     <footer>
       <button on.click={download()}>"Download this weekend"</button>
       <button on.click={on.close()}>"Close"</button>
