@@ -82,7 +82,7 @@ test "clicking and typing at random never breaks the page" {
 // A tooltip shows for the keyboard only if its own element takes the focus.
 test "every tooltip on the page and in its dialogs is on a control" {
   tab = open_sample()
-  for opener in ["Edit rule 1", "Load and slot", "Why? $700 at Fri 09:00"] {
+  for opener in ["Edit rule 1", "Edit machine", "Why? $700 at Fri 09:00"] {
     tab.click(opener)
     expect tab.count(css("[data-tip]")) > 180
     expect tab.count(css("[data-tip]:not(button, input, select, a[href], [tabindex='0'])")) == 0

@@ -12,7 +12,7 @@
 //     Mall   Sat 11:00 $2,000  needs seven notes
 //            Sat 11:30 $1,000  500 200 100 100 100   3     1     4     1
 import json
-import test_tabs { BrowserTab, open_blank_tab }
+import test_tabs { BrowserTab, css, open_blank_tab }
 import ./rules/clauses { Clause }
 import ./rules/clock { Day, Minute }
 import ./rules/machines { Fleet }
@@ -69,3 +69,15 @@ pub fn choose_example(tab: BrowserTab, label: Str) {
   tab.click("Examples")
   tab.click(label)
 }
+
+pub fn show(tab: BrowserTab, name: Str) { tab.click(css("[data-card='{name}']")) }
+
+// Types into one of a machine's fields, and saves it.
+pub fn edit_machine(tab: BrowserTab, name: Str, field: Str, text: Str) {
+  show(tab, name)
+  tab.click("Edit machine")
+  tab.type(field, text)
+  tab.click("Save")
+}
+
+pub fn machine_names(tab: BrowserTab) -> List<Text> { tab.texts(css(".machine-card strong")) }

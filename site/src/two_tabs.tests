@@ -3,10 +3,11 @@ import json
 import test_tabs { BrowserTab, css, open_tab }
 import ./rules/clauses { Clause }
 import ./rules/machines { Machine }
+import ./rules/names { named }
 import ./rules/plan { Plan }
 import ./rules/model { Visit, traffic_of }
 import ./rules/weekend { Weekend }
-import ./sample { choose_example, open_clash, open_sample }
+import ./sample { choose_example, edit_machine, machine_names, open_clash, open_sample }
 
 with test_tabs
 
@@ -56,10 +57,10 @@ test "saving one cassette's load leaves the slot and the cassette that another t
   set_time_limit(120s)
   tab = open_sample()
   tab.type("Time", "0")
-  tab.click("Load and slot")
+  tab.click("Edit machine")
   tab.type("$50 notes", "7")
   other = open_tab("/")
-  other.click("Load and slot")
+  other.click("Edit machine")
   other.type("$500 notes", "8")
   other.type("Slot capacity", "9")
   other.click("Save")
@@ -93,8 +94,37 @@ test "a tab that hasn't heard of a new rule doesn't take it for the one that had
   expect tab.texts(css(".wish")) == ["Drain the cassettes evenly"] and tab.is_checked("Use rule 1")
 }
 
+fn rename(edit setup: Plan, position: Int, name: Str) {
+  machine = copy setup.fleet.machines[position]
+  _ = setup.fleet.put(machine, Machine { ..machine, name: named(name) })
+}
+
+test "a name that another tab has taken isn't saved, and the dialog says so" {
+  tab = open_sample()
+  tab.click("Edit machine")
+  tab.type("Name", "Centro")
+  change_elsewhere(tab, each(false, true), it => rename(edit it, 1, "CENTRO"))
+  tab.press("enter")
+  expect tab.is_disabled("Save") and tab.has_text(css("dialog"), "Another machine has this name.")
+  expect machine_names(tab)[..2] == ["Metro", "CENTRO"]
+}
+
+test "saving a slot leaves the name that another tab has changed, though its old one is reused" {
+  tab = open_sample()
+  tab.click("Edit machine")
+  tab.type("Slot capacity", "9")
+  change_elsewhere(tab, each(false, true), it => {
+    rename(edit it, 0, "Centro")
+    rename(edit it, 1, "Metro")
+  })
+
+  tab.click("Save")
+  expect machine_names(tab)[..2] == ["Centro", "Metro"]
+  expect tab.is_visible("Every withdrawal at Centro") and tab.is_visible("Its slot takes 9 notes.")
+}
+
 // Every way in which the page changes the plan.
-type Edit = add | rewrite | switch | delete | rank | example | load | undo | redo
+type Edit = add | rewrite | switch | delete | rank | example | load | name | undo | redo
 
 fn Edit.make(self, tab: BrowserTab) {
   match self {
@@ -118,10 +148,11 @@ fn Edit.make(self, tab: BrowserTab) {
       if tab.count("Replace") == 1 { tab.click("Replace") }
     }
     :load => {
-      tab.click("Load and slot")
+      tab.click("Edit machine")
       tab.type("$50 notes", "7")
       tab.click("Save")
     }
+    :name => edit_machine(tab, "Metro", "Name", "Centro")
     :undo => tab.press("ctrl+z")
     :redo => tab.press("ctrl+shift+z")
   }
@@ -134,7 +165,11 @@ fn plans_after(chosen: Edit, is_heard: Bool) -> (Text?, Text?) {
   change_elsewhere(tab, is_heard, it => {
     it.clauses.push(Clause { id: 9, wish: :drain_evenly })
     metro = copy it.fleet.machines[0]
-    it.fleet.put(metro, Machine { ..metro, load: metro.load.with_count(:five_hundred, 8), slot: 9 })
+    _ = it.fleet.put(metro, Machine {
+      ..metro,
+      load: metro.load.with_count(:five_hundred, 8),
+      slot: 9,
+    })
   })
 
   chosen.make(tab)
@@ -185,5 +220,16 @@ test "an explanation follows another tab's rules, and closes when its weekend is
   expect tab.texts(css(".why h2, .why small")) == asked + ["Switched off"]
 
   replay_elsewhere(tab, each(1, 6, 9))
+  expect tab.count(css(".why")) == 0
+}
+
+test "an explanation closes when another tab gives its machine other customers" {
+  tab = open_sample()
+  tab.click("Why? $700 at Fri 09:00")
+  change_elsewhere(tab, true, it => {
+    rename(edit it, 3, "Plaza")
+    rename(edit it, 0, "Mall")
+  })
+
   expect tab.count(css(".why")) == 0
 }

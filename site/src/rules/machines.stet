@@ -76,7 +76,9 @@ pub fn Fleet.has_name(self, name: Name) -> Bool {
 // The machine with what the operator has changed since she opened it. What she left alone stays as
 // it is now, though another tab may have changed it.
 fn Machine.with_edit(self, opened: Machine, edited: Machine) -> Machine {
-  claim result.id == @id and result.name == @name and result.place == @place
+  claim result.id == @id
+  claim result.name == if edited.name == opened.name { @name } else { edited.name }
+  claim result.place == if edited.place == opened.place { @place } else { edited.place }
   claim result.slot == if edited.slot == opened.slot { @slot } else { edited.slot }
   claim every note: Note {
     typed = edited.load.count(note)
@@ -85,6 +87,8 @@ fn Machine.with_edit(self, opened: Machine, edited: Machine) -> Machine {
   }
 
   var machine = copy self
+  if edited.name != opened.name { machine.name = edited.name }
+  if edited.place != opened.place { machine.place = edited.place }
   if edited.slot != opened.slot { machine.slot = edited.slot }
   for note in Note.all {
     typed = edited.load.count(note)
@@ -94,13 +98,33 @@ fn Machine.with_edit(self, opened: Machine, edited: Machine) -> Machine {
   machine
 }
 
-pub fn Fleet.put(edit self, opened: Machine, edited: Machine) {
-  claim @machines == (old @machines).map(machine => if machine.id == opened.id {
-    machine.with_edit(opened, edited)
-  } else {
-    machine
-  })
+// Why a machine can't be saved.
+pub type Objection = removed | name_taken
 
-  at = @position_of(opened.id) else return
+// A name that she hasn't changed isn't saved, so it can't clash.
+pub fn Fleet.objection_to_edit(self, opened: Machine, name: Name) -> Objection? {
+  claim (result == :removed) == every machine in @machines { machine.id != opened.id }
+  claim result == :removed
+    or (result == :name_taken)
+      == (name != opened.name
+        and any other in @machines { other.id != opened.id and other.name.key == name.key })
+
+  if @position_of(opened.id) is none { return :removed }
+  is_taken = @machines.any(other => other.id != opened.id and other.name.matches(name))
+  if name != opened.name and is_taken { :name_taken } else { none }
+}
+
+// Saves an edit, and returns false if there's an objection to it.
+pub fn Fleet.put(edit self, opened: Machine, edited: Machine) -> Bool {
+  spec before = old @machines
+  claim result == ((old self).objection_to_edit(opened, edited.name) is none)
+  claim @machines.size == before.size
+  claim every n, was in before {
+    @machines[n] == if result and was.id == opened.id { was.with_edit(opened, edited) } else { was }
+  }
+
+  if @objection_to_edit(opened, edited.name) is not none { return false }
+  at = @position_of(opened.id) else panic("there would have been an objection")
   @machines[at] = @machines[at].with_edit(opened, edited)
+  true
 }

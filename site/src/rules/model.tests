@@ -158,7 +158,11 @@ pub fn expected_weekend(setup: Plan, machine: Machine, visits: [Visit]) -> List<
 pub fn draw_plan(edit rng: random.Rng) -> Plan {
   var fleet = Fleet.first_five()
   for machine in copy fleet.machines {
-    fleet.put(machine, Machine { ..machine, load: draw_load(edit rng), slot: rng.between(3, 12) })
+    expect fleet.put(machine, Machine {
+      ..machine,
+      load: draw_load(edit rng),
+      slot: rng.between(3, 12),
+    })
   }
 
   Plan { clauses: List.filled_by(rng.between(2, 6), n => draw_clause(edit rng, n + 1)), fleet }

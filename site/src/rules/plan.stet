@@ -68,7 +68,8 @@ pub fn Plan.replay_all(self, traffic: [Traffic]) -> List<Run> {
 
 // The withdrawals that `replay_all` gives to no machine.
 pub fn Plan.left_out(self, traffic: [Traffic]) -> List<Traffic> {
-  claim result == traffic.filter(it => not @fleet.machines.any(machine => machine.name.key == it.name.key))
+  claim result
+    == traffic.filter(it => not @fleet.machines.any(machine => machine.name.key == it.name.key))
 
   traffic.filter(it => not @fleet.has_name(it.name))
 }

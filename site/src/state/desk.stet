@@ -25,16 +25,16 @@ pub live can_undo = @history.can_undo()
 pub live can_redo = @history.can_redo()
 
 // Changes the newest saved plan, which this tab may not have heard of yet.
-fn change(make_change: pure fn(edit Plan)) {
+fn change<R: Owned>(make_change: pure fn(edit Plan) -> R) -> R {
   shown = copy @current
-  before = @saved.change(it => {
+  (before, outcome) = @saved.change(it => {
     newest = copy it
-    make_change(edit it)
-    newest
+    (newest, make_change(edit it))
   })
 
   if before != shown { @history.clear() }
   if @current != before { @history.record(before) }
+  outcome
 }
 
 // Goes to a plan from the history, unless another tab turns out to have saved meanwhile.
@@ -84,4 +84,6 @@ pub fn delete_clause(shown: Clause) {
   })
 }
 
-pub fn put_machine(opened: Machine, edited: Machine) { change(it => it.fleet.put(opened, edited)) }
+pub fn put_machine(opened: Machine, edited: Machine) -> Bool {
+  change(it => it.fleet.put(opened, edited))
+}

@@ -45,9 +45,9 @@ pub view Journal(machine: Machine, run: Run) {
   live table =
     data_table.table(@lines, line => "{line.index}", @columns, @query, on.query: @query = value)
 
-  // Another tab can change the weekend, and the index would then be someone else's.
+  // Another tab can change the weekend or the machine, and the index would then be someone else's.
   task forget_question {
-    restart on demand.current
+    restart on demand.current, machine.name, machine.place
 
     @asked_about = none
   }

@@ -2,6 +2,7 @@
 import icons { Icon }
 import widgets/tabs
 import ../rules/clock { time_text }
+import ../rules/machines { Machine }
 import ../rules/mixes { Amount }
 import ../state/playhead
 import ../state/results
@@ -16,7 +17,7 @@ import ./trial { Trial }
 
 pub view MachinePanel() {
   var amount: Amount? = 1700
-  var is_setting_up = false
+  var editing: Machine? = none
 
   <tabs.Panel id="machines" class="machine">
     <section class="panel">
@@ -30,8 +31,8 @@ pub view MachinePanel() {
             "Its slot takes {results.machine.slot.with_noun("note", "notes")}."
           </p>
         </div>
-        <button class="small" on.click={@is_setting_up = true}>
-          <Icon name={icons.settings_2}/>"Load and slot"
+        <button class="small" on.click={@editing = results.machine}>
+          <Icon name={icons.settings_2}/>"Edit machine"
         </button>
       </header>
       <div class="stock">
@@ -51,12 +52,7 @@ pub view MachinePanel() {
     <Journal key={results.machine.id} machine={results.machine} run={results.run}/>
     <Transport/>
   </tabs.Panel>
-  if @is_setting_up {
-    <Setup
-      key={results.machine.id}
-      machine={results.machine}
-      run={results.run}
-      on.close={@is_setting_up = false}
-    />
+  if @editing is some(opened) {
+    <Setup key={opened.id} opened={opened} on.close={@editing = none}/>
   }
 }

@@ -1,11 +1,16 @@
-// The dialog that sets what a machine is loaded with on Friday, and the size of its slot.
+// The dialog that sets a machine's name and location, what it's loaded with on Friday, and its
+// slot.
 import widgets/dialog
 import ../rules/machines { Machine }
 import ../rules/mixes { Slot }
+import ../rules/names { Name }
 import ../rules/notes { Bundle, Note, NoteCount }
-import ../rules/replay { Run }
+import ../rules/places { Place }
+import ../rules/weekend { queue_at }
+import ../state/demand
 import ../state/desk
 import ../words/figures { note_name, pesos }
+import ./machine_fields { MachineFields }
 
 // The counts are in the order of `Note.all`. This is none while any of them is blank.
 fn bundle_of(counts: [NoteCount?]) -> Bundle? {
@@ -13,22 +18,30 @@ fn bundle_of(counts: [NoteCount?]) -> Bundle? {
   Bundle { fifties, hundreds, two_hundreds, five_hundreds }
 }
 
-pub view Setup(machine: Machine, run: Run, on.close) {
-  var opened = machine
-  var counts: List<NoteCount?> = Note.all.map(note => some(run.load().count(note)))
-  var slot: Slot? = run.slot
-  live load = bundle_of(@counts)
-  live wanted = run.entries.sum(entry => Int(entry.amount))
+fn edit_of(opened: Machine, name: Str, place: Place, load: Bundle?, slot: Slot?) -> Machine? {
+  Machine { id: opened.id, name: try Name.of(name), place, load: try load, slot: try slot }
+}
 
+pub view Setup(opened: Machine, on.close) {
+  var name = opened.name.text
+  var place = opened.place
+  var counts: List<NoteCount?> = Note.all.map(note => some(opened.load.count(note)))
+  var slot: Slot? = opened.slot
+  live load = bundle_of(@counts)
+  live placed = Machine { ..opened, name: Name.of(@name) else opened.name, place: @place }
+  live objection = desk.current.fleet.objection_to_edit(opened, @placed.name)
+  live wanted = queue_at(@placed.name, demand.current.traffic([@placed])).sum(it => Int(it.amount))
+  live edited = edit_of(opened, @name, @place, @load, @slot)
+
+  // If another tab turns out to have got in the way, the dialog stays and says how.
   fn save() {
-    edited = Machine { ..@opened, load: @load else return, slot: @slot else return }
-    desk.put_machine(@opened, edited)
-    on.close()
+    if desk.put_machine(opened, @edited else return) { on.close() }
   }
 
-  <dialog.AlertDialog aria-label="Load {machine.name}" on.close={on.close()}>
+  <dialog.AlertDialog aria-label="Edit {opened.name}" on.close={on.close()}>
     <form on.submit={save()}>
-      <h2>"Load {machine.name}"</h2>
+      <h2>"Edit {opened.name}"</h2>
+      <MachineFields name={edit @name} place={edit @place} objection={@objection}/>
       <div class="counts">
         for n, note in Note.all key note {
           <label class="note-{note.name}">
@@ -55,7 +68,7 @@ pub view Setup(machine: Machine, run: Run, on.close) {
       </label>
       <footer>
         <button type="button" on.click={on.close()}>"Cancel"</button>
-        <button class="primary" disabled={@load is none or @slot is none}>"Save"</button>
+        <button class="primary" disabled={@edited is none or @objection is not none}>"Save"</button>
       </footer>
     </form>
   </dialog.AlertDialog>

@@ -1,14 +1,14 @@
 import test_tabs { css, open_tab }
 import ../rules/machines { Fleet }
 import ../rules/plan { Plan }
-import ../sample { open_sample, open_with }
+import ../sample { edit_machine, machine_names, open_sample, open_with, show }
 
 with test_tabs
 
 test "a new load is for one machine, and the weekend is replayed with it" {
   tab = open_sample()
   tab.click(css("[data-card=Mall]"))
-  tab.click("Load and slot")
+  tab.click("Edit machine")
   expect tab.texts(css(".total"))
     == ["That's $2,550. Customers here ask for $3,000. No rule can make up the missing $450."]
 
@@ -26,7 +26,7 @@ test "a new load is for one machine, and the weekend is replayed with it" {
 test "a slot of seven pays the Mall's $2,000, which leaves too little for its $1,000" {
   tab = open_sample()
   tab.click(css("[data-card=Mall]"))
-  tab.click("Load and slot")
+  tab.click("Edit machine")
   tab.type("Slot capacity", "7")
   tab.click("Save")
   expect tab.texts(css(".figure"))[..3] == ["2", "Sat 11:30", "$1,350"]
@@ -36,7 +36,7 @@ test "a slot of seven pays the Mall's $2,000, which leaves too little for its $1
 
 test "a load that doesn't fit a cassette can't be saved, but an empty machine can" {
   tab = open_sample()
-  tab.click("Load and slot")
+  tab.click("Edit machine")
   tab.type("$50 notes", "3001")
   expect tab.is_disabled("Save") and tab.is_visible("Give each cassette 0 to 3,000 notes.")
 
@@ -52,7 +52,7 @@ test "the dialog starts from the saved load and slot, so saving it untouched cha
   load = Bundle { fifties: 1, hundreds: 2, two_hundreds: 3, five_hundreds: 4 }
   tab = open_with(Plan { fleet: Fleet.first_five(loads: List.filled(5, load), slot: 11) }, [])
   before = tab.stored(:local, "plan")
-  tab.click("Load and slot")
+  tab.click("Edit machine")
   expect Note.all.map(note => tab.value("{note_name(note)} notes")) == ["1", "2", "3", "4"]
   expect tab.value("Slot capacity") == "11"
   tab.click("Save")
@@ -62,10 +62,56 @@ test "the dialog starts from the saved load and slot, so saving it untouched cha
 test "a slot is one machine's own" {
   tab = open_tab("/")
   tab.click(css("[data-card=Factory]"))
-  tab.click("Load and slot")
+  tab.click("Edit machine")
   tab.type("Slot capacity", "20")
   tab.click("Save")
   expect tab.texts(css(".figure")) == ["203", "Sat 08:57", "$186,000", "70%", "5.8"]
   expect tab.texts(css(".outcome"))
     == ["106 refused", "71 refused", "2 refused", "All paid", "24 refused"]
+}
+
+test "a machine can't take a bad name or another's, and keeps its customers under a new one" {
+  set_time_limit(120s)
+  tab = open_tab("/")
+  figures = tab.texts(css(".figure"))
+  show(tab, "Village")
+  tab.click("Edit machine")
+  bad = "Give it a name of 1 to 24 characters."
+  taken = "Another machine has this name. Capitals don't make it a different one."
+  for (name, reason) in [(Text(" MARKET "), taken), ("   ", bad), ("x".repeat(25), bad)] {
+    tab.type("Name", name)
+    tab.press("enter")
+    expect tab.is_disabled("Save") and tab.texts(css(".objections p")) == [reason]
+  }
+
+  tab.type("Name", "VILLAGE")
+  expect tab.is_enabled("Save")
+  tab.type("Name", " Tepoztlán ")
+  tab.click("Save")
+  expect tab.is_visible("Every withdrawal at Tepoztlán")
+  tab.reload()
+  expect machine_names(tab) == ["Metro", "Market", "Factory", "Mall", "Tepoztlán"]
+  expect tab.texts(css(".figure")) == figures
+}
+
+test "a machine that's moved keeps its load, and has that location's customers until it's back" {
+  set_time_limit(120s)
+  tab = open_tab("/")
+  figures = tab.texts(css(".figure"))
+  edit_machine(tab, "Village", "Location", "Metro")
+  expect tab.has_text(css("main"), "3,680 withdrawals in a made-up weekend")
+  expect tab.texts(css(".outcome"))[..4] == ["106 refused", "71 refused", "All paid", "All paid"]
+  expect tab.has_text(css(".cash"), "of $560,000 left")
+
+  edit_machine(tab, "Village", "Location", "Village")
+  expect tab.texts(css(".figure")) == figures
+}
+
+test "what customers ask for follows the name that's being typed" {
+  tab = open_sample()
+  edit_machine(tab, "Mall", "Name", "Plaza")
+  tab.click("Edit machine")
+  expect tab.texts(css(".total")) == ["That's $2,550. Customers here ask for $0."]
+  tab.type("Name", "mall")
+  expect tab.has_text(css(".total"), "Customers here ask for $3,000.")
 }

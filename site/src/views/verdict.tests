@@ -28,7 +28,7 @@ test "the figures are compared with no rules, until a plan is pinned" {
 test "the figures for no rules follow the plan's slot and loads" {
   tab = open_sample()
   tab.click(css("[data-card=Mall]"))
-  tab.click("Load and slot")
+  tab.click("Edit machine")
   tab.type("Slot capacity", "7")
   tab.click("Save")
 
@@ -36,7 +36,7 @@ test "the figures for no rules follow the plan's slot and loads" {
   expect tab.texts(css(".compared"))[..3]
     == ["No rules: 2", "No rules: Sat 11:30", "No rules: $1,350"]
 
-  tab.click("Load and slot")
+  tab.click("Edit machine")
   tab.type("$500 notes", "9")
   tab.click("Save")
   expect tab.texts(css(".compared"))[..3]
@@ -47,7 +47,7 @@ test "a pinned plan keeps its own slot and loads" {
   tab = open_sample()
   tab.click("Pin to compare")
   tab.click(css("[data-card=Mall]"))
-  tab.click("Load and slot")
+  tab.click("Edit machine")
   tab.type("Slot capacity", "7")
   tab.type("$500 notes", "9")
   tab.click("Save")

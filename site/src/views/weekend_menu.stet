@@ -108,7 +108,9 @@ view OpenFile(on.close) {
     </uploads.DropZone>
     if not @problem.is_empty() { <p class="alert danger" role="alert">{@problem}</p> }
     if not results.left_out.is_empty() {
-      <p class="muted download-note">"In a download, as in the figures, {describe_left_out(results.left_out)}."</p>
+      <p class="muted download-note">
+        "In a download, as in the figures, {describe_left_out(results.left_out)}."
+      </p>
     }
     <footer>
       <button on.click={download()}>"Download this weekend"</button>

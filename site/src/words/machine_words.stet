@@ -1,6 +1,12 @@
 // Says what the operator needs to know about her machines.
+import ../rules/machines { Objection }
 import ../rules/weekend { Traffic, count_withdrawals }
 import ./figures { listed }
+
+pub table describe_objection(objection: Objection) -> Str {
+  :removed    => "This machine has been removed, by another tab or by Undo, so it can't be saved."
+  :name_taken => "Another machine has this name. Capitals don't make it a different one."
+}
 
 pub fn describe_left_out(left_out: [Traffic]) -> Text {
   count = count_withdrawals(left_out).with_noun("withdrawal is", "withdrawals are")
