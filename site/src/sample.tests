@@ -81,3 +81,15 @@ pub fn edit_machine(tab: BrowserTab, name: Str, field: Str, text: Str) {
 }
 
 pub fn machine_names(tab: BrowserTab) -> List<Text> { tab.texts(css(".machine-card strong")) }
+
+pub fn add_machine(tab: BrowserTab, name: Str, location: Str) {
+  tab.click("Add a machine")
+  tab.type("Name", name)
+  tab.type("Location", location)
+  tab.click("Add")
+}
+
+pub fn remove_machine(tab: BrowserTab, name: Str) {
+  show(tab, name)
+  for label in ["Edit machine", "Remove"] { tab.click(label) }
+}

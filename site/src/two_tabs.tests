@@ -7,7 +7,9 @@ import ./rules/names { named }
 import ./rules/plan { Plan }
 import ./rules/model { Visit, traffic_of }
 import ./rules/weekend { Weekend }
-import ./sample { choose_example, edit_machine, machine_names, open_clash, open_sample }
+import ./sample {
+  add_machine, choose_example, edit_machine, machine_names, open_clash, open_sample, remove_machine,
+}
 
 with test_tabs
 
@@ -123,8 +125,69 @@ test "saving a slot leaves the name that another tab has changed, though its old
   expect tab.is_visible("Every withdrawal at Centro") and tab.is_visible("Its slot takes 9 notes.")
 }
 
+test "a machine that another tab has removed isn't saved, even over one that has its name" {
+  tab = open_sample()
+  tab.click("Edit machine")
+  tab.type("Slot capacity", "9")
+  change_elsewhere(tab, each(false, true), it => {
+    _ = it.fleet.remove(1)
+    _ = it.fleet.add(named("Metro"), :metro)
+  })
+
+  before = tab.stored(:local, "plan")
+  tab.press("enter")
+  expect tab.is_disabled("Save") and tab.has_text(css("dialog"), "This machine has been removed")
+  expect tab.stored(:local, "plan") == before
+}
+
+test "a machine that another tab's Undo has removed isn't taken for the next that's added" {
+  set_time_limit(120s)
+  (tab, other) = (open_sample(), open_tab("/"))
+  add_machine(other, "Norte", "Mall")
+  tab.click(css("[data-card=Norte]"))
+  tab.click("Edit machine")
+  other.click("Undo")
+  add_machine(other, "Sur", "Mall")
+  expect tab.is_disabled("Save") and tab.has_text(css("dialog"), "This machine has been removed")
+}
+
+test "a machine isn't added once another tab has filled the plan" {
+  tab = open_sample()
+  tab.click("Add a machine")
+  tab.type("Name", "Centro")
+  change_elsewhere(tab, each(false, true), it => {
+    for n in 0..15 { _ = it.fleet.add(named("A{n}"), :mall) }
+  })
+
+  tab.press("enter")
+  expect tab.is_disabled("Add") and tab.has_text(css("dialog"), "The plan has 20 machines")
+  expect machine_names(tab).size == 20 and not machine_names(tab).has("Centro")
+}
+
+test "a tab that hasn't heard that the other machines have gone doesn't remove the last" {
+  tab = open_sample()
+  change_elsewhere(tab, false, it => {
+    for id in 2..=5 { _ = it.fleet.remove(id) }
+  })
+
+  remove_machine(tab, "Metro")
+  expect tab.is_disabled("Remove") and machine_names(tab) == ["Metro"]
+}
+
 // Every way in which the page changes the plan.
-type Edit = add | rewrite | switch | delete | rank | example | load | name | undo | redo
+type Edit =
+  | add
+  | rewrite
+  | switch
+  | delete
+  | rank
+  | example
+  | load
+  | name
+  | new_machine
+  | removal
+  | undo
+  | redo
 
 fn Edit.make(self, tab: BrowserTab) {
   match self {
@@ -153,6 +216,8 @@ fn Edit.make(self, tab: BrowserTab) {
       tab.click("Save")
     }
     :name => edit_machine(tab, "Metro", "Name", "Centro")
+    :new_machine => add_machine(tab, "Centro", "Mall")
+    :removal => remove_machine(tab, "Market")
     :undo => tab.press("ctrl+z")
     :redo => tab.press("ctrl+shift+z")
   }

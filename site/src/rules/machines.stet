@@ -99,7 +99,7 @@ fn Machine.with_edit(self, opened: Machine, edited: Machine) -> Machine {
 }
 
 // Why a machine can't be saved.
-pub type Objection = removed | name_taken
+pub type Objection = removed | name_taken | full
 
 // A name that she hasn't changed isn't saved, so it can't clash.
 pub fn Fleet.objection_to_edit(self, opened: Machine, name: Name) -> Objection? {
@@ -127,4 +127,46 @@ pub fn Fleet.put(edit self, opened: Machine, edited: Machine) -> Bool {
   at = @position_of(opened.id) else panic("there would have been an objection")
   @machines[at] = @machines[at].with_edit(opened, edited)
   true
+}
+
+pub fn Fleet.objection_to_new(self, name: Name?) -> Objection? {
+  if @machines.size == max_machines { return :full }
+  if name is some(given) and @has_name(given) { :name_taken } else { none }
+}
+
+// Returns false if there's an objection.
+pub fn Fleet.add(edit self, name: Name, place: Place) -> Bool {
+  spec before = old @machines
+  claim result == (before.size < 20 and every other in before { other.name.key != name.key })
+  claim if result {
+    @machines
+        == before + [Machine { id: old @next_id, name, place, load: usual_load(place), slot: 40 }]
+      and @next_id == old @next_id + 1
+  } else {
+    self == old self
+  }
+
+  if @objection_to_new(name) is not none { return false }
+  @machines.push(Machine { id: @next_id, name, place, load: usual_load(place), slot: usual_slot })
+  @next_id += 1
+  true
+}
+
+// Returns false if it's the last one, which stays.
+pub fn Fleet.remove(edit self, id: Int) -> Bool {
+  spec before = old @machines
+  claim result == any other in before { other.id != id }
+  claim @machines == if result { before.filter(machine => machine.id != id) } else { before }
+
+  kept = @machines.filter(machine => machine.id != id)
+  if kept.is_empty() { return false }
+  @machines = kept
+  true
+}
+
+// Goes to the machines of an Undo step, without freeing the ids that have been used since.
+pub fn Fleet.restore(edit self, step: Fleet) {
+  claim @machines == step.machines and @next_id >= old @next_id
+
+  self = Fleet { machines: step.machines, next_id: max(@next_id, step.next_id) }
 }

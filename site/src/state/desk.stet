@@ -4,6 +4,8 @@ import extra/sortable
 import extra/undo
 import ../rules/clauses { Clause }
 import ../rules/machines { Machine }
+import ../rules/names { Name }
+import ../rules/places { Place }
 import ../rules/plan { Plan, read_plan }
 import ../rules/presets { Preset }
 
@@ -42,7 +44,8 @@ fn restore(step: Plan) {
   shown = copy @current
   is_restored = @saved.change(it => {
     if it != shown { return false }
-    it = step
+    it.clauses = step.clauses
+    it.fleet.restore(step.fleet)
     true
   })
 
@@ -87,3 +90,7 @@ pub fn delete_clause(shown: Clause) {
 pub fn put_machine(opened: Machine, edited: Machine) -> Bool {
   change(it => it.fleet.put(opened, edited))
 }
+
+pub fn add_machine(name: Name, place: Place) -> Bool { change(it => it.fleet.add(name, place)) }
+
+pub fn remove_machine(id: Int) -> Bool { change(it => it.fleet.remove(id)) }

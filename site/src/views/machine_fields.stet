@@ -23,7 +23,11 @@ pub view MachineFields(edit name: Text, edit place: Place, objection: Objection?
       </select>
     </label>
     <div class="objections" role="status">
-      if @is_bad_name { <p class="bad">"Give it a name of 1 to 24 characters."</p> }
+      if @is_bad_name {
+        <p class={if @name.is_empty() { "muted" } else { "bad" }}>
+          "Give it a name of 1 to 24 characters."
+        </p>
+      }
       if objection is some(reason) { <p class="bad">{describe_objection(reason)}</p> }
     </div>
   </div>

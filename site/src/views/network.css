@@ -1,3 +1,7 @@
+.network { outline: none }
+.panel-heading { margin: 0 0 0.5rem 0.25rem }
+.panel-heading .count { margin-inline-end: auto }
+
 .machines {
   display: grid;
   grid-template-columns: repeat(auto-fit, minmax(9.25rem, 1fr));

@@ -1,14 +1,35 @@
 // A tab for each machine, with a bar for how long each of its cassettes lasts.
+import icons { Icon }
 import widgets/tabs
 import ../rules/clock { last_minute, time_text }
-import ../rules/machines { Machine }
+import ../rules/machines { Machine, max_machines }
 import ../rules/notes { Note }
 import ../rules/replay { Run }
 import ../state/desk
 import ../state/results
 import ../words/figures { note_name }
+import ./new_machine { NewMachine }
 
 pub view Network() {
+  var is_adding = false
+  live is_full = desk.machines.size == max_machines
+
+  <section class="network" aria-label="Your machines" tabindex="-1">
+    <header class="panel-heading">
+      <h2>"Your machines"</h2>
+      <p class="count">
+        if @is_full { "{max_machines} is the most that a plan can have." }
+      </p>
+      <button class="small" disabled={@is_full} on.click={@is_adding = true}>
+        <Icon name={icons.plus}/>"Add a machine"
+      </button>
+    </header>
+    <Cards/>
+  </section>
+  if @is_adding { <NewMachine on.close={@is_adding = false}/> }
+}
+
+view Cards() {
   <tabs.Tabs
     id="machines"
     class="machines"

@@ -1,5 +1,5 @@
-import test_tabs { css }
-import ../sample { open_sample }
+import test_tabs { css, open_tab }
+import ../sample { add_machine, machine_names, open_sample, remove_machine }
 
 with test_tabs
 
@@ -10,4 +10,51 @@ test "each machine shows its refusals, and when each cassette runs out" {
   expect tab.texts(css("[data-card=Metro] .until")) == ["Sat 12:15", "lasts", "lasts", "Fri 18:30"]
   expect tab.attribute(css("[data-card=Metro] .note-fifty .bar"), "style") == "width: 50%;"
   expect tab.attribute(css("[data-card=Metro] .note-hundred .bar"), "style") == "width: 100%;"
+}
+
+test "a new machine goes last, with its own customers, and one Undo takes it away" {
+  set_time_limit(120s)
+  tab = open_tab("/")
+  at_metro = tab.texts(css(".journal tbody tr"))
+  add_machine(tab, "ATM-7", "Metro")
+  expect machine_names(tab) == ["Metro", "Market", "Factory", "Mall", "Village", "ATM-7"]
+  expect tab.has_text(css("main"), "4,100 withdrawals in a made-up weekend")
+  expect tab.texts(css(".outcome"))[..5]
+    == ["106 refused", "71 refused", "All paid", "All paid", "24 refused"]
+
+  tab.type("Time", "0")
+  expect tab.texts(css(".cassettes .left"))
+    == ["500 of 500", "1,200 of 1,200", "1,300 of 1,300", "850 of 850"]
+  expect tab.is_visible("Every withdrawal at ATM-7") and tab.is_visible("Its slot takes 40 notes.")
+  expect tab.texts(css(".journal tbody tr")) != at_metro
+  expect open_tab("/").texts(css(".figure")) == tab.texts(css(".figure"))
+
+  tab.click("Undo")
+  expect tab.texts(css(".figure")) == ["201", "Sat 08:57", "$175,300", "70%", "5.9"]
+  expect tab.is_visible("Every withdrawal at Metro") and tab.is_disabled("Undo")
+}
+
+test "a new machine needs a name of its own" {
+  tab = open_sample()
+  tab.click("Add a machine")
+  expect tab.is_disabled("Add") and tab.is_visible("Give it a name of 1 to 24 characters.")
+  tab.type("Name", "mall")
+  expect tab.is_disabled("Add") and tab.has_text(css("dialog"), "Another machine has this name.")
+}
+
+test "removing the machine on show shows the first, and the last one can't be removed" {
+  set_time_limit(180s)
+  tab = open_tab("/")
+  remove_machine(tab, "Mall")
+  expect tab.is_visible("Every withdrawal at Metro")
+  for name in ["Metro", "Factory", "Market"] { remove_machine(tab, name) }
+  expect machine_names(tab) == ["Village"] and tab.texts(css(".outcome")) == ["24 refused"]
+  expect tab.texts(css(".headline")) == ["Your only machine turns customers away"]
+  expect tab.has_text(css("main"), "420 withdrawals in a made-up weekend")
+
+  tab.click("Edit machine")
+  expect tab.is_disabled("Remove")
+  expect tab.is_visible("A plan needs a machine, so its only one can't be removed.")
+  for label in ["Cancel", "Undo"] { tab.click(label) }
+  expect machine_names(tab) == ["Market", "Village"]
 }

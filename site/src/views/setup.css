@@ -4,3 +4,4 @@ input { min-width: 0; color: var(--foreground) }
 input:invalid { border-color: var(--refused) }
 .total { margin: 0; padding: 0.75rem 1rem; border-radius: 8px; background: var(--paper) }
 h2 { overflow-wrap: anywhere }
+.remove { margin-inline-end: auto }

@@ -1,6 +1,7 @@
 // The dialog that sets a machine's name and location, what it's loaded with on Friday, and its
 // slot.
 import widgets/dialog
+import widgets/toasts
 import ../rules/machines { Machine }
 import ../rules/mixes { Slot }
 import ../rules/names { Name }
@@ -31,11 +32,18 @@ pub view Setup(opened: Machine, on.close) {
   live placed = Machine { ..opened, name: Name.of(@name) else opened.name, place: @place }
   live objection = desk.current.fleet.objection_to_edit(opened, @placed.name)
   live wanted = queue_at(@placed.name, demand.current.traffic([@placed])).sum(it => Int(it.amount))
+  live is_last = desk.machines.all(machine => machine.id == opened.id)
   live edited = edit_of(opened, @name, @place, @load, @slot)
 
   // If another tab turns out to have got in the way, the dialog stays and says how.
   fn save() {
     if desk.put_machine(opened, @edited else return) { on.close() }
+  }
+
+  fn remove() {
+    if not desk.remove_machine(opened.id) { return }
+    toasts.show("Removed {opened.name}. Undo brings it back, until a reload.")
+    on.close()
   }
 
   <dialog.AlertDialog aria-label="Edit {opened.name}" on.close={on.close()}>
@@ -66,7 +74,18 @@ pub view Setup(opened: Machine, on.close) {
         <input aria-label="Slot capacity" inputmode="numeric" value={edit @slot}/>
         <small class.bad={@slot is none}>"From 1 to 60 notes at once."</small>
       </label>
+      if @is_last {
+        <p class="muted">"A plan needs a machine, so its only one can't be removed."</p>
+      }
       <footer>
+        <button
+          type="button"
+          class="ghost danger remove"
+          disabled={@is_last or @objection == :removed}
+          on.click={remove()}
+        >
+          "Remove"
+        </button>
         <button type="button" on.click={on.close()}>"Cancel"</button>
         <button class="primary" disabled={@edited is none or @objection is not none}>"Save"</button>
       </footer>

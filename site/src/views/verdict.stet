@@ -36,6 +36,7 @@ pub view Verdict() {
         <h2 class="headline">
           match @failing {
             0 => "Every machine pays every customer"
+            1 if results.runs.size == 1 => "Your only machine turns customers away"
             1 => "1 of {results.runs.size} machines turns customers away"
             else => "{@failing} of {results.runs.size} machines turn customers away"
           }

@@ -6,6 +6,7 @@ import ./figures { listed }
 pub table describe_objection(objection: Objection) -> Str {
   :removed    => "This machine has been removed, by another tab or by Undo, so it can't be saved."
   :name_taken => "Another machine has this name. Capitals don't make it a different one."
+  :full       => "The plan has 20 machines, which is the most that it can have."
 }
 
 pub fn describe_left_out(left_out: [Traffic]) -> Text {
