@@ -21,6 +21,10 @@ pub data Machine { key id: Int, name: Name, place: Place, load: Bundle, slot: Sl
 
 Machine is Json
 
+fn Machine.usual(id: Int, name: Name, place: Place) -> Machine {
+  Machine { id, name, place, load: usual_load(place), slot: usual_slot }
+}
+
 // An id is never used twice, so it tells a machine from one that has taken its name.
 pub type Fleet { pub readonly machines: List<Machine>, next_id: Int }
   claim 1 <= @machines.size <= max_machines
@@ -147,7 +151,7 @@ pub fn Fleet.add(edit self, name: Name, place: Place) -> Bool {
   }
 
   if @objection_to_new(name) is not none { return false }
-  @machines.push(Machine { id: @next_id, name, place, load: usual_load(place), slot: usual_slot })
+  @machines.push(Machine.usual(@next_id, name, place))
   @next_id += 1
   true
 }
@@ -162,6 +166,32 @@ pub fn Fleet.remove(edit self, id: Int) -> Bool {
   if kept.is_empty() { return false }
   @machines = kept
   true
+}
+
+// What the operator says of a file that has new names. The places are by each name's key.
+pub data Answers { places: Map<Text, Place> = Map(), removes_others: Bool = false }
+
+pub fn Fleet.kept_for(self, names: [Name], answers: Answers) -> List<Machine> {
+  claim result == @machines.filter(
+    machine => not answers.removes_others or names.any(name => name.key == machine.name.key)
+  )
+
+  @machines.filter(
+    machine => not answers.removes_others or names.any(name => name.matches(machine.name))
+  )
+}
+
+// The fleet with a machine for each of a file's names, or none if a new one has no place or there
+// would be too many.
+pub fn Fleet.fitted_to(self, names: [Name], answers: Answers) -> Fleet? {
+  var machines = @kept_for(names, answers), next_id = @next_id
+  for name in names {
+    if machines.any(machine => machine.name.matches(name)) { continue }
+    machines.push(Machine.usual(next_id, name, try answers.places.get(name.key)))
+    next_id += 1
+  }
+
+  if 1 <= machines.size <= max_machines { Fleet { machines, next_id } } else { none }
 }
 
 // Goes to the machines of an Undo step, without freeing the ids that have been used since.

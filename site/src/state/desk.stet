@@ -3,7 +3,7 @@ import storage
 import extra/sortable
 import extra/undo
 import ../rules/clauses { Clause }
-import ../rules/machines { Machine }
+import ../rules/machines { Answers, Machine }
 import ../rules/names { Name }
 import ../rules/places { Place }
 import ../rules/plan { Plan, read_plan }
@@ -94,3 +94,16 @@ pub fn put_machine(opened: Machine, edited: Machine) -> Bool {
 pub fn add_machine(name: Name, place: Place) -> Bool { change(it => it.fleet.add(name, place)) }
 
 pub fn remove_machine(id: Int) -> Bool { change(it => it.fleet.remove(id)) }
+
+// This tab may not have heard of a change to the machines, so it looks again.
+pub fn has_machines_for(names: [Name]) -> Bool {
+  @saved.read_again()
+  names.all(name => @current.fleet.has_name(name))
+}
+
+pub fn fit_machines_to(names: [Name], answers: Answers) -> Bool {
+  change(it => {
+    it.fleet = it.fleet.fitted_to(names, answers) else return false
+    true
+  })
+}

@@ -6,11 +6,12 @@ import widgets/dialog
 import widgets/menus
 import widgets/toasts
 import ../rules/visit_file { read_visits, write_visits }
-import ../rules/weekend { Crowd, Weekend, count_withdrawals }
+import ../rules/weekend { Crowd, Recording, Weekend, count_withdrawals }
 import ../state/demand
 import ../state/desk
 import ../state/results
 import ../words/machine_words { describe_left_out }
+import ./new_names { NewNames }
 
 fn title(chosen: Weekend) -> Text {
   match chosen {
@@ -24,8 +25,20 @@ fn download() {
   Files.download(File([write_visits(desk.machines, demand.traffic)], "withdrawals.csv"))
 }
 
+fn accept(file: Recording) {
+  count = count_withdrawals(file.traffic).with_noun("withdrawal", "withdrawals")
+  toasts.show("Replayed {count} from {file.name}.", kind: :success)
+  demand.use_file(file.name, file.traffic)
+}
+
 pub view WeekendMenu() {
   var is_opening = false
+  var asked_about: Recording? = none
+
+  fn close() {
+    @is_opening = false
+    @asked_about = none
+  }
 
   <menus.Menu id="weekend" class="small">
     view label() {
@@ -59,10 +72,21 @@ pub view WeekendMenu() {
       <Icon name={icons.file_up}/>"Use your own withdrawals…"
     </menus.MenuItem>
   </menus.Menu>
-  if @is_opening { <OpenFile on.close={@is_opening = false}/> }
+  if @asked_about is some(file) {
+    <NewNames
+      file={file}
+      on.accept={
+        accept(file)
+        close()
+      }
+      on.close={close()}
+    />
+  } else if @is_opening {
+    <OpenFile on.ask={@asked_about = value} on.close={close()}/>
+  }
 }
 
-view OpenFile(on.close) {
+view OpenFile(on.ask: Recording, on.close) {
   var problem = ""
 
   action open(files: List<File>) {
@@ -81,20 +105,20 @@ view OpenFile(on.close) {
       return
     }
 
-    toasts.show(
-      "Replayed {count_withdrawals(traffic).with_noun("withdrawal", "withdrawals")} from {name}.",
-      kind: :success,
-    )
-    demand.use_file(name, traffic)
-    await on.close()
+    if desk.has_machines_for(traffic.map(it => it.name)) {
+      accept(Recording { name, traffic })
+      await on.close()
+    } else {
+      await on.ask(Recording { name, traffic })
+    }
   }
 
   <dialog.Dialog aria-label="Use your own withdrawals" on.close={on.close()}>
     <h2>"Use your own withdrawals"</h2>
     <p>
-      "The built-in weekends are made up. To replay a real one, give a CSV file like this. It stays in your browser."
+      "The built-in weekends are made up. To replay a real one, give a CSV file like this, with your own machines' names. It stays in your browser."
     </p>
-    <pre>"machine,day,time,amount\nMetro,Fri,07:45,350\nVillage,Sun,12:10,1500"</pre>
+    <pre>"machine,day,time,amount\nMetro,Fri,07:45,350\nATM-7,Sun,12:10,1500"</pre>
     <uploads.DropZone class="empty" on.files={open(value)}>
       <uploads.FileButton
         class="primary"

@@ -6,7 +6,7 @@ import ../sample { open_sample, open_with }
 
 with test_tabs
 
-fn pick(tab: BrowserTab, item: Str) {
+pub fn pick(tab: BrowserTab, item: Str) {
   tab.click(css("#weekend"))
   tab.click(css("[role^=menuitem]", text: item))
 }
@@ -57,15 +57,15 @@ test "in a file that lists the newest first, whoever came seconds earlier is pai
   expect tab.texts(css(".figure"))[..3] == ["1", "Fri 09:00", "$1,500"]
 }
 
-const made_up: List<Text> = ["Quiet weekend", "Payday weekend", "Aguinaldo weekend"]
+pub const made_up: List<Text> = ["Quiet weekend", "Payday weekend", "Aguinaldo weekend"]
 
-fn open_file(tab: BrowserTab, name: Str, rows: Str) {
+pub fn open_file(tab: BrowserTab, name: Str, rows: Str) {
   pick(tab, "Use your own withdrawals…")
   drop_file(tab, name, rows)
 }
 
 // The weekends in the menu, and those of them that are ticked.
-fn menu(tab: BrowserTab) -> (List<Text>, List<Text>) {
+pub fn menu(tab: BrowserTab) -> (List<Text>, List<Text>) {
   tab.click(css("#weekend"))
   listed = tab.texts(css("[role=menuitemradio]"))
   ticked = tab.texts(css("[role=menuitemradio][aria-checked=true]"))
