@@ -35,6 +35,22 @@ pub fn write_visits(machines: [Machine], traffic: [Traffic]) -> Text {
   writer.take_text()
 }
 
+// Where Windows-1252 differs from Latin-1, from byte 128 on.
+const windows_marks: List<Char> =
+  "€\u{fffd}‚ƒ„…†‡ˆ‰Š‹Œ\u{fffd}Ž\u{fffd}\u{fffd}‘’“”•–—˜™š›œ\u{fffd}žŸ".chars.list()
+
+// A file that isn't UTF-8 is taken for Windows-1252, which is how Excel saves a Spanish CSV.
+pub fn decode_file(bytes: [u8]) -> Text {
+  if bytes.starts_with("\u{feff}") or bytes.utf8() is not none { return bytes.utf8_lossy() }
+
+  var text = ""
+  for byte in bytes {
+    text.push_char(if 128 <= byte < 160 { windows_marks[byte - 128] } else { Char(byte) })
+  }
+
+  text
+}
+
 // The names come in the order of their first rows. One bad row fails the whole file, since a
 // weekend with rows left out would look better than it was.
 pub fn read_visits(text: Str) -> List<Traffic> {

@@ -77,3 +77,13 @@ test "rows in any order are replayed in order of time, to the second" (seed: Int
   queue = queue_at(named("Mall"), read_visits("machine,day,time,amount\n{rows.join("\n")}"))
   expect queue.map(withdrawal => Int(withdrawal.amount)) == List.filled_by(12, n => 50 * (n + 1))
 }
+
+test "a name keeps its accents and marks, in UTF-8 or in Windows-1252" {
+  expect decode_file("Peñón – 2".bytes) == "Peñón – 2"
+  expect decode_file(concat(["Pe", [0xf1, 0xf3], "n ", [0x96], " 2"])) == "Peñón – 2"
+  expect decode_file([0x7f, 0x80, 0x92, 0x9f, 0xa0]) == "\u{7f}€’Ÿ\u{a0}"
+}
+
+test "a stray byte doesn't garble a file that's marked as UTF-8" {
+  expect decode_file(concat(["\u{feff}Peñón,", [0xff]])).ends_with("Peñón,\u{fffd}")
+}

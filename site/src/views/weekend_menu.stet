@@ -5,7 +5,7 @@ import uploads
 import widgets/dialog
 import widgets/menus
 import widgets/toasts
-import ../rules/visit_file { read_visits, write_visits }
+import ../rules/visit_file { decode_file, read_visits, write_visits }
 import ../rules/weekend { Crowd, Recording, Weekend, count_withdrawals }
 import ../state/demand
 import ../state/desk
@@ -99,8 +99,7 @@ view OpenFile(on.ask: Recording, on.close) {
       return
     }
 
-    // The columns that matter are plain ASCII, so another encoding's accents do no harm.
-    traffic = read_visits(bytes.utf8_lossy()) catch unreadable {
+    traffic = read_visits(decode_file(bytes)) catch unreadable {
       @problem = "{name} wasn't used. {unreadable.reason}"
       return
     }
