@@ -77,6 +77,16 @@ pub fn Fleet.has_name(self, name: Name) -> Bool {
   @machines.any(machine => machine.name.matches(name))
 }
 
+// Whether each of these machines has one of the same name and place among the others.
+fn are_among(machines: [Machine], others: [Machine]) -> Bool {
+  machines.all(it => others.any(other => other.name.matches(it.name) and other.place == it.place))
+}
+
+// The machines' order, loads and slots don't count.
+pub fn Fleet.has_names_and_places_of(self, other: Fleet) -> Bool {
+  are_among(@machines, other.machines) and are_among(other.machines, @machines)
+}
+
 // The machine with what the operator has changed since she opened it. What she left alone stays as
 // it is now, though another tab may have changed it.
 fn Machine.with_edit(self, opened: Machine, edited: Machine) -> Machine {

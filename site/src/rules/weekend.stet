@@ -50,6 +50,12 @@ pub fn Weekend.traffic(self, machines: [Machine]) -> List<Traffic> {
   }
 }
 
+// A machine that takes another's name gets its rows in a file, but not its made-up customers.
+pub fn Weekend.has_new_customers_at(self, machines: [Machine], earlier: [Machine]) -> Bool {
+  self is :invented(_, _)
+    and machines.any(it => not earlier.any(other => other.id == it.id and other.place == it.place))
+}
+
 // The withdrawals from one of the operator's files.
 pub data Recording { name: Text, traffic: List<Traffic> }
 

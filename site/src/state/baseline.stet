@@ -16,6 +16,11 @@ live traffic = if @pinned.value is some(kept) {
 
 pub live is_pinned = @pinned.value is not none
 pub live is_unreadable = @pinned.is_unreadable
+pub live has_other_machines = not @compared.fleet.has_names_and_places_of(desk.current.fleet)
+
+pub live has_other_customers =
+  demand.current.has_new_customers_at(desk.machines, @compared.fleet.machines)
+
 pub live left_out = @compared.left_out(@traffic)
 pub live totals = Tally.of(@compared.replay_all(@traffic))
 

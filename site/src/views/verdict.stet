@@ -85,6 +85,15 @@ view Caveats() {
         "{describe_left_out(results.left_out)}. A withdrawal counts only while a machine has its name."
       </p>
     }
+    if baseline.has_other_machines {
+      <p class="alert">
+        "The pinned plan's machines differ from these, in their names or locations. It's replayed with its own."
+      </p>
+    } else if baseline.has_other_customers {
+      <p class="alert">
+        "A machine has been replaced since the plan was pinned, so its made-up customers aren't the same."
+      </p>
+    }
     if baseline.is_pinned and not baseline.left_out.is_empty() {
       <p class="alert">"With the pinned plan, {describe_left_out(baseline.left_out)}."</p>
     }

@@ -1,7 +1,7 @@
-import test_tabs { css }
+import test_tabs { css, open_tab }
 import ../rules/model { Visit }
 import ../rules/plan { Plan }
-import ../sample { open_sample, open_with }
+import ../sample { add_machine, edit_machine, open_sample, open_with, remove_machine }
 
 with test_tabs
 
@@ -78,4 +78,54 @@ test "withdrawals at names that no machine has count in no figure, and are repor
   expect tab.is_visible("In a download, as in the figures, {notice}")
   tab.click("Download this weekend")
   expect tab.downloads()[0].text().lines()[1..] == ["Mall,Fri,00:00,1000"]
+}
+
+const machines_differ = "The pinned plan's machines differ from these, in their names or locations. It's replayed with its own."
+
+test "a pinned plan keeps a machine that's removed, and its made-up customers" {
+  set_time_limit(120s)
+  tab = open_tab("/")
+  tab.click("Pin to compare")
+  remove_machine(tab, "Metro")
+  expect tab.has_text(css("main"), "2,300 withdrawals in a made-up weekend")
+  expect tab.texts(css(".figure")) == ["95", "Sat 20:26", "$91,400", "71%", "6.5"]
+  expect tab.texts(css(".compared"))[0] == "Pinned: 201"
+  expect tab.texts(css(".caveats p")) == [machines_differ]
+
+  edit_machine(tab, "Village", "Name", "Tepoztlán")
+  tab.reload()
+  expect tab.texts(css(".figure")) == ["95", "Sat 20:26", "$91,400", "71%", "6.5"]
+  tab.click("Unpin")
+  expect tab.texts(css(".caveats p")) == []
+}
+
+test "a pinned plan's machines differ by a name or a location, and not by a slot or a capital" {
+  tab = open_sample()
+  tab.click("Pin to compare")
+  (field, text, differs) = each(
+    ("Name", "Plaza", true),
+    ("Location", "Metro", true),
+    ("Name", "VILLAGE", false),
+    ("Slot capacity", "9", false),
+  )
+  edit_machine(tab, "Village", field, text)
+  expect tab.texts(css(".caveats p")).has(machines_differ) == differs
+}
+
+test "a machine that's removed and added again has the same rows, but other made-up customers" {
+  set_time_limit(120s)
+  tab = open_sample()
+  tab.click("Pin to compare")
+  remove_machine(tab, "Metro")
+  add_machine(tab, "Metro", "Metro")
+  expect tab.texts(css(".caveats p")) == []
+
+  for target in [css("#weekend"), css("[role^=menuitem]", text: "Quiet weekend")] {
+    tab.click(target)
+  }
+
+  expect tab.has_text(css(".caveats"), "so its made-up customers aren't the same.")
+
+  add_machine(tab, "ATM-7", "Metro")
+  expect tab.texts(css(".caveats p")) == [machines_differ]
 }
