@@ -84,3 +84,6 @@ h3 { font-size: 1rem }
 /* Toasts, and whatever gets the focus, stay clear of the replay controls. */
 html { scroll-padding-bottom: 4.5rem }
 .toasts { --toasts-inset: auto 1.25rem 4.5rem auto }
+
+/* A machine's name may be one long word. */
+.panel-heading :is(h2, h3, p) { overflow-wrap: anywhere }

@@ -4,7 +4,7 @@
 
 .machines {
   display: grid;
-  grid-template-columns: repeat(auto-fit, minmax(9.25rem, 1fr));
+  grid-template-columns: repeat(auto-fill, minmax(9.25rem, 1fr));
   gap: 0.625rem;
   width: auto;
   padding: 0;
@@ -14,10 +14,14 @@
 }
 
 .machines :global([role="tab"]) {
-  display: block;
+  display: grid;
+  grid-template-columns: minmax(0, 1fr);
+  align-items: stretch;
   height: auto;
   margin: 0;
-  padding: 0.625rem 0.75rem;
+  padding: 0;
+  overflow: hidden;
+  white-space: normal;
   border: 1px solid var(--border);
   border-radius: 12px;
   background: color-mix(in srgb, var(--panel) 55%, var(--paper));
@@ -33,9 +37,31 @@
   background: var(--panel);
 }
 
-.machine-card { display: grid; gap: 0.125rem; text-align: start }
-.title { display: flex; align-items: baseline; justify-content: space-between; margin-bottom: 0.25rem }
-.outcome { font-size: 0.75rem; font-weight: 600 }
+/* The name takes the spare height, so that the bars line up along a row. */
+.machine-card {
+  display: grid;
+  grid-template-rows: 1fr;
+  gap: 0.125rem;
+  padding: 0.5rem 0.75rem 0.625rem;
+  text-align: start;
+}
+
+.machine-card strong { line-height: 1.25; overflow-wrap: anywhere }
+.is-refusing { background: color-mix(in srgb, var(--refused) 9%, transparent) }
+
+.title {
+  display: flex;
+  flex-wrap: wrap;
+  align-items: center;
+  justify-content: space-between;
+  gap: 0 0.25rem;
+  margin-bottom: 0.25rem;
+  font-size: 0.75rem;
+}
+
+.place { display: flex; align-items: center; gap: 0.15rem; color: var(--muted-foreground); font-weight: 400 }
+.outcome { font-weight: 600; white-space: nowrap }
+.outcome.bad { padding: 0 0.35rem; border-radius: 1em; background: var(--refused); color: var(--panel) }
 
 .life {
   display: grid;

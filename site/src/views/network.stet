@@ -48,9 +48,10 @@ view Cards() {
 view MachineCard(machine: Machine, run: Run) {
   live refusals = run.refusals()
 
-  <span class="machine-card" data-card={machine.name.text}>
+  <span class="machine-card" class.is-refusing={@refusals > 0} data-card={machine.name.text}>
+    <strong>{machine.name.text}</strong>
     <span class="title">
-      <strong>{machine.name.text}</strong>
+      <span class="place"><Icon name={icons.map_pin}/>{machine.place.label}</span>
       if @refusals == 0 {
         <span class="outcome good">"All paid"</span>
       } else {

@@ -1,5 +1,8 @@
 import test_tabs { css, open_tab }
-import ../sample { add_machine, machine_names, open_sample, remove_machine }
+import ../rules/model { Visit }
+import ../rules/names { named }
+import ../rules/plan { Plan }
+import ../sample { add_machine, machine_names, open_sample, open_with, remove_machine, show }
 
 with test_tabs
 
@@ -7,6 +10,7 @@ test "each machine shows its refusals, and when each cassette runs out" {
   tab = open_sample()
   expect tab.texts(css(".outcome"))
     == ["1 refused", "All paid", "All paid", "1 refused", "All paid"]
+  expect tab.texts(css(".is-refusing strong")) == ["Metro", "Mall"]
   expect tab.texts(css("[data-card=Metro] .until")) == ["Sat 12:15", "lasts", "lasts", "Fri 18:30"]
   expect tab.attribute(css("[data-card=Metro] .note-fifty .bar"), "style") == "width: 50%;"
   expect tab.attribute(css("[data-card=Metro] .note-hundred .bar"), "style") == "width: 100%;"
@@ -57,4 +61,24 @@ test "removing the machine on show shows the first, and the last one can't be re
   expect tab.is_visible("A plan needs a machine, so its only one can't be removed.")
   for label in ["Cancel", "Undo"] { tab.click(label) }
   expect machine_names(tab) == ["Market", "Village"]
+}
+
+test "twenty cards show their long names and their locations in full, on a phone too" {
+  set_time_limit(120s)
+  long_names = List.filled_by(15, n => "{"W".repeat(22)}{n + 10}")
+  var setup = Plan {}
+  for name in long_names { expect setup.fleet.add(named(name), :factory) }
+  tab = open_with(setup, [Visit { machine: "M".repeat(24), minute: 0, amount: 50 }])
+  show(tab, long_names[14])
+  expect machine_names(tab)[5..] == long_names
+  expect tab.texts(css(".place"))[3..7] == ["Mall", "Village", "Factory", "Factory"]
+  expect tab.is_visible("{long_names[14]} · at the Factory")
+
+  tab.resize(each(360, 1280), 740)
+  for target in ["html", ".machines", ".caveats", "[data-card={long_names[14]}]", ".machine"] {
+    expect not tab.overflows_horizontally(css(target))
+  }
+
+  tab.click("Edit machine")
+  expect not tab.overflows_horizontally(css("dialog"))
 }

@@ -5,3 +5,7 @@ input:invalid { border-color: var(--refused) }
 .total { margin: 0; padding: 0.75rem 1rem; border-radius: 8px; background: var(--paper) }
 h2 { overflow-wrap: anywhere }
 .remove { margin-inline-end: auto }
+
+@media (max-width: 26rem) {
+  .counts { grid-template-columns: repeat(2, minmax(0, 1fr)) }
+}
