@@ -194,6 +194,27 @@ pub fn Fleet.kept_for(self, names: [Name], answers: Answers) -> List<Machine> {
 // The fleet with a machine for each of a file's names, or none if a new one has no place or there
 // would be too many.
 pub fn Fleet.fitted_to(self, names: [Name], answers: Answers) -> Fleet? {
+  spec kept = @kept_for(names, answers)
+  claim if result is some(fitted) {
+    fitted.machines.size >= kept.size and fitted.machines[..kept.size] == kept
+  }
+
+  // None of the file is left out, and no machine is added that the file doesn't call for.
+  claim if result is some(fitted) {
+    every name in names { fitted.has_name(name) }
+  }
+
+  claim if result is some(fitted) {
+    every n, added in fitted.machines {
+      n < kept.size
+        or (names.has(added.name)
+          and added.id >= @next_id
+          and answers.places.get(added.name.key) == added.place
+          and added.load == usual_load(added.place)
+          and added.slot == 40)
+    }
+  }
+
   var machines = @kept_for(names, answers), next_id = @next_id
   for name in names {
     if machines.any(machine => machine.name.matches(name)) { continue }

@@ -41,6 +41,13 @@ pub type Weekend = invented(crowd: Crowd, seed: Int) | recorded(name: Text, traf
 Weekend is Json { is_saved = true }
 
 pub fn Weekend.traffic(self, machines: [Machine]) -> List<Traffic> {
+  claim match self {
+    :invented(crowd, seed) => result.size == machines.size and every n, it in machines {
+      result[n].name == it.name and result[n].withdrawals == invent(crowd, seed, it.id, it.place)
+    }
+    :recorded(_, traffic) => result == traffic
+  }
+
   match self {
     :invented(crowd, seed) => machines.map(it => Traffic {
       name: it.name,
@@ -123,7 +130,7 @@ fn draw_amount(edit rng: random.Rng, habits: Habits, crowd: Crowd) -> Amount {
   (needed + unit / 2) / unit * unit
 }
 
-spec fn asked_at(name: Name, traffic: [Traffic]) -> [Withdrawal] {
+pub spec fn asked_at(name: Name, traffic: [Traffic]) -> [Withdrawal] {
   traffic.filter(it => it.name.key == name.key).flat_map(it => it.withdrawals)
 }
 
