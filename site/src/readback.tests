@@ -65,6 +65,11 @@ fn expected_reach(clause: Clause, setup: Plan, visits: [Visit]) -> Text {
   "Met in {percent(ways.count(way => is_met(clause.wish, way)), ways.size)} of {payments}"
 }
 
+fn expected_left_out(setup: Plan, visits: [Visit]) -> Text {
+  strays = visits.filter(visit => not setup.fleet.machines.any(machine => visit.is_at(machine)))
+  "{strays.size} withdrawals are left out, at {strays[0].machine}."
+}
+
 fn piles(paid: Counts?) -> List<Text> {
   way = paid else return []
   [3, 2, 1, 0].filter(n => way[n] > 0).map(n => "{way[n]} × ${[50, 100, 200, 500][n]}")
@@ -80,6 +85,7 @@ test "the network's figures and run-out times are the model's" {
   var rng = random.new(each(0..5))
   (tab, setup, visits) = open_drawn(edit rng)
   expect tab.texts(css(".figure")) == expected_figures(setup, visits)
+  expect tab.texts(css(".caveats p"))[0].starts_with(expected_left_out(setup, visits))
   expect tab.texts(css(".reach")) == setup.clauses.map(it => expected_reach(it, setup, visits))
   for machine in setup.fleet.machines {
     refused = expected_weekend(setup, machine, visits).count(it => it.paid is none)
@@ -98,6 +104,7 @@ test "the network's figures and run-out times are the model's" {
   pinned = draw_plan(edit rng)
   tab.store(:local, "pinned", json.encode(pinned))
   expect tab.texts(css(".compared")) == expected_figures(pinned, visits).map(it => "Pinned: {it}")
+  expect tab.is_visible("With the pinned plan, {expected_left_out(pinned, visits)}")
 }
 
 test "a machine's stock, grid and trial at any moment are the model's" {

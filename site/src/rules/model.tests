@@ -155,24 +155,27 @@ pub fn expected_weekend(setup: Plan, machine: Machine, visits: [Visit]) -> List<
   served
 }
 
+const drawn_names: List<Text> = ["Peñón", "atm-7", "Mall", "Sur", "La Merced", "Norte"]
+
+// It has five of the six names, in any order, and its machines often share a place.
 pub fn draw_plan(edit rng: random.Rng) -> Plan {
   var fleet = Fleet.first_five()
+  for id in 1..=4 { expect fleet.remove(id) }
+  for name in rng.sample(drawn_names, 5) { expect fleet.add(named(name), Place.all[rng.below(5)]) }
+  expect fleet.remove(5)
   for machine in copy fleet.machines {
-    expect fleet.put(machine, Machine {
-      ..machine,
-      load: draw_load(edit rng),
-      slot: rng.between(3, 12),
-    })
+    edited = Machine { ..machine, load: draw_load(edit rng), slot: rng.between(3, 12) }
+    expect fleet.put(machine, edited)
   }
 
   Plan { clauses: List.filled_by(rng.between(2, 6), n => draw_clause(edit rng, n + 1)), fleet }
 }
 
 // There are few times to choose from, so that visits often share one. They're in no order, and each
-// machine has ten, which fill one page of its journal.
+// name has ten, which fill one page of a journal.
 pub fn draw_visits(edit rng: random.Rng) -> List<Visit> {
-  List.filled_by(50, n => Visit {
-    machine: Place.all[n % 5].label,
+  List.filled_by(60, n => Visit {
+    machine: unicode.upper(drawn_names[n % 6]),
     minute: draw_minute(edit rng),
     amount: 50 * rng.between(1, 24),
   })

@@ -217,7 +217,7 @@ test "a kept file that's damaged is reported until another takes its place" {
 
 test "the largest file fits in storage, both in use and kept" {
   set_time_limit(180s)
-  rows = List.filled_by(10_000, n => "Village,Sun,23:59,{9000 - n % 170 * 50}").join("\n")
+  rows = List.filled_by(20_000, n => "Village,Sun,23:59,{9000 - n % 170 * 50}").join("\n")
   tab = open_sample()
   accept_file(tab, "largest.csv", rows)
   pick(tab, "Quiet weekend")
