@@ -33,6 +33,7 @@ pub fn all_mixes(amount: Amount, stock: Bundle, slot: Slot) -> List<Bundle> {
 
   var found = List<Bundle>()
   for five_hundreds in 0..min(stock.five_hundreds, amount / 500) + 1 {
+    // The mixes so far have fewer $500s than those to come, so none is found twice.
     invariant has_no_repeats(found) and every mix in found { mix.five_hundreds < five_hundreds }
 
     // Every payment with fewer $500s has been found.
@@ -78,6 +79,7 @@ fn add_completions(
   most = min(stock.hundreds, owed_in_fifties / 2)
 
   for hundreds in fewest..most + 1 {
+    // The mixes are found in rising order, so none is found twice.
     invariant has_no_repeats(found) and every mix in found {
       (mix.five_hundreds, mix.two_hundreds, mix.hundreds)
         < (large.five_hundreds, large.two_hundreds, hundreds)
