@@ -1,6 +1,6 @@
 # Cash Machine Note Rules
 
-Customers want small peso notes, and a cash machine network wants its machines to last through payday. On this page you rank rules for the notes that five machines pay out. It replays a weekend of withdrawals, and shows when each cassette runs out and which amounts can no longer be paid.
+Customers want small peso notes, and a cash machine network wants its machines to last through payday. On this page you rank rules for the notes that your machines pay out. It replays a weekend of withdrawals, and shows when each cassette runs out and which amounts can no longer be paid.
 
 It runs in the browser, with no server. It's written in Stet, whose pages are experimental, and it has only been tried in Chromium.
 
@@ -9,13 +9,18 @@ It runs in the browser, with no server. It's written in Stet, whose pages are ex
     stet prove          # proves the claims
     stet release        # writes the site to site/dist
 
+## Open question
+
+Should a download include the withdrawals that are left out? It doesn't, and the dialog says so, because opening a download has to give the same figures. They stay in the file that the page keeps, until she opens another.
+
 ## Using it
 
 1. **Write rules.** Each has a preference, and can be limited by location, amount and remaining stock, as in "include at least two $100 notes, unless $100 notes are below 100". The editor forecasts a rule's effect before you save it. Drag rules to rank them.
 2. **Read the result.** Every change replays the weekend. The figures are compared with having no rules, or with a plan that you pin.
 3. **Pick a machine,** and press Replay or drag along its chart. The grid marks each amount that's impossible at that moment, or will be later.
 4. **Ask why.** Try any amount at any moment, or press "Why?" beside a withdrawal, to see the notes and how each rule narrowed the choice.
-5. **Change the conditions:** a machine's load, the slot, the crowd, or your own withdrawals from a CSV file with the columns `machine,day,time,amount`. The weekend menu keeps your last file, so you can compare it with the made-up weekends.
+5. **Set up your network.** Add machines, and use "Edit machine" to change one's name, location, load or slot, or to remove it.
+6. **Change the weekend:** the crowd, or your own withdrawals from a CSV file with the columns `machine,day,time,amount`. The weekend menu keeps your last file, so you can compare it with the made-up weekends.
 
 ## Her machines
 
@@ -45,7 +50,12 @@ These hold for every amount, stock, slot, list of rules and weekend. The claims 
 | A withdrawal is refused only if no mix of the notes that are left could pay it within the slot. So it's never refused because a preference can't be met. | `pay` |
 | A rule applies exactly when it's on, and the location, amount and stock fit it. | `Clause.standing` |
 | A rule gives way only to a higher one. What the rules leave open goes to the fewest notes, then the fewest small ones, and then the fewest $50s, which always leaves one mix. | `pay`. What each preference means is `Wish.prefers` in wishes.stet |
-| Each machine replays just its own withdrawals, in order of time, with its own load and the plan's rules and slot. Those in the same minute keep their order. | `replay_all` in plan.stet, and `queue_at` in weekend.stet |
+| Each machine replays just the withdrawals at its name, in order of time, with its own location, load and slot, and the plan's rules. Those in the same minute keep their order. | `replay_all` in plan.stet, and `queue_at` in weekend.stet |
+| Every withdrawal is replayed at exactly one machine, or is among those that are left out, and the two counts add up to the whole weekend. | `accounts_for_every_withdrawal` in promises.stet |
+| Under the same rules, a machine has the same customers and pays the same notes whatever other machines there are, in a file or a made-up weekend. | `others_make_no_difference` |
+| A plan has 1 to 20 machines, and no two have matching names. A name is accepted exactly when it has 1 to 24 characters without its outer spaces. | `Fleet` in machines.stet, and `Name.of` in names.stet |
+| Adding, editing or removing a machine changes no other. A new one goes last, with its location's usual load and a slot of 40. A change is refused only if there's no room, the name is taken, the edited machine has gone, or it would leave none. | `Fleet.add`, `Fleet.put` and `Fleet.remove` |
+| If the machines are fitted to a file, each of its names then has a machine. The new ones have the locations that were picked, and the old ones stay as they were, apart from those that she asked to remove. | `Fleet.fitted_to` |
 | The stock at any minute is the load, less the notes that were paid by the end of that minute. | `Run` and `stock_at` in replay.stet |
 | A cassette is empty from the time that's given for it, and not before. If no time is given, it's never empty. | `runs_out_at` |
 | An amount can't be paid from the time that's given for it, and can be until then. If no time is given, it can be paid all weekend. No withdrawal in the replay contradicts that. | `lost_at` in gaps.stet |
@@ -55,7 +65,7 @@ These hold for every amount, stock, slot, list of rules and weekend. The claims 
 | Saving a rule leaves it at its rank, and on or off as it is by then. A new rule goes on top with an id of its own, and so does an edit of one that has been rewritten or deleted meanwhile. No other rule changes. | `Plan.put` |
 | The editor gives a rule only while Location has no unpicked text, and then with just the locations that were picked and the amounts that its two fields read as. Whenever it gives none, it has a reason to show. | `ClauseForm.clause` in views/clause_form.stet |
 | An example changes only the rules. It takes away a rule only if some example has that same rule, or if the rules are just those that it was told she has given up. | `Plan.start_from` |
-| Saving a load changes just the cassettes and the slot whose numbers were changed in the dialog. | `Plan.set_up` |
+| Saving a machine changes its name, location, slot or a cassette only if that was changed in the dialog. | `Fleet.put` and `Machine.with_edit` |
 | Paying, replaying, explaining, and finding a stock or one of those times always end, and never panic, unless memory runs out. | `pay`, `replay_all`, `explain`, `stock_at`, `runs_out_at` and `lost_at` |
 
 A time is a whole minute, and means after all of that minute's withdrawals. A rule can still lead to a refusal later, by using up notes.
@@ -71,6 +81,10 @@ The proofs stop at the answers of those functions. They don't cover what the pag
 - Reading a typed amount, which is tried on every whole number from -100 to 9,200.
 - Which lists of rules count as her own, and that the page asks before it gives them up (own_rules.tests).
 - That the last file is kept, across made-up weekends, reloads and tabs (weekend_menu.tests).
+- Which spellings of a name match, and what counts as one character (names.tests).
+- When she can go on with a file's new names (machines.tests and new_names.tests), and the notices about what's left out and about a pinned plan's machines (verdict.tests).
+- That what was saved with five fixed machines gives the same figures (old_saves.tests), and that those five keep their made-up customers, which is checked for three draws of each crowd (weekend.tests).
+- That machines at one location get different customers, and keep them when they're renamed.
 - Ranking, switching, deleting, undo, pinning, saving, CSV files and the made-up weekends.
 - That one tab doesn't erase another's changes to the plan (two_tabs.tests). The browser's storage has no lock, so it can still lose one of two saves that come within a few milliseconds.
 
@@ -87,23 +101,31 @@ The limits on an amount, a time, a load and a slot are checked at run time, as e
 - A rule can't be saved while Location holds text that hasn't been picked, other than spaces. An empty field with nothing picked means everywhere.
 - A rule's amounts can be typed, as 1200 or $1,200, or set on the slider. It can't be saved unless both are multiples of $50 from $50 to $9,000, with the smallest not above the largest. What's typed is never rounded. The slider follows each amount that it can show, and moving a thumb changes just that end's field.
 - A customer who's refused leaves, and doesn't try another amount. "Got a small note" is a share of all customers, including those.
-- The plan, the pinned plan, the weekend and the last file are saved in the browser. Undo (Ctrl+Z) covers rules, loads and the slot, until a reload or a change in another tab. If one of the four can't be read, the page says so.
+- The plan, the pinned plan, the weekend and the last file are saved in the browser. Undo (Ctrl+Z) covers rules and machines, until a reload or a change in another tab. If one of the four can't be read, the page says so.
 - An example asks before it replaces rules of her own. They're her own unless they're exactly some example's, in what each says, their order and their switches, so an empty list is never asked about. If another tab changes them before she answers, she's asked again.
-- Tabs share what's saved. If another tab rewrites or deletes a rule that's being edited, the edit is added as a new rule. If two tabs change the same cassette or the slot, the later save wins.
+- Tabs share what's saved. If another tab rewrites or deletes a rule that's being edited, the edit is added as a new rule. If two tabs change the same thing about a machine, the later save wins.
 - One bad row rejects a CSV file. Its rows can be in any order. Seconds, if it has them, order the withdrawals within a minute, and aren't shown.
+- A file that isn't UTF-8 is read as Windows-1252, as Excel saves it, so that its names keep their accents.
+- An accent makes a different name, so Peñón isn't Penon. A letter with its accent counts as one character.
+- A machine that's moved keeps its load, and gets made-up customers with the new location's habits. Moving it back brings back the ones that it had.
+- A machine that's removed and added again is a new one, with other made-up customers, and the page says so if a pinned plan has the old one. Undo brings back the old one.
+- A machine is removed without asking, and one that's added by hand goes on show.
+- What a pinned plan leaves out of a file is reported too.
 - The last file that was accepted is kept, and the weekend menu lists it after the made-up weekends. The next accepted file replaces it, and a rejected one doesn't. If storage is too full to keep a file that's in use, a made-up weekend is shown without being saved, so a reload goes back to the file.
 - Unpin forgets the pinned plan without asking.
 
 ## Limits
 
-The page doesn't respond while it replays, and the owner accepts that wait for an extreme plan. In the tests' build, a change takes about 0.25 s for the opening weekend and 0.6 s for 9,600 ordinary withdrawals. It took 8 s with 20 rules, full cassettes, a slot of 60 and 10,000 withdrawals of $6,000.
+The page doesn't respond while it replays, and the owner accepts that wait for an extreme plan. In the tests' build, a change takes about 0.2 s for the opening weekend, and 0.5 s for 20 machines and 19,800 ordinary withdrawals. It took about a minute with 20 rules, 20 full machines, slots of 60 and 20,000 withdrawals of $6,000.
+
+A tab that still runs the five-machine version of the page can't read a plan or a file that this one has saved, so reload it before using it.
 
 ## The code
 
-In site/src, rules/ has the logic, with no vars or views. words/ turns that into sentences, state/ has what the page remembers, and views/ draws it. The code calls a rule a *clause*, and its preference a *wish*.
+In site/src, rules/ has the logic, with no vars or views. words/ turns that into sentences, state/ has what the page remembers, and views/ draws it. The code calls a rule a *clause*, its preference a *wish*, a location a *place*, the machines a *fleet*, and the withdrawals at one name its *traffic*.
 
 The page uses Stet's look, icons, sortable, data_table, undo, uploads, dialog, toasts, tabs, menus, tooltips, shortcuts, MultiSelect and range_slider. It leaves out these parts:
 
 - **panes** fill a box of fixed size, while this page scrolls as a whole and stacks on a phone.
 - **zoomable** pans by dragging, while dragging on the chart moves through time.
-- **data_table** draws the journal but not the grid of amounts, which is a group of radio buttons with no columns to sort.
+- **data_table** draws the journal but not the grid of amounts, which is a group of radio buttons with no columns to sort. Nor does it draw a file's new names, which are the fields of a form and stay in the file's order.
