@@ -4,7 +4,7 @@
 
 .machines {
   display: grid;
-  grid-template-columns: repeat(auto-fill, minmax(9.25rem, 1fr));
+  grid-template-columns: repeat(auto-fit, minmax(10rem, 1fr));
   gap: 0.625rem;
   width: auto;
   padding: 0;
