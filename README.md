@@ -116,7 +116,7 @@ The limits on an amount, a time, a load and a slot are checked at run time, as e
 
 ## Limits
 
-The page doesn't respond while it replays, and the owner accepts that wait for an extreme plan. In the tests' build, a change takes about 0.2 s for the opening weekend, and 0.5 s for 20 machines and 19,800 ordinary withdrawals. It took about a minute with 20 rules, 20 full machines, slots of 60 and 20,000 withdrawals of $6,000.
+The page doesn't respond while it replays, and the owner accepted that wait when an extreme plan took 8 s. In the tests' build, a change takes about 0.2 s for the opening weekend, and 0.5 s for 20 machines and 19,800 ordinary withdrawals. It took about a minute with 20 rules, 20 full machines, slots of 60 and 20,000 withdrawals of $6,000.
 
 A tab that still runs the five-machine version of the page can't read a plan or a file that this one has saved, so reload it before using it.
 
