@@ -11,7 +11,7 @@ It runs in the browser, with no server. It's written in Stet, whose pages are ex
 
 ## Open question
 
-Should a download include the withdrawals that are left out? It doesn't, and the dialog says so, because opening a download has to give the same figures. They stay in the file that the page keeps, until she opens another.
+Should a machine refuse a withdrawal that only kept notes can pay? It doesn't, since the brief says that a withdrawal is never refused because a preference can't be met. It takes as few of the kept notes as it can, and "Why?" says how many.
 
 ## Using it
 
@@ -21,6 +21,21 @@ Should a download include the withdrawals that are left out? It doesn't, and the
 4. **Ask why.** Try any amount at any moment, or press "Why?" beside a withdrawal, to see the notes and how each rule narrowed the choice.
 5. **Set up your network.** Add machines, and use "Edit machine" to change one's name, location, load or slot, or to remove it.
 6. **Change the weekend:** the crowd, or your own withdrawals from a CSV file with the columns `machine,day,time,amount`. The weekend menu keeps your last file, so you can compare it with the made-up weekends.
+
+## Keeping notes back
+
+These must always hold:
+
+- A payment that's shown as meeting a "Keep back" rule took none of the kept notes.
+- A plan without that preference pays the same notes as it did before there was one.
+
+The other rules:
+
+- **"Keep back" has a count from 1 to 6,000,** where "Include at least" and "Use at most" have 0 to 60. The editor says which range applies.
+- **The kept notes are the last that many in the cassette,** just before each withdrawal. If it has fewer, all are kept. For small notes, both cassettes count together.
+- **Any mix that takes none of them meets the rule,** and it has no say among those mixes.
+- **Kept notes are paid** if a higher rule wants them, or if no mix can do without them. "Why?" says how many were taken.
+- **Stock conditions, "Drain the cassettes evenly" and the chart** count every note in a cassette, kept or not.
 
 ## Her machines
 
@@ -34,9 +49,9 @@ The other rules:
 
 - **A plan has 1 to 20 machines,** each with a name, one of the five locations, a load and a slot. A rule applies to every machine at the locations that it names. The opening plan has Metro, Market, Factory, Mall and Village.
 - **Adding, editing or removing a machine** is one Undo step. A new one goes last, with its location's usual load and a slot of 40. If the machine on show is removed, the first is shown.
-- **A name** has 1 to 24 characters, without its outer spaces. Names match whatever their case, and no two machines' may match.
+- **A name** has 1 to 24 characters, without its outer spaces. Names match whatever their case, and no two machines' may match. A machine's heading leaves out its location if its name matches that.
 - **A file** has up to 20,000 withdrawals, at up to 20 names. If some are names that no machine has, she gives each a location, and may remove the machines that the file doesn't name. Going on accepts the file and changes the machines, in one Undo step that leaves the file in use.
-- **A file's withdrawal belongs to whichever machine has its name now.** If none does, it stays in the file and counts in no figure, and the page says how many are left out and where.
+- **A file's withdrawal belongs to whichever machine has its name now.** If none does, it stays in the file and counts in no figure, and the page says how many are left out and where. A download omits those, so that opening it gives the same figures, and its dialog says so.
 - **In a made-up weekend** each machine has its own customers, with its location's habits and numbers. They outlast a renaming and a reload.
 - **A pinned plan** is replayed with its own machines, and the page says if their names or locations aren't the current plan's.
 
@@ -116,7 +131,7 @@ The limits on an amount, a time, a load and a slot are checked at run time, as e
 
 ## Limits
 
-The page doesn't respond while it replays, and the owner accepted that wait when an extreme plan took 8 s. In the tests' build, a change takes about 0.2 s for the opening weekend, and 0.5 s for 20 machines and 19,800 ordinary withdrawals. It took about a minute with 20 rules, 20 full machines, slots of 60 and 20,000 withdrawals of $6,000.
+The page doesn't respond while it replays, and the owner has accepted a minute's wait for an extreme plan. In the tests' build, a change takes about 0.2 s for the opening weekend, and 0.5 s for 20 machines and 19,800 ordinary withdrawals. It took about a minute with 20 rules, 20 full machines, slots of 60 and 20,000 withdrawals of $6,000.
 
 A tab that still runs the five-machine version of the page can't read a plan or a file that this one has saved, so reload it before using it.
 
