@@ -7,6 +7,7 @@ import ../rules/mixes { Amount }
 import ../state/playhead
 import ../state/results
 import ../words/figures { pesos }
+import ../words/machine_words { describe_machine }
 import ./amounts { Amounts }
 import ./cassettes { Cassettes }
 import ./chart { Chart }
@@ -23,7 +24,7 @@ pub view MachinePanel() {
     <section class="panel">
       <header class="panel-heading">
         <div>
-          <h2>"{results.machine.name} · at the {results.machine.place.label}"</h2>
+          <h2>{describe_machine(results.machine)}</h2>
           <p class="cash">
             "{pesos(results.stock.pesos())} of {pesos(results.run.load().pesos())} left at {time_text(playhead.minute)}"
           </p>

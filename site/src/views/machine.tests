@@ -1,5 +1,5 @@
-import test_tabs { css, wait }
-import ../sample { at, open_sample }
+import test_tabs { css, open_tab, wait }
+import ../sample { at, edit_machine, open_sample }
 
 with test_tabs
 
@@ -19,8 +19,18 @@ test "the cassettes follow the time" {
 test "picking another machine shows its cassettes" {
   tab = open_sample()
   tab.click(css("[data-card=Mall]"))
-  expect tab.is_visible("Mall · at the Mall")
+  expect tab.texts(css(".machine h2")) == ["Mall"]
   expect tab.texts(css(".cassettes .left")) == ["3 of 3", "1 of 4", "4 of 5", "1 of 2"]
+}
+
+test "the heading gives the location only if the name doesn't match it" {
+  set_time_limit(120s)
+  tab = open_tab("/")
+  expect tab.texts(css(".machine h2")) == ["Metro"]
+  edit_machine(tab, "Metro", "Name", "METRO")
+  expect tab.texts(css(".machine h2")) == ["METRO"]
+  edit_machine(tab, "METRO", "Location", "Market")
+  expect tab.texts(css(".machine h2")) == ["METRO · at the Market"]
 }
 
 test "the replay can be paused, and stops at the end of Sunday" {

@@ -1,7 +1,13 @@
 // Says what the operator needs to know about her machines.
-import ../rules/machines { Objection }
+import ../rules/machines { Machine, Objection }
+import ../rules/names { Name }
 import ../rules/weekend { Traffic, count_withdrawals }
 import ./figures { listed }
+
+pub fn describe_machine(machine: Machine) -> Text {
+  if machine.name.matches(Name.after(machine.place)) { return machine.name.text }
+  "{machine.name} · at the {machine.place.label}"
+}
 
 pub table describe_objection(objection: Objection) -> Str {
   :removed    => "This machine has been removed, by another tab or by Undo, so it can't be saved."
