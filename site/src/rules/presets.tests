@@ -1,6 +1,7 @@
+import ./notes { Note }
 import ./plan { Plan }
 import ./tally { Tally }
-import ./weekend { Weekend }
+import ./weekend { Crowd, Weekend }
 
 fn refusals(preset: Preset) -> Int {
   setup = Plan { clauses: preset.clauses() }
@@ -16,4 +17,24 @@ test "on the page's first weekend, the presets do as their summaries say" {
 test "each clause of a preset has an id of its own" (preset: Preset) {
   ids = preset.clauses().map(clause => clause.id)
   expect Set.of(ids).size == ids.size and not ids.has(plan.unsaved_id)
+}
+
+fn checksum_of_notes(preset: Preset, crowd: Crowd) -> Int {
+  setup = Plan { clauses: preset.clauses() }
+  var sum = 0
+  for run in setup.replay_all(Weekend.invented(crowd, 1).traffic(setup.fleet.machines)) {
+    for entry in run.entries {
+      for note in Note.all {
+        sum = (sum * 61 + (entry.paid?.count(note) else 0)) % 1_000_003
+      }
+    }
+  }
+
+  sum
+}
+
+// The numbers come from the page as it was before it had "Keep back".
+test "every preset pays the notes that it always has" {
+  expect Preset.all.map(preset => checksum_of_notes(preset, :aguinaldo))
+    == [437204, 65786, 737714, 255663]
 }
