@@ -49,20 +49,21 @@ fn expected_figures(setup: Plan, visits: [Visit]) -> List<Text> {
 }
 
 fn expected_reach(clause: Clause, setup: Plan, visits: [Visit]) -> Text {
-  var ways = List<Counts>()
+  var applied = 0, met = 0
   for machine in setup.fleet.machines {
     for it in expected_weekend(setup, machine, visits) {
       if it.paid is some(way) and applies(clause, machine.place, it.amount, it.before) {
-        ways.push(way)
+        applied += 1
+        if is_met(clause.wish, way, it.before) { met += 1 }
       }
     }
   }
 
-  payments = ways.size.with_noun("payment", "payments")
+  payments = applied.with_noun("payment", "payments")
   if not clause.is_on { return "Switched off" }
-  if ways.is_empty() { return "Applied to no payments" }
+  if applied == 0 { return "Applied to no payments" }
   if clause.wish is :fewest_notes | :drain_evenly { return "Applied to {payments}" }
-  "Met in {percent(ways.count(way => is_met(clause.wish, way)), ways.size)} of {payments}"
+  "Met in {percent(met, applied)} of {payments}"
 }
 
 fn expected_left_out(setup: Plan, visits: [Visit]) -> Text {

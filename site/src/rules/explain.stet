@@ -19,12 +19,14 @@ pub data Step { clause: Clause, outcome: Outcome, mixes_left: Int }
 pub type Explanation = refused(Obstacle) | paid(mix: Bundle, mixes: Int, steps: List<Step>)
 
 spec fn can_be_met(wish: Wish, request: Request) -> Bool {
-  any mix: Bundle { request.is_paid_by(mix) and wish.missed_by(mix) == 0 }
+  any mix: Bundle {
+    request.is_paid_by(mix) and wish.missed_by(mix, request.stock) == 0
+  }
 }
 
 // What each outcome tells the operator about the notes that were paid.
 spec fn Outcome.is_true_of(self, clause: Clause, paid: Bundle, request: Request) -> Bool {
-  (applies, missed_by) = (clause.applies_to(request), clause.wish.missed_by(paid))
+  (applies, missed_by) = (clause.applies_to(request), clause.wish.missed_by(paid, request.stock))
   match self {
     :skipped(standing) => not applies and standing == clause.standing(request)
     :met => applies and missed_by == 0
@@ -73,7 +75,7 @@ pub fn explain(request: Request, clauses: [Clause]) -> Explanation {
       every other: Bundle {
         if step.outcome is :outranked(_)
             and request.is_paid_by(other)
-            and step.clause.wish.missed_by(other) == 0 {
+            and step.clause.wish.missed_by(other, request.stock) == 0 {
           is_favored_above(rank, clauses, paid, other, request)
         }
       }

@@ -52,21 +52,34 @@ pub fn applies(clause: Clause, place: Place, amount: Int, stock: Counts) -> Bool
     and (clause.places.size == 0 or clause.places.has(place))
 }
 
+// Pays the notes one at a time, and counts those that were among the last few in the cassette.
+fn kept_notes_taken(few: Int, counted: Counted, way: Counts, stock: Counts) -> Int {
+  var left = how_many(counted, stock), taken = 0
+  for _ in 0..how_many(counted, way) {
+    if left <= few { taken += 1 }
+    left -= 1
+  }
+
+  taken
+}
+
 // Shares are exact here, since they're put over a common denominator.
 fn score(wish: Wish, way: Counts, stock: Counts) -> Int {
   whole = max(stock[0], 1) * max(stock[1], 1) * max(stock[2], 1) * max(stock[3], 1)
   match wish {
     :at_least(count, counted) => -min(count, how_many(counted, way))
     :at_most(count, counted) => max(count, how_many(counted, way))
+    :keep_back(count, counted) => kept_notes_taken(count, counted, way, stock)
     :fewest_notes => way.sum()
     :drain_evenly => [0, 1, 2, 3].map(n => way[n] * whole / max(stock[n], 1)).max() else 0
   }
 }
 
-pub fn is_met(wish: Wish, way: Counts) -> Bool {
+pub fn is_met(wish: Wish, way: Counts, stock: Counts) -> Bool {
   match wish {
     :at_least(count, counted) => how_many(counted, way) >= count
     :at_most(count, counted) => how_many(counted, way) <= count
+    :keep_back(count, counted) => kept_notes_taken(count, counted, way, stock) == 0
     else => false
   }
 }
@@ -96,13 +109,14 @@ pub fn draw_clause(edit rng: random.Rng, id: Int) -> Clause {
   some_wishes: List<Wish> = [
     :at_least(count, counted),
     :at_most(count, counted),
+    :keep_back(rng.between(1, 14), counted),
     :fewest_notes,
     :drain_evenly,
   ]
   stock_tests: List<StockTest> = [:always, :unless_low(watched, mark), :only_if_low(watched, mark)]
   Clause {
     id,
-    wish: some_wishes[rng.below(4)],
+    wish: some_wishes[rng.below(some_wishes.size)],
     places: rng.sample(Place.all, rng.below(5)),
     from: 50 * rng.between(1, 8),
     to: 50 * rng.between(8, 40),

@@ -10,11 +10,15 @@ Counted is Json
 
 pub type WishedCount = Int where 0 <= it <= 60, "Enter 0 to 60 notes."
 
+// Small notes can fill two cassettes.
+pub type KeptCount = Int where 1 <= it <= 6000, "Enter 1 to 6,000 notes."
+
 pub type Wish =
   | at_least(count: WishedCount, counted: Counted)
   | at_most(count: WishedCount, counted: Counted)
   | fewest_notes
   | drain_evenly
+  | keep_back(count: KeptCount, counted: Counted)
 
 Wish is Json
 
@@ -54,7 +58,9 @@ fn largest_share(mix: Bundle, stock: Bundle) -> Int {
   max(of_small, of_large)
 }
 
-pub fn Wish.names_a_count(self) -> Bool { self is :at_least(_, _) | :at_most(_, _) }
+pub fn Wish.names_a_count(self) -> Bool {
+  self is :at_least(_, _) | :at_most(_, _) | :keep_back(_, _)
+}
 
 // How badly a mix suits the wish, where less is better. For a wish that names a count, it's the
 // number of notes by which the mix misses that, so a near miss beats a wide one.
@@ -64,12 +70,21 @@ pub fn Wish.cost(self, mix: Bundle, stock: Bundle) -> Int {
     :at_most(count, counted) => max(0, counted.count_in(mix) - count)
     :fewest_notes => mix.note_count()
     :drain_evenly => largest_share(mix, stock)
+    :keep_back(count, counted) => {
+      spare = max(0, counted.count_in(stock) - count)
+      max(0, counted.count_in(mix) - spare)
+    }
   }
 }
 
 // Compares two shares as exact fractions. Nothing is taken from an empty cassette.
 spec fn is_smaller_share(taken: Int, held: Int, other_taken: Int, other_held: Int) -> Bool {
   taken * max(other_held, 1) < other_taken * max(held, 1)
+}
+
+// Of the last `count` notes in the stock, how many are still there once the mix has been paid.
+spec fn still_kept(count: Int, counted: Counted, mix: Bundle, stock: Bundle) -> Int {
+  min(count, counted.count_in(stock) - counted.count_in(mix))
 }
 
 // What each wish means to the operator. `cost` is checked against this, so it mustn't use that.
@@ -85,14 +100,18 @@ pub spec fn Wish.prefers(self, mix: Bundle, other: Bundle, stock: Bundle) -> Boo
         is_smaller_share(mix.count(note), stock.count(note), other.count(worst), stock.count(worst))
       }
     }
+    :keep_back(count, counted) =>
+      still_kept(count, counted, mix, stock) > still_kept(count, counted, other, stock)
   }
 }
 
 // By how many notes the mix misses the wish's count, or none if it names no count.
-pub spec fn Wish.missed_by(self, mix: Bundle) -> Int? {
+pub spec fn Wish.missed_by(self, mix: Bundle, stock: Bundle) -> Int? {
   match self {
     :at_least(count, counted) => count - min(count, counted.count_in(mix))
     :at_most(count, counted) => max(count, counted.count_in(mix)) - count
+    :keep_back(count, counted) =>
+      min(count, counted.count_in(stock)) - still_kept(count, counted, mix, stock)
     else => none
   }
 }

@@ -54,3 +54,34 @@ test "between two mixes with as many notes and as many small ones, the one that 
   for tie_break in tie_breaks { mixes = tie_break.favorites(mixes, plenty) }
   expect mixes == [Bundle { hundreds: 6, two_hundreds: 1 }]
 }
+
+test "keeping back pays down to the kept notes, and has no say until then" {
+  expect pay(1500, [:keep_back(97, :only(:five_hundred))]) == Bundle { five_hundreds: 3 }
+  expect pay(1500, [:keep_back(98, :only(:five_hundred))])
+    == Bundle { hundreds: 1, two_hundreds: 2, five_hundreds: 2 }
+  expect pay(400, [:keep_back(96, :only(:hundred)), :at_least(4, :only(:hundred))])
+    == Bundle { hundreds: 4 }
+}
+
+test "a cassette that has no more than the count is all kept" {
+  expect pay(1000, [:keep_back(each(100, 101, 6000), :only(:five_hundred))])
+    == Bundle { two_hundreds: 5 }
+}
+
+test "small notes are kept back from both cassettes together" {
+  stock = Bundle { ..plenty, fifties: 2, hundreds: 10 }
+  expect pay(400, [:keep_back(9, :small), :at_least(4, :small)], stock: stock)
+    == Bundle { fifties: 2, hundreds: 1, two_hundreds: 1 }
+}
+
+test "an amount that needs kept notes is paid, with as few of them as possible" {
+  stock = Bundle { two_hundreds: 5, five_hundreds: 4 }
+  expect pay(2000, [:keep_back(4, :only(:five_hundred))], stock: stock)
+    == Bundle { two_hundreds: 5, five_hundreds: 2 }
+}
+
+test "draining evenly counts the kept notes too" {
+  stock = Bundle { fifties: 200, hundreds: 100, two_hundreds: 400, five_hundreds: 200 }
+  expect pay(2000, [:keep_back(390, :only(:two_hundred)), :drain_evenly], stock: stock)
+    == pay(2000, [:drain_evenly], stock: stock)
+}

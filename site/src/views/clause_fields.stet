@@ -19,8 +19,13 @@ pub view WishFields(edit draft: ClauseForm) {
       <select aria-label="Kind of preference" value={edit @draft.wish_kind}>
         for kind in WishKind.all { <option value={kind.name}>{kind.label}</option> }
       </select>
-      if @draft.wish_kind is :at_least | :at_most {
-        <input aria-label="How many notes" inputmode="numeric" value={edit @draft.count}/>
+      if @draft.wish_kind is :at_least | :at_most | :keep_back {
+        <input
+          aria-label="How many notes"
+          aria-invalid={@draft.has_bad_count()}
+          inputmode="numeric"
+          value={edit @draft.count}
+        />
         <NotesSelect
           label="Notes to count"
           chosen={@draft.counted}

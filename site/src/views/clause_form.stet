@@ -4,11 +4,12 @@ import ../rules/clauses { Clause, LowMark, StockTest }
 import ../rules/mixes { Amount }
 import ../rules/places { Place }
 import ../rules/visit_file { read_amount }
-import ../rules/wishes { Counted, Wish, WishedCount }
+import ../rules/wishes { Counted, KeptCount, Wish, WishedCount }
 
 pub table WishKind | label: Str                   | hint: Str {
-  at_least         | "Include at least"           | "If that can't be done, it gets as close as it can."
-  at_most          | "Use at most"                | "With 0, these notes are kept for amounts that need them."
+  at_least         | "Include at least"           | "The count is 0 to 60. If that can't be done, it gets as close as it can."
+  at_most          | "Use at most"                | "The count is 0 to 60. With 0, these notes are kept for amounts that need them."
+  keep_back        | "Keep back"                  | "The count is 1 to 6,000. The last that many are paid only for a higher rule, or for amounts that need them."
   drain_evenly     | "Drain the cassettes evenly" | "Takes the smallest share that it can from the cassette that's hit hardest. This leaves little for lower rules to decide."
   fewest_notes     | "Use the fewest notes"       | "This leaves little for lower rules to decide."
 }
@@ -21,6 +22,7 @@ pub table TestKind | label: Str {
 
 pub table Problem | message: Str {
   no_count        | "Say how many notes, from 0 to 60."
+  no_kept_count   | "Say how many notes, from 1 to 6,000."
   unpicked_place  | "Pick a location from the list, or clear the field."
   bad_smallest    | "The smallest amount has to be a multiple of $50, from $50 to $9,000."
   bad_largest     | "The largest amount has to be a multiple of $50, from $50 to $9,000."
@@ -38,7 +40,8 @@ pub fn TypedAmount.amount(self) -> Amount? { read_amount(@text.trim()) }
 pub data ClauseForm {
   id: Int,
   wish_kind: WishKind,
-  count: WishedCount?,
+  // Its range depends on the kind of wish, which can change after it's typed.
+  count: Int?,
   counted: Counted,
   places: List<Place>,
   // What has been typed under Location, and not yet picked.
@@ -69,10 +72,11 @@ pub fn ClauseForm.of(clause: Clause) -> ClauseForm {
   }
 }
 
-fn wish_fields(wish: Wish) -> (WishKind, WishedCount, Counted) {
+fn wish_fields(wish: Wish) -> (WishKind, Int, Counted) {
   match wish {
     :at_least(count, counted) => (:at_least, count, counted)
     :at_most(count, counted) => (:at_most, count, counted)
+    :keep_back(count, counted) => (:keep_back, count, counted)
     :drain_evenly => (:drain_evenly, 2, :small)
     :fewest_notes => (:fewest_notes, 2, :small)
   }
@@ -92,10 +96,25 @@ pub fn ClauseForm.set_counted(edit self, counted: Counted) {
   @counted = counted
 }
 
+fn ClauseForm.wish(self) -> Wish? {
+  match @wish_kind {
+    :at_least => :at_least(try WishedCount.of(try @count), @counted)
+    :at_most => :at_most(try WishedCount.of(try @count), @counted)
+    :keep_back => :keep_back(try KeptCount.of(try @count), @counted)
+    :drain_evenly => :drain_evenly
+    :fewest_notes => :fewest_notes
+  }
+}
+
+pub fn ClauseForm.has_bad_count(self) -> Bool { @wish() is none }
+
 // All that stops the clause from being saved, in the order of the fields.
 pub fn ClauseForm.problems(self) -> List<Problem> {
   var found = List<Problem>()
-  if @wish_kind is :at_least | :at_most and @count is none { found.push(:no_count) }
+  if @has_bad_count() {
+    found.push(if @wish_kind == :keep_back { :no_kept_count } else { :no_count })
+  }
+
   if not @place_search.is_blank() { found.push(:unpicked_place) }
 
   (from, to) = (@smallest.amount(), @largest.amount())
@@ -119,13 +138,7 @@ pub fn ClauseForm.clause(self) -> Clause? {
 
   if not @problems().is_empty() { return none }
 
-  wish: Wish = match @wish_kind {
-    :at_least => :at_least(try @count, @counted)
-    :at_most => :at_most(try @count, @counted)
-    :drain_evenly => :drain_evenly
-    :fewest_notes => :fewest_notes
-  }
-
+  wish = try @wish()
   stock_test: StockTest = match @test_kind {
     :always => :always
     :unless_low => :unless_low(@watched, try @mark)

@@ -69,6 +69,39 @@ test "a half-filled rule can't be saved, until the blank field isn't needed" {
   expect tab.texts(css(".wish, .scope")) == ["Drain the cassettes evenly", "Everywhere"]
 }
 
+test "the count has to be in the range of the preference that's chosen, which the editor gives" {
+  set_time_limit(120s)
+  tab = open_sample()
+  tab.click("Edit rule 1")
+  tab.type("Kind of preference", "Keep back")
+  expect tab.has_text(css(".editor small"), "The count is 1 to 6,000.")
+  for count in ["0", "6001", "", "-1", "1.5"] {
+    tab.type("How many notes", count)
+    expect tab.is_disabled("Save")
+    expect tab.texts(css(".preview p")) == ["Say how many notes, from 1 to 6,000."]
+  }
+
+  tab.type("How many notes", "1")
+  tab.type("Notes to count", "$50 notes")
+  expect tab.texts(css(".preview strong")) == ["Keep back the last $50 note."]
+  for count in ["6000", "6,000"] {
+    tab.type("How many notes", count)
+    expect tab.texts(css(".preview strong")) == ["Keep back the last 6,000 $50 notes."]
+  }
+
+  tab.type("How many notes", "150")
+  for kind in ["Use at most", "Include at least"] {
+    tab.type("Kind of preference", kind)
+    expect tab.is_disabled("Save") and tab.attribute("How many notes", "aria-invalid") == "true"
+    expect tab.texts(css(".preview p")) == ["Say how many notes, from 0 to 60."]
+    expect tab.has_text(css(".editor small"), "The count is 0 to 60.")
+  }
+
+  tab.type("Kind of preference", "Keep back")
+  tab.click("Save")
+  expect tab.texts(css(".wish")) == ["Keep back the last 150 $50 notes"]
+}
+
 test "a canceled edit changes nothing, and doesn't come back" {
   tab = open_sample()
   tab.click("Edit rule 1")

@@ -19,7 +19,7 @@ const number_words = [
 
 // A low count is spelled out, since "2 $50 notes" is hard to read.
 fn notes_of(count: Int, counted: Counted) -> Text {
-  number = if number_words.get(count) is some(word) { "{word}" } else { "{count}" }
+  number = if number_words.get(count) is some(word) { "{word}" } else { count.with_commas() }
   "{number} {counted_name(counted)} {if count == 1 { "note" } else { "notes" }}"
 }
 
@@ -30,6 +30,8 @@ pub fn describe_wish(wish: Wish) -> Text {
     :at_most(count, counted) => "Use at most {notes_of(count, counted)}"
     :fewest_notes => "Use the fewest notes"
     :drain_evenly => "Drain the cassettes evenly"
+    :keep_back(1, counted) => "Keep back the last {counted_name(counted)} note"
+    :keep_back(count, counted) => "Keep back the last {notes_of(count, counted)}"
   }
 }
 

@@ -5,6 +5,13 @@ test "a wish reads as an instruction" {
   expect describe_wish(:at_most(0, :only(:fifty))) == "Avoid $50 notes"
 }
 
+test "a wish to keep notes back gives its count, unless that's one" {
+  expect describe_wish(:keep_back(20, :only(:two_hundred))) == "Keep back the last 20 $200 notes"
+  expect describe_wish(:keep_back(1, :only(:two_hundred))) == "Keep back the last $200 note"
+  expect describe_wish(:keep_back(6, :only(:five_hundred))) == "Keep back the last six $500 notes"
+  expect describe_wish(:keep_back(6000, :small)) == "Keep back the last 6,000 small notes"
+}
+
 test "a scope names only the limits that it has" {
   clause = Clause { id: 1, wish: :fewest_notes }
   expect describe_scope(clause) == "Everywhere"
