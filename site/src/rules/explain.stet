@@ -82,6 +82,13 @@ pub fn explain(request: Request, clauses: [Clause]) -> Explanation {
     }
   }
 
+  // A payment that's said to meet a clause took none of the notes that it keeps back.
+  claim if result is :paid(paid, _, steps) {
+    every step in steps {
+      if step.outcome == :met { not step.clause.wish.loses_kept_notes(paid, request.stock) }
+    }
+  }
+
   paid = pay(request, clauses) else {
     reason = obstacle(request.amount, request.stock, request.slot)
     return :refused(reason else panic("only an obstacle stops a payment"))

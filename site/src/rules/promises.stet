@@ -1,6 +1,7 @@
 // What always holds of a whole network. These are proved, and never run.
-import ./clauses { Clause }
+import ./clauses { Clause, Request, is_favored_above, pay }
 import ./machines { Fleet, Machine }
+import ./notes { Bundle }
 import ./plan { Plan }
 import ./replay { Run, Withdrawal }
 import ./weekend { Traffic, Weekend, asked_at, queue_at }
@@ -45,6 +46,19 @@ pub proof fn others_make_no_difference(one: Plan, other: Plan, n: Size, m: Size,
     prove asked_at(name, here) == asked_at(name, there)
     prove queue_at(name, here) == queue_at(name, there)
     same_entries(runs[n], other_runs[m], one.clauses, queue_at(name, here), runs[n].entries.size)
+  }
+}
+
+// Kept notes are paid only if every way of sparing them would have cost a higher clause.
+pub proof fn kept_notes_go_last(request: Request, clauses: [Clause], rank: Size, other: Bundle) {
+  require rank < clauses.size and clauses[rank].applies_to(request)
+
+  spec wish = clauses[rank].wish
+
+  require request.is_paid_by(other) and not wish.loses_kept_notes(other, request.stock)
+
+  claim if pay(request, clauses) is some(mix) and wish.loses_kept_notes(mix, request.stock) {
+    is_favored_above(rank, clauses, mix, other, request)
   }
 }
 

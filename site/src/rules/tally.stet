@@ -78,10 +78,43 @@ pub fn Tally.visits(self) -> Int { @paid + @refused }
 // How many payments a clause applied to, and how many of those met it in full.
 pub data Reach { applied: Int = 0, met: Int = 0 }
 
+// Whether the run's nth entry is a payment that the clause applied to.
+spec fn is_reached(clause: Clause, run: Run, n: Int) -> Bool {
+  0 <= n < run.entries.size
+    and run.entries[n].paid is not none
+    and clause.applies_to(run.request(n))
+}
+
+// Whether it also missed the clause by no notes, and took none that the clause keeps back.
+spec fn is_met(clause: Clause, run: Run, n: Int) -> Bool {
+  is_reached(clause, run, n)
+    and run.entries[n].paid is some(mix)
+    and clause.wish.missed_by(mix, run.stocks[n]) == 0
+    and not clause.wish.loses_kept_notes(mix, run.stocks[n])
+}
+
+spec fn count_entries(runs: [Run], counts: fn(Run, Int) -> Bool) -> Int {
+  runs.sum(run => range_list(0, run.entries.size).count(n => counts(run, n)))
+}
+
 pub fn Reach.of(clause: Clause, runs: [Run]) -> Reach {
+  claim result.applied == count_entries(runs, (run, n) => is_reached(clause, run, n))
+  claim if clause.wish.names_a_count() {
+    result.met == count_entries(runs, (run, n) => is_met(clause, run, n))
+  }
+
   var reach = Reach {}
-  for run in runs {
+  for done, run in runs {
+    invariant if clause.wish.names_a_count() {
+      reach.met == count_entries(runs[..done], (it, m) => is_met(clause, it, m))
+    }
+
+    spec met_before = reach.met
     for n, entry in run.entries {
+      invariant if clause.wish.names_a_count() {
+        reach.met == met_before + range_list(0, n).count(m => is_met(clause, run, m))
+      }
+
       mix = entry.paid else continue
       request = run.request(n)
       if clause.standing(request) != :applies { continue }

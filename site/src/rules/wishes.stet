@@ -116,6 +116,13 @@ pub spec fn Wish.missed_by(self, mix: Bundle, stock: Bundle) -> Int? {
   }
 }
 
+// The harm that keeping notes back is there to stop: some are paid, and fewer than the count are
+// left. It's a second opinion on `cost`, `prefers` and `missed_by`, so it mustn't use those.
+pub spec fn Wish.loses_kept_notes(self, mix: Bundle, stock: Bundle) -> Bool {
+  :keep_back(count, counted) = self else return false
+  counted.count_in(mix) > 0 and counted.count_in(stock) - counted.count_in(mix) < count
+}
+
 // Rounding never hides a difference between two shares, or makes one up.
 proof fn shares_are_exact(
   taken: NoteCount,

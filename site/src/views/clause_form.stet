@@ -133,6 +133,15 @@ pub fn ClauseForm.clause(self) -> Clause? {
     @smallest.amount() == clause.from and @largest.amount() == clause.to
   }
 
+  // The count is never cut down to fit the kind of wish.
+  claim if result is some(clause) {
+    match clause.wish {
+      :at_least(count, _) | :at_most(count, _) => @count == count and 0 <= count <= 60
+      :keep_back(count, _) => @count == count and 1 <= count <= 6000
+      else => true
+    }
+  }
+
   // A form that's refused has a reason to show.
   claim (result is none) == not @problems().is_empty()
 
