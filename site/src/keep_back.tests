@@ -1,10 +1,12 @@
 // "Keep back" on the page. The notes and the figures are the owner's, or are worked out by hand.
-import test_tabs { BrowserTab, css, open_tab, role, wait }
+import json
+import test_tabs { BrowserTab, css, open_blank_tab, open_tab, role, wait }
 import ./rules/clauses { Clause }
 import ./rules/machines { Fleet }
 import ./rules/model { Visit }
 import ./rules/notes { Bundle }
 import ./rules/plan { Plan }
+import ./rules/presets { Preset }
 import ./sample { at, open_with, show }
 
 with test_tabs
@@ -84,6 +86,27 @@ test "the last 20 $200s last the opening weekend, unless the other rules are abo
   tab.reload()
   expect tab.texts(css(".reach"))[3] == "Met in 99% of 1,120 payments"
   expect final_stock(tab, "Factory")[2] == "13" and final_stock(tab, "Mall")[2] == "1"
+}
+
+test "the Village's $4,500 takes its $200s from 22 to 20, where avoiding them once low left two" {
+  set_time_limit(120s)
+  avoid = Clause {
+    id: 4,
+    wish: :at_most(0, :only(:two_hundred)),
+    stock_test: :only_if_low(:only(:two_hundred), 20),
+  }
+
+  keep = Clause { id: 4, wish: :keep_back(20, :only(:two_hundred)) }
+  (rule, left) = each((avoid, 2), (keep, 20))
+
+  tab = open_blank_tab()
+  tab.store(:local, "plan", json.encode(Plan { clauses: [rule] + Preset.first_draft.clauses() }))
+  tab.visit("/")
+  show(tab, "Village")
+  for (minute, count) in [(19, 22), (20, left)] {
+    tab.type("Time", "{at(:sunday, 17, minute)}")
+    expect tab.texts(css(".cassettes .left"))[2] == "{count} of 800"
+  }
 }
 
 test "notes are paid down to the kept ones, and a count above the load keeps them all" {
