@@ -65,6 +65,8 @@ These hold for every amount, stock, slot, list of rules and weekend. The claims 
 | A withdrawal is refused only if no mix of the notes that are left could pay it within the slot. So it's never refused because a preference can't be met. | `pay` |
 | A rule applies exactly when it's on, and the location, amount and stock fit it. | `Clause.standing` |
 | A rule gives way only to a higher one. What the rules leave open goes to the fewest notes, then the fewest small ones, and then the fewest $50s, which always leaves one mix. | `pay`. What each preference means is `Wish.prefers` in wishes.stet |
+| A payment that "Why?" says meets a "Keep back" rule took none of the kept notes. The rule's row counts as met just those of its payments that took none. | `explain`, and `Reach.of` in tally.stet. What taking them means is `Wish.loses_kept_notes` in wishes.stet |
+| Where a "Keep back" rule applies, its kept notes are paid only if no mix spares them, or if a higher rule prefers the payment to each mix that does. | `kept_notes_go_last` in promises.stet |
 | Each machine replays just the withdrawals at its name, in order of time, with its own location, load and slot, and the plan's rules. Those in the same minute keep their order. | `replay_all` in plan.stet, and `queue_at` in weekend.stet |
 | Every withdrawal is replayed at exactly one machine, or is among those that are left out, and the two counts add up to the whole weekend. | `accounts_for_every_withdrawal` in promises.stet |
 | Under the same rules, a machine has the same customers and pays the same notes whatever other machines there are, in a file or a made-up weekend. | `others_make_no_difference` |
@@ -76,9 +78,9 @@ These hold for every amount, stock, slot, list of rules and weekend. The claims 
 | An amount can't be paid from the time that's given for it, and can be until then. If no time is given, it can be paid all weekend. No withdrawal in the replay contradicts that. | `lost_at` in gaps.stet |
 | An explanation is of the mix that's paid. What it says of each rule is true: skipped and why, met, or missed by so many notes, either for a higher rule or because no mix meets it. So are its counts of mixes. | `explain` in explain.stet, and `all_mixes` in mixes.stet |
 | The reason for a refusal is true. If it says how many notes are needed, that many would do and no fewer. | `obstacle` in gaps.stet |
-| The counts behind the network's figures, the first refusal, the refusals so far and the hourly bars are those of the replay. | `Tally.of` in tally.stet, `refusals_by`, and `by_hour` in series.stet |
+| The counts behind the network's figures, the first refusal, the refusals so far, the hourly bars and how often a rule was met are those of the replay. | `Tally.of` and `Reach.of` in tally.stet, `refusals_by`, and `by_hour` in series.stet |
 | Saving a rule leaves it at its rank, and on or off as it is by then. A new rule goes on top with an id of its own, and so does an edit of one that has been rewritten or deleted meanwhile. No other rule changes. | `Plan.put` |
-| The editor gives a rule only while Location has no unpicked text, and then with just the locations that were picked and the amounts that its two fields read as. Whenever it gives none, it has a reason to show. | `ClauseForm.clause` in views/clause_form.stet |
+| The editor gives a rule only while Location has no unpicked text, and then with just the locations that were picked, the amounts that its two fields read as, and a count that's the form's and is in its preference's range. Whenever it gives none, it has a reason to show. | `ClauseForm.clause` in views/clause_form.stet |
 | An example changes only the rules. It takes away a rule only if some example has that same rule, or if the rules are just those that it was told she has given up. | `Plan.start_from` |
 | Saving a machine changes its name, location, slot or a cassette only if that was changed in the dialog. | `Fleet.put` and `Machine.with_edit` |
 | Paying, replaying, explaining, and finding a stock or one of those times always end, and never panic, unless memory runs out. | `pay`, `replay_all`, `explain`, `stock_at`, `runs_out_at` and `lost_at` |
@@ -89,8 +91,9 @@ A time is a whole minute, and means after all of that minute's withdrawals. A ru
 
 The proofs stop at the answers of those functions. They don't cover what the page passes in, or what it draws.
 
-- That the results, the trial, "Why?", the forecast and the comparison each get the right plan, machine and moment, and show their answers. Page tests read these back from a small weekend that's worked out by hand in sample.tests. readback.tests compares 25 generated plans with a slow, plain model, which is in rules/model.tests.
-- Percentages and averages, how often a rule was met, the refusals on each machine's card, and the chart's lines.
+- That the results, the trial, "Why?", the forecast and the comparison each get the right plan, machine and moment, and show their answers. Page tests read these back from a small weekend that's worked out by hand in sample.tests, and from the owner's cases in keep_back.tests. readback.tests compares 25 generated plans with a slow, plain model, which is in rules/model.tests.
+- That a plan without "Keep back" pays what it did before. The claims on `pay` leave just one mix, but the comparison with the earlier page is a test, of each example over one weekend (presets.tests).
+- Percentages and averages, the refusals on each machine's card, and the chart's lines.
 - All wording, including times of day and the sentence that sums up the impossible amounts.
 - That the editor's fields show what the rule is made from, that a sound rule can be saved, and which reason is given (saved_as_shown.tests and editor.tests).
 - Reading a typed amount, which is tried on every whole number from -100 to 9,200.
@@ -111,8 +114,10 @@ The limits on an amount, a time, a load and a slot are checked at run time, as e
 - Each machine has cassettes of $50, $100, $200 and $500 notes, which hold up to 3,000 notes and aren't refilled. Small notes are $50 and $100.
 - Amounts are multiples of $50, up to $9,000. A slot takes 1 to 60 notes.
 - A higher rule always outweighs all the lower ones together. A rule that can't be met is missed by as few notes as possible. Ties go to the fewest notes, then the fewest small ones, and then the fewest $50s.
-- A rule may cause a later refusal by using up notes: the opening rules refuse 201 withdrawals, where no rules refuse 12. Showing that cost is what the page is for, so there's no reserve.
+- A rule may cause a later refusal by using up notes: the opening rules refuse 201 withdrawals, where no rules refuse 12. Showing that cost is what the page is for, so nothing is held in reserve unless a rule asks for it.
 - Stock is judged just before each withdrawal. A condition on small notes counts both cassettes together.
+- The count stays as it was typed when the preference is changed, and is then judged by the new one's range.
+- A machine's card gives its location even if its name matches that, so that all the cards read alike.
 - A rule can't be saved while Location holds text that hasn't been picked, other than spaces. An empty field with nothing picked means everywhere.
 - A rule's amounts can be typed, as 1200 or $1,200, or set on the slider. It can't be saved unless both are multiples of $50 from $50 to $9,000, with the smallest not above the largest. What's typed is never rounded. The slider follows each amount that it can show, and moving a thumb changes just that end's field.
 - A customer who's refused leaves, and doesn't try another amount. "Got a small note" is a share of all customers, including those.
@@ -133,7 +138,7 @@ The limits on an amount, a time, a load and a slot are checked at run time, as e
 
 The page doesn't respond while it replays, and the owner has accepted a minute's wait for an extreme plan. In the tests' build, a change takes about 0.2 s for the opening weekend, and 0.5 s for 20 machines and 19,800 ordinary withdrawals. It took about a minute with 20 rules, 20 full machines, slots of 60 and 20,000 withdrawals of $6,000.
 
-A tab that still runs the five-machine version of the page can't read a plan or a file that this one has saved, so reload it before using it.
+A tab that still runs the five-machine version of the page can't read a plan or a file that this one has saved, so reload it before using it. The same goes for a tab from before "Keep back", once a plan has that preference.
 
 ## The code
 
