@@ -11,7 +11,7 @@ It runs in the browser, with no server. It's written in Stet, whose pages are ex
 
 ## Open question
 
-Should a machine refuse a withdrawal that only kept notes can pay? It doesn't, since the brief says that a withdrawal is never refused because a preference can't be met. It takes as few of the kept notes as it can, and "Why?" says how many.
+Should a machine refuse a withdrawal that only kept notes can pay? It doesn't, since the brief says that a withdrawal is never refused because a preference can't be met. It takes as few of the kept notes as it can, unless a higher rule wants more, and "Why?" says how many.
 
 ## Using it
 
@@ -57,31 +57,31 @@ The other rules:
 
 ## What's proved
 
-These hold for every amount, stock, slot, list of rules and weekend. The claims are in site/src/rules, unless a row says otherwise.
+These hold for every amount, stock, slot, list of rules and weekend. A *mix* is a set of notes that makes the amount, is in stock and fits the slot. The claims are in site/src/rules, unless a row says otherwise.
 
 | Rule | Claimed by |
 |-|-|
 | The notes add up to the exact amount, and never exceed the stock or the slot's capacity. | `pay` in clauses.stet |
-| A withdrawal is refused only if no mix of the notes that are left could pay it within the slot. So it's never refused because a preference can't be met. | `pay` |
+| A withdrawal is refused only if there's no mix for it. So it's never refused because a preference can't be met. | `pay` |
 | A rule applies exactly when it's on, and the location, amount and stock fit it. | `Clause.standing` |
-| A rule gives way only to a higher one. What the rules leave open goes to the fewest notes, then the fewest small ones, and then the fewest $50s, which always leaves one mix. | `pay`. What each preference means is `Wish.prefers` in wishes.stet |
-| A payment that "Why?" says meets a "Keep back" rule took none of the kept notes. The rule's row counts as met just those of its payments that took none. | `explain`, and `Reach.of` in tally.stet. What taking them means is `Wish.loses_kept_notes` in wishes.stet |
-| Where a "Keep back" rule applies, its kept notes are paid only if no mix spares them, or if a higher rule prefers the payment to each mix that does. | `kept_notes_go_last` in promises.stet |
+| Each rule that applies gets the mix that suits it best, of those that the higher rules leave. Ties go to the fewest notes, then the fewest small ones, and then the fewest $50s, which always leaves one mix. | `pay`. What each preference means is `Wish.prefers` in wishes.stet |
+| A payment counts as meeting a "Keep back" rule, in "Why?" or in the rule's row, only if it took none of the kept notes. | `explain`, and `Reach.of` in tally.stet. What taking them means is `Wish.loses_kept_notes` in wishes.stet |
+| Where a "Keep back" rule applies, its kept notes are paid only if every mix needs some, or if sparing them would go against a higher rule. | `kept_notes_go_last` in promises.stet |
 | Each machine replays just the withdrawals at its name, in order of time, with its own location, load and slot, and the plan's rules. Those in the same minute keep their order. | `replay_all` in plan.stet, and `queue_at` in weekend.stet |
-| Every withdrawal is replayed at exactly one machine, or is among those that are left out, and the two counts add up to the whole weekend. | `accounts_for_every_withdrawal` in promises.stet |
+| Every withdrawal is either replayed at exactly one machine or left out, and the two counts add up to the whole weekend. | `accounts_for_every_withdrawal` in promises.stet |
 | Under the same rules, a machine has the same customers and pays the same notes whatever other machines there are, in a file or a made-up weekend. | `others_make_no_difference` |
 | A plan has 1 to 20 machines, and no two have matching names. A name is accepted exactly when it has 1 to 24 characters without its outer spaces. | `Fleet` in machines.stet, and `Name.of` in names.stet |
-| Adding, editing or removing a machine changes no other. A new one goes last, with its location's usual load and a slot of 40. A change is refused only if there's no room, the name is taken, the edited machine has gone, or it would leave none. | `Fleet.add`, `Fleet.put` and `Fleet.remove` |
-| If the machines are fitted to a file, each of its names then has a machine. The new ones have the locations that were picked, and the old ones stay as they were, apart from those that she asked to remove. | `Fleet.fitted_to` |
+| Adding, editing or removing a machine changes no other. A new one goes last, with its location's usual load and a slot of 40. Adding is refused only if there's no room or the name is taken, and removing only if it would leave none. An edit is refused if the name is taken or the machine has gone. That every other edit is accepted is only tested. | `Fleet.add`, `Fleet.put` and `Fleet.remove` |
+| Once she goes on with a file's new names, each name in it has a machine. The new ones have the locations that were picked, and the old ones stay as they were, apart from those that she asked to remove. | `Fleet.fitted_to` |
 | The stock at any minute is the load, less the notes that were paid by the end of that minute. | `Run` and `stock_at` in replay.stet |
 | A cassette is empty from the time that's given for it, and not before. If no time is given, it's never empty. | `runs_out_at` |
 | An amount can't be paid from the time that's given for it, and can be until then. If no time is given, it can be paid all weekend. No withdrawal in the replay contradicts that. | `lost_at` in gaps.stet |
-| An explanation is of the mix that's paid. What it says of each rule is true: skipped and why, met, or missed by so many notes, either for a higher rule or because no mix meets it. So are its counts of mixes. | `explain` in explain.stet, and `all_mixes` in mixes.stet |
+| "Why?" explains the mix that's paid, and its counts of mixes are right. So is what it says of each rule: skipped and why, met, or missed by so many notes. "For a higher rule" means that some mix would have met it. "Since no mix meets it" means that none would, though a higher rule may have made the miss larger. | `explain` in explain.stet, and `all_mixes` in mixes.stet |
 | The reason for a refusal is true. If it says how many notes are needed, that many would do and no fewer. | `obstacle` in gaps.stet |
 | The counts behind the network's figures, the first refusal, the refusals so far, the hourly bars and how often a rule was met are those of the replay. | `Tally.of` and `Reach.of` in tally.stet, `refusals_by`, and `by_hour` in series.stet |
 | Saving a rule leaves it at its rank, and on or off as it is by then. A new rule goes on top with an id of its own, and so does an edit of one that has been rewritten or deleted meanwhile. No other rule changes. | `Plan.put` |
-| The editor gives a rule only while Location has no unpicked text, and then with just the locations that were picked, the amounts that its two fields read as, and a count that's the form's and is in its preference's range. Whenever it gives none, it has a reason to show. | `ClauseForm.clause` in views/clause_form.stet |
-| An example changes only the rules. It takes away a rule only if some example has that same rule, or if the rules are just those that it was told she has given up. | `Plan.start_from` |
+| A rule from the editor has just the locations that were picked, and the amounts and the count that were entered. It can't be saved while Location has unpicked text or the count is out of range, and whenever it can't be saved there's a reason to show. That it has the chosen preference, notes and stock condition is only tested. | `ClauseForm.clause` in views/clause_form.stet |
+| An example changes only the rules. It takes a rule away only if she has agreed to give up the rules as they now stand, or if some example has that same rule. | `Plan.start_from` |
 | Saving a machine changes its name, location, slot or a cassette only if that was changed in the dialog. | `Fleet.put` and `Machine.with_edit` |
 | Paying, replaying, explaining, and finding a stock or one of those times always end, and never panic, unless memory runs out. | `pay`, `replay_all`, `explain`, `stock_at`, `runs_out_at` and `lost_at` |
 
@@ -93,7 +93,7 @@ The proofs stop at the answers of those functions. They don't cover what the pag
 
 - That the results, the trial, "Why?", the forecast and the comparison each get the right plan, machine and moment, and show their answers. Page tests read these back from a small weekend that's worked out by hand in sample.tests, and from the owner's cases in keep_back.tests. readback.tests compares 25 generated plans with a slow, plain model, which is in rules/model.tests.
 - That a plan without "Keep back" pays what it did before. The claims on `pay` leave just one mix, but the comparison with the earlier page is a test, of each example over one weekend (presets.tests).
-- Percentages and averages, the refusals on each machine's card, and the chart's lines.
+- Percentages and averages, the headline's count of machines, the refusals on each machine's card, and the chart's lines.
 - All wording, including times of day and the sentence that sums up the impossible amounts.
 - That the editor's fields show what the rule is made from, that a sound rule can be saved, and which reason is given (saved_as_shown.tests and editor.tests).
 - Reading a typed amount, which is tried on every whole number from -100 to 9,200.
