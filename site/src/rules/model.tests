@@ -146,8 +146,45 @@ pub fn traffic_of(visits: [Visit]) -> List<Traffic> {
   by_name.map((name, withdrawals) => Traffic { name: named(name), withdrawals })
 }
 
+const spaces: List<Char> =
+  " \t\n\r\u{85}\u{a0}\u{2003}\u{2009}\u{2028}\u{202f}\u{2800}\u{3000}".chars.list()
+
+const zero_widths: List<Char> =
+  "\u{1}\u{7f}\u{ad}\u{34f}\u{200b}\u{200c}\u{200d}\u{200e}\u{202a}\u{2060}\u{fe0f}\u{feff}"
+    .chars
+    .list()
+
+// What someone would copy down from the screen, in capitals.
+pub fn as_seen(name: Str) -> Text {
+  var seen = "", is_after_gap = false
+  for letter in name.chars {
+    if spaces.has(letter) {
+      is_after_gap = true
+    } else if not zero_widths.has(letter) {
+      if is_after_gap and not seen.is_empty() { seen.add(" ") }
+      seen.push_char(letter)
+      is_after_gap = false
+    }
+  }
+
+  unicode.upper(unicode.nfc(seen))
+}
+
+// The name with any spaces in place of each of its own, and zero-width characters anywhere.
+pub fn draw_spelling(edit rng: random.Rng, name: Str) -> Text {
+  var spelled = ""
+  for letter in " {name} ".chars {
+    for _ in 0..if letter == ' ' { rng.between(1, 3) } else { 1 } {
+      spelled.push_char(if letter == ' ' { spaces[rng.below(spaces.size)] } else { letter })
+      if rng.chance(0.15) { spelled.push_char(zero_widths[rng.below(zero_widths.size)]) }
+    }
+  }
+
+  spelled
+}
+
 pub fn Visit.is_at(self, machine: Machine) -> Bool {
-  unicode.upper(@machine) == unicode.upper(machine.name.text)
+  as_seen(@machine) == as_seen(machine.name.text)
 }
 
 // A customer, and what the machine held when they came and when they left.

@@ -1,6 +1,8 @@
 import random
 import ./machines { Fleet }
-import ./model { Visit, traffic_of }
+import ./model {
+  Visit, counts_of, draw_plan, draw_spelling, draw_visits, expected_weekend, traffic_of,
+}
 import ./names { named }
 
 fn reason_for(rows: Str) -> Text {
@@ -29,6 +31,24 @@ test "names come in the order of their first rows, and are spelled as there" {
   traffic = read_visits("machine,day,time,amount\n{rows}")
   expect traffic.map(it => "{it.name} {it.withdrawals.sum(row => Int(row.amount))}")
     == ["Peñón 200", "atm-7 300"]
+}
+
+test "however each row's name is spaced, every machine serves the model's customers" (seed: Int) {
+  var rng = random.new(seed)
+  setup = draw_plan(edit rng)
+  visits =
+    draw_visits(edit rng).map(it => Visit { ..it, machine: draw_spelling(edit rng, it.machine) })
+  rows = visits.map(
+    it => "\"{it.machine}\",{day_of(it.minute).short},{time_of_day(it.minute)},{it.amount}"
+  )
+
+  traffic = read_visits("machine,day,time,amount\n{rows.join("\n")}")
+  expect traffic.size == 6
+  for n, run in setup.replay_all(traffic) {
+    expected = expected_weekend(setup, setup.fleet.machines[n], visits)
+    expect expected.size == 10
+    expect run.entries.map(it => it.paid.map(counts_of)) == expected.map(it => it.paid)
+  }
 }
 
 test "a bad name, or a 21st different one, is a bad row" {
