@@ -43,13 +43,17 @@ These must always hold:
 
 - Every withdrawal is replayed at exactly one machine, with that machine's stock, slot and location, or is reported as left out.
 - Adding, editing or removing one machine never changes another's customers or notes.
+- Withdrawals whose names differ only in case, in the kind or number of spaces between their words, or in zero-width characters are replayed at one machine.
+- Whatever an earlier version of the page saved still opens, with every rule, machine and withdrawal.
 - A plan and a weekend that were saved when there were five fixed machines give the same notes and figures as they did.
 
 The other rules:
 
 - **A plan has 1 to 20 machines,** each with a name, one of the five locations, a load and a slot. A rule applies to every machine at the locations that it names. The opening plan has Metro, Market, Factory, Mall and Village.
 - **Adding, editing or removing a machine** is one Undo step. A new one goes last, with its location's usual load and a slot of 40. If the machine on show is removed, the first is shown.
-- **A name** has 1 to 24 characters, without its outer spaces. Names match whatever their case, and no two machines' may match. A machine's heading leaves out its location if its name matches that.
+- **A name** has 1 to 24 characters, without its outer spaces. Extra spaces between its words and zero-width characters don't count toward those, so a name with nothing visible is refused.
+- **Names match** whatever their case, the kind or number of spaces between their words, and their zero-width characters. An accent or a missing space makes another name. No two machines' names may match, and a machine's heading leaves out its location if its name matches that.
+- **If a saved or pinned plan has matching names,** the first machine keeps its name, and so gets the withdrawals. Each later one gets the first of "Name", "Name (2)", "Name (3)" and so on that no other machine has, with the name cut short if the number wouldn't fit. A machine with an invisible name is named in the same way, starting from "(no name)". A saved file's invisible names are read as "(no name)" too.
 - **A file** has up to 20,000 withdrawals, at up to 20 names. If some are names that no machine has, she gives each a location, and may remove the machines that the file doesn't name. Going on accepts the file and changes the machines, in one Undo step that leaves the file in use.
 - **A file's withdrawal belongs to whichever machine has its name now.** If none does, it stays in the file and counts in no figure, and the page says how many are left out and where. A download omits those, so that opening it gives the same figures, and its dialog says so.
 - **In a made-up weekend** each machine has its own customers, with its location's habits and numbers. They outlast a renaming and a reload.
@@ -70,7 +74,8 @@ These hold for every amount, stock, slot, list of rules and weekend. A *mix* is 
 | Each machine replays just the withdrawals at its name, in order of time, with its own location, load and slot, and the plan's rules. Those in the same minute keep their order. | `replay_all` in plan.stet, and `queue_at` in weekend.stet |
 | Every withdrawal is either replayed at exactly one machine or left out, and the two counts add up to the whole weekend. | `accounts_for_every_withdrawal` in promises.stet |
 | Under the same rules, a machine has the same customers and pays the same notes whatever other machines there are, in a file or a made-up weekend. | `others_make_no_difference` |
-| A plan has 1 to 20 machines, and no two have matching names. A name is accepted exactly when it has 1 to 24 characters without its outer spaces. | `Fleet` in machines.stet, and `Name.of` in names.stet |
+| A plan has 1 to 20 machines, and no two have matching names. A name is accepted exactly when something in it is visible, and it has at most 24 characters, either without its outer spaces or as it's seen. What's visible is only tested. | `Fleet` in machines.stet, and `Name.of` in names.stet |
+| Renaming a saved plan's machines keeps every one, in its order, with its location, load and slot, and leaves no two names that match. Which ones are renamed, and to what, is only tested. | `FleetV1.with_distinct_names` |
 | Adding, editing or removing a machine changes no other. A new one goes last, with its location's usual load and a slot of 40. Adding is refused only if there's no room or the name is taken, and removing only if it would leave none. An edit is refused if the name is taken or the machine has gone. That every other edit is accepted is only tested. | `Fleet.add`, `Fleet.put` and `Fleet.remove` |
 | Once she goes on with a file's new names, each name in it has a machine. The new ones have the locations that were picked, and the old ones stay as they were, apart from those that she asked to remove. | `Fleet.fitted_to` |
 | The stock at any minute is the load, less the notes that were paid by the end of that minute. | `Run` and `stock_at` in replay.stet |
@@ -99,7 +104,8 @@ The proofs stop at the answers of those functions. They don't cover what the pag
 - Reading a typed amount, which is tried on every whole number from -100 to 9,200.
 - Which lists of rules count as her own, and that the page asks before it gives them up (own_rules.tests).
 - That the last file is kept, across made-up weekends, reloads and tabs (weekend_menu.tests).
-- Which spellings of a name match, and what counts as one character (names.tests).
+- Which spellings of a name match, what's visible, and what counts as one character. names.tests and visit_file.tests draw spellings with many kinds of space and zero-width character, and stray_spaces.tests has the owner's cases.
+- That a plan or a file that was saved with matching or invisible names opens, and which machine gets the withdrawals (plan.tests and old_saves.tests).
 - When she can go on with a file's new names (machines.tests and new_names.tests), and the notices about what's left out and about a pinned plan's machines (verdict.tests).
 - That what was saved with five fixed machines gives the same figures (old_saves.tests), and that those five keep their made-up customers, which is checked for three draws of each crowd (weekend.tests).
 - That machines at one location get different customers, and keep them when they're renamed.
@@ -127,6 +133,7 @@ The limits on an amount, a time, a load and a slot are checked at run time, as e
 - One bad row rejects a CSV file. Its rows can be in any order. Seconds, if it has them, order the withdrawals within a minute, and aren't shown.
 - A file that isn't UTF-8 is read as Windows-1252, as Excel saves it, so that its names keep their accents.
 - An accent makes a different name, so Peñón isn't Penon. A letter with its accent counts as one character.
+- A name is kept as it was typed, apart from its outer spaces. Zero-width characters are those that Unicode calls ignorable, such as a soft hyphen, and control characters other than spaces.
 - A machine that's moved keeps its load, and gets made-up customers with the new location's habits. Moving it back brings back the ones that it had.
 - A machine that's removed and added again is a new one, with other made-up customers, and the page says so if a pinned plan has the old one. Undo brings back the old one.
 - A machine is removed without asking, and one that's added by hand goes on show.
@@ -138,7 +145,9 @@ The limits on an amount, a time, a load and a slot are checked at run time, as e
 
 The page doesn't respond while it replays, and the owner has accepted a minute's wait for an extreme plan. In the tests' build, a change takes about 0.2 s for the opening weekend, and 0.5 s for 20 machines and 19,800 ordinary withdrawals. It took about a minute with 20 rules, 20 full machines, slots of 60 and 20,000 withdrawals of $6,000.
 
-A tab that still runs the five-machine version of the page can't read a plan or a file that this one has saved, so reload it before using it. The same goes for a tab from before "Keep back", once a plan has that preference.
+A tab that still runs an earlier version of the page can't read a plan or a file that this one has saved, so reload it before using it.
+
+Letters of other alphabets that merely look alike don't match, so "La Merced" with a Cyrillic "а" is another name.
 
 ## The code
 

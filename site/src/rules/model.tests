@@ -149,10 +149,7 @@ pub fn traffic_of(visits: [Visit]) -> List<Traffic> {
 const spaces: List<Char> =
   " \t\n\r\u{85}\u{a0}\u{2003}\u{2009}\u{2028}\u{202f}\u{2800}\u{3000}".chars.list()
 
-const zero_widths: List<Char> =
-  "\u{1}\u{7f}\u{ad}\u{34f}\u{200b}\u{200c}\u{200d}\u{200e}\u{202a}\u{2060}\u{fe0f}\u{feff}"
-    .chars
-    .list()
+const zero_widths: List<Char> = "\u{1}\u{7f}\u{ad}\u{34f}\u{200b}\u{200c}\u{200d}\u{200e}\u{202a}\u{2060}\u{fe0f}\u{feff}".chars.list()
 
 // What someone would copy down from the screen, in capitals.
 pub fn as_seen(name: Str) -> Text {

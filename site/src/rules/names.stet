@@ -7,16 +7,57 @@ const longest_name = 24
 // The key is worked out once, since names are matched at every replay.
 pub type Name { pub readonly text: Text, pub readonly key: Text }
 
-// A letter and its accent are one character, however they were typed.
-pub fn Name.of(typed: Str) -> Name? {
-  claim (result is not none) == (1 <= unicode.grapheme_count(unicode.trim(typed)) <= 24)
-  claim if result is some(name) {
-    name.text == unicode.trim(typed) and name.key == unicode.name_key(name.text)
+// A blank Braille cell isn't a space to Unicode, but it's drawn as one.
+fn is_gap(letter: Char) -> Bool { letter.is_space() or letter == '\u{2800}' }
+
+fn is_zero_width(letter: Char) -> Bool {
+  unicode.is_default_ignorable(letter) or unicode.category(letter) == :control
+}
+
+// The words with one plain space between them, and no zero-width characters.
+fn visible(typed: Str) -> Text {
+  var kept = ""
+  for letter in typed.chars {
+    if is_gap(letter) { kept.add(" ") } else if not is_zero_width(letter) { kept.push_char(letter) }
   }
 
-  text = unicode.trim(typed)
-  if not (1 <= unicode.grapheme_count(text) <= longest_name) { return none }
-  Name { text, key: unicode.name_key(text) }
+  unicode.words(kept).join(" ")
+}
+
+// A letter and its accent are one character, however they were typed. So is an emoji that
+// zero-width characters hold together, which makes some names shorter as typed than as matched.
+pub fn Name.of(typed: Str) -> Name? {
+  spec trimmed = unicode.trim(typed)
+  spec seen = visible(typed)
+  claim (result is not none)
+    == (not seen.is_empty()
+      and (unicode.grapheme_count(trimmed) <= 24 or unicode.grapheme_count(seen) <= 24))
+  claim if result is some(name) { name.text == trimmed and name.key == unicode.name_key(seen) }
+
+  (text, words) = (unicode.trim(typed), visible(typed))
+  length = min(unicode.grapheme_count(text), unicode.grapheme_count(words))
+  if words.is_empty() or length > longest_name { return none }
+  Name { text, key: unicode.name_key(words) }
+}
+
+// This stands in for a saved name that has nothing visible, both in a plan and in a file, so that
+// the machine keeps its withdrawals.
+pub const no_name = Name { text: "(no name)", key: "(no name)" }
+
+// The first of "Name", "Name (2)", "Name (3)" and so on that isn't taken.
+pub fn Name.unlike(self, taken: [Name]) -> Name {
+  claim every other in taken { other.key != result.key }
+
+  // An upgrade calls this and mustn't panic, so it counts by a list's size, which can't overflow.
+  var name = copy self, tried = List<Name>()
+  while taken.any(other => other.matches(name)) {
+    tried.push(copy name)
+    suffix = " ({tried.size + 1})"
+    stem = unicode.first_graphemes(@text, longest_name - suffix.size)
+    if Name.of("{stem}{suffix}") is some(numbered) { name = numbered }
+  }
+
+  name
 }
 
 // The opening plan's machines are named after their places.
@@ -30,4 +71,15 @@ pub Name is Shown {
 
 pub Name is FromText {
   fn read(text: Str) -> Name? { Name.of(text) }
+}
+
+// A name as it was saved when every space and character counted, so it may have nothing visible.
+pub data NameV1 { text: Text }
+
+pub NameV1 is Shown {
+  fn text(self) -> Text { @text }
+}
+
+pub NameV1 is FromText {
+  fn read(text: Str) -> NameV1? { NameV1 { text } }
 }

@@ -4,7 +4,7 @@ import random
 import ./clock { Minute, minutes_per_day }
 import ./machines { Machine, first_id_at }
 import ./mixes { Amount, amount_step, max_amount }
-import ./names { Name }
+import ./names { Name, NameV1, no_name }
 import ./places { Place }
 import ./replay { Withdrawal, is_in_order }
 
@@ -13,10 +13,20 @@ import ./replay { Withdrawal, is_in_order }
 pub data Traffic { name: Name, withdrawals: List<Withdrawal> }
 
 pub Traffic is Json {
+  version = 3
+  fn upgrade(take old: TrafficV2) -> Traffic {
+    Traffic { name: Name.of(old.name.text) else no_name, withdrawals: old.withdrawals }
+  }
+}
+
+// This is as it was saved when a name could be invisible.
+data TrafficV2 { name: NameV1, withdrawals: List<Withdrawal> }
+
+pub TrafficV2 is Json {
   version = 2
-  fn upgrade(take old: TrafficV1) -> Traffic {
+  fn upgrade(take old: TrafficV1) -> TrafficV2 {
     withdrawal = Withdrawal { minute: old.minute, amount: old.amount }
-    Traffic { name: Name.after(old.place), withdrawals: [withdrawal] }
+    TrafficV2 { name: NameV1 { text: old.place.label }, withdrawals: [withdrawal] }
   }
 }
 
