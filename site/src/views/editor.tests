@@ -281,3 +281,51 @@ test "a thumb sets its own field, and leaves what's typed in the other" {
   tab.click("Save")
   expect tab.texts(css(".scope"))[0].starts_with("Everywhere, from $500 to $1,200,")
 }
+
+fn preview(tab: BrowserTab) -> List<Text> {
+  wait(1s)
+  tab.texts(css(".preview > p:first-child, .forecast span"))
+}
+
+test "a new rule drops the suggested condition when another preference is picked" {
+  set_time_limit(120s)
+  tab = open_tab("/")
+  tab.click("Add a rule")
+  expect preview(tab)[..2]
+    == ["Avoid $50 notes. Everywhere, once $50 notes are below 150.", "Refused: 201 → 34"]
+  tab.type("Kind of preference", "Keep back")
+  tab.type("How many notes", "300")
+  expect preview(tab) == [
+    "Keep back the last 300 $50 notes. Everywhere.",
+    "Refused: 201 → 0",
+    "Got a small note: 70% → 74%",
+  ]
+  tab.click("Add as rule 1")
+  expect tab.texts(css(".figure")) == ["0", "Never", "$0", "74%", "5.6"]
+
+  tab.click("Add a rule")
+  tab.type("Notes to count", "$200 notes")
+  for kind in ["Include at least", "Use at most"] {
+    tab.type("Kind of preference", kind)
+    expect tab.value("Stock condition") == "always"
+  }
+}
+
+test "a condition that she has changed, or saved, stays when another preference is picked" {
+  set_time_limit(120s)
+  tab = open_tab("/")
+  tab.click("Add a rule")
+  tab.type("Low mark", "200")
+  tab.type("Kind of preference", "Keep back")
+  tab.type("How many notes", "300")
+  expect preview(tab)[..2] == [
+    "Keep back the last 300 $50 notes. Everywhere, once $50 notes are below 200.",
+    "Refused: 201 → 2",
+  ]
+
+  tab.click("Cancel")
+  tab.click("Edit rule 2")
+  tab.type("Kind of preference", "Keep back")
+  expect preview(tab)[0]
+    == "Keep back the last two $100 notes. Everywhere, unless $100 notes are below 100."
+}
