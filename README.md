@@ -101,6 +101,7 @@ The proofs stop at the answers of those functions. They don't cover what the pag
 - Percentages and averages, the headline's count of machines, the refusals on each machine's card, and the chart's lines.
 - All wording, including times of day and the sentence that sums up the impossible amounts.
 - That the editor's fields show what the rule is made from, that a sound rule can be saved, and which reason is given (saved_as_shown.tests and editor.tests).
+- When picking a preference clears the stock condition, which chosen_condition.tests tries with the fields changed in drawn orders.
 - Reading a typed amount, which is tried on every whole number from -100 to 9,200.
 - Which lists of rules count as her own, and that the page asks before it gives them up (own_rules.tests).
 - That the last file is kept, across made-up weekends, reloads and tabs (weekend_menu.tests).
@@ -122,6 +123,7 @@ The limits on an amount, a time, a load and a slot are checked at run time, as e
 - A higher rule always outweighs all the lower ones together. A rule that can't be met is missed by as few notes as possible. Ties go to the fewest notes, then the fewest small ones, and then the fewest $50s.
 - A rule may cause a later refusal by using up notes: the opening rules refuse 201 withdrawals, where no rules refuse 12. Showing that cost is what the page is for, so nothing is held in reserve unless a rule asks for it.
 - Stock is judged just before each withdrawal. A condition on small notes counts both cassettes together.
+- A new rule opens on a suggestion, with a stock condition. Picking another preference sets that to "Whatever is left", unless she has changed one of the condition's own fields, even if she changed it back. Picking "Use at most" again doesn't restore it. In a saved rule, picking a preference never changes the condition.
 - The count stays as it was typed when the preference is changed, and is then judged by the new one's range.
 - A machine's card gives its location even if its name matches that, so that all the cards read alike.
 - A rule can't be saved while Location holds text that hasn't been picked, other than spaces. An empty field with nothing picked means everywhere.

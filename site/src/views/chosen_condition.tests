@@ -6,17 +6,21 @@ import ../sample { open_sample }
 
 with test_tabs
 
+// Finding a field by its label alone would take most of this test's time.
+fn labeled(label: Str) -> Text { css("[aria-label='{label}']") }
+
 const preference = "Kind of preference"
 const condition_fields: List<Text> = ["Stock condition", "Notes to watch", "Low mark"]
 const other_fields: List<Text> = ["How many notes", "Notes to count", "Largest amount"]
 
 fn shown_condition(tab: BrowserTab) -> List<Text> {
-  condition_fields.filter(field => tab.count(field) == 1).map(field => tab.value(field))
+  condition_fields.map(it => labeled(it)).filter(it => tab.count(it) == 1).map(it => tab.value(it))
 }
 
-fn change(tab: BrowserTab, field: Str, edit rng: random.Rng) {
+fn change(tab: BrowserTab, label: Str, edit rng: random.Rng) {
+  field = labeled(label)
   before = tab.value(field)
-  options = tab.texts(css("select[aria-label='{field}'] option"))
+  options = tab.texts(css("[aria-label='{label}'] option"))
   choices = if options.is_empty() { ["50", "150", ""] } else { options }
   while tab.value(field) == before { tab.type(field, choices[rng.below(choices.size)]) }
 }
@@ -33,7 +37,7 @@ test "picking a preference clears the condition only in a new rule, and if she h
     for _ in 0..6 {
       fields = [preference, preference] + condition_fields + other_fields
       field = fields[rng.below(fields.size)]
-      if tab.count(field) == 0 { continue }
+      if tab.count(labeled(field)) == 0 { continue }
 
       before = shown_condition(tab)
       change(tab, field, edit rng)

@@ -16,7 +16,7 @@ pub view WishFields(edit draft: ClauseForm) {
   <fieldset>
     <legend>"Preference"</legend>
     <div class="sentence">
-      <select aria-label="Kind of preference" value={edit @draft.wish_kind}>
+      <select aria-label="Kind of preference" value={@draft.wish_kind} on.change={@draft.set_wish_kind(value)}>
         for kind in WishKind.all { <option value={kind.name}>{kind.label}</option> }
       </select>
       if @draft.wish_kind is :at_least | :at_most | :keep_back {
@@ -40,7 +40,7 @@ pub view WishFields(edit draft: ClauseForm) {
 pub view StockFields(edit draft: ClauseForm) {
   <fieldset>
     <legend>"Remaining stock"</legend>
-    <div class="sentence">
+    <div class="sentence" on.input={@draft.is_test_hers = true}>
       <select aria-label="Stock condition" value={edit @draft.test_kind}>
         for kind in TestKind.all { <option value={kind.name}>{kind.label}</option> }
       </select>

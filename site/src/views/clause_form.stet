@@ -3,6 +3,7 @@
 import ../rules/clauses { Clause, LowMark, StockTest }
 import ../rules/mixes { Amount }
 import ../rules/places { Place }
+import ../rules/plan { unsaved_id }
 import ../rules/visit_file { read_amount }
 import ../rules/wishes { Counted, KeptCount, Wish, WishedCount }
 
@@ -51,6 +52,8 @@ pub data ClauseForm {
   test_kind: TestKind,
   watched: Counted,
   mark: LowMark?,
+  // The stock test is hers if she has saved it, or has changed one of its own fields.
+  is_test_hers: Bool,
   is_on: Bool,
 }
 
@@ -68,6 +71,7 @@ pub fn ClauseForm.of(clause: Clause) -> ClauseForm {
     test_kind,
     watched,
     mark,
+    is_test_hers: clause.id != unsaved_id,
     is_on: clause.is_on,
   }
 }
@@ -88,6 +92,12 @@ fn test_fields(stock_test: StockTest, counted: Counted) -> (TestKind, Counted, L
     :unless_low(watched, mark) => (:unless_low, watched, mark)
     :only_if_low(watched, mark) => (:only_if_low, watched, mark)
   }
+}
+
+// A suggested stock test suits only the wish that it was suggested with.
+pub fn ClauseForm.set_wish_kind(edit self, kind: WishKind) {
+  if kind != @wish_kind and not @is_test_hers { @test_kind = :always }
+  @wish_kind = kind
 }
 
 // A clause usually watches the notes that it counts, so the two move together until they differ.
