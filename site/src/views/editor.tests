@@ -329,3 +329,23 @@ test "a condition that she has changed, or saved, stays when another preference 
   expect preview(tab)[0]
     == "Keep back the last two $100 notes. Everywhere, unless $100 notes are below 100."
 }
+
+const off_notice = "This rule is off, and saving leaves it off. These are the figures once it's on."
+
+test "the forecast for a rule that's off says so, and gives the figures once it's on" {
+  set_time_limit(120s)
+  tab = open_tab("/")
+  for label in ["Use rule 1", "Edit rule 1"] { tab.click(label) }
+  tab.type("How many notes", "9")
+  expect preview(tab)[1..] == ["Refused: 24 → 357", "Got a small note: 73% → 69%"]
+  expect tab.is_visible(off_notice)
+
+  tab.click("Save")
+  expect not tab.is_checked("Use rule 1")
+  expect tab.texts(css(".figure")) == ["24", "Sun 19:24", "$23,750", "73%", "5.7"]
+  tab.click("Use rule 1")
+  expect tab.texts(css(".figure")) == ["357", "Fri 13:40", "$320,700", "69%", "6.0"]
+
+  tab.click("Edit rule 1")
+  expect preview(tab)[1] == "Refused: 357 → 357" and not tab.is_visible(off_notice)
+}
