@@ -205,3 +205,41 @@ test "the forecast for an edit is the model's, and so is what saving it gives" {
   tab.click("Save")
   expect tab.texts(css(".figure")) == after
 }
+
+type Meanwhile = nothing | switched | deleted
+
+test "on or off, a rule's forecast is the model's once it's saved and on, whatever another tab does" {
+  set_time_limit(120s)
+  (was_on, meanwhile) = (each(false, true), each(Meanwhile.all))
+  var rng = random.new(40 + 2 * Int(meanwhile) + Int(was_on))
+  var setup = draw_plan(edit rng), rank = rng.below(setup.clauses.size)
+  visits = draw_visits(edit rng)
+  setup.clauses[rank] = Clause { id: 9, wish: :fewest_notes, is_on: was_on }
+  tab = open_with(setup, visits)
+  tab.click("Edit rule {rank + 1}")
+  tab.type("Kind of preference", "Include at least")
+
+  match meanwhile {
+    :nothing => {}
+    :switched => setup.clauses[rank].is_on = not was_on
+    :deleted => _ = setup.clauses.remove(rank)
+  }
+
+  tab.store(:local, "plan", json.encode(setup))
+  is_on = was_on != (meanwhile == :switched)
+  if meanwhile == :deleted { rank = 0 }
+  var once_on = Plan { ..setup, clauses: setup.clauses.filter(clause => clause.id != 9) }
+  once_on.clauses.insert(rank, Clause { id: 9, wish: :at_least(2, :small) })
+  (before, after) = (expected_figures(setup, visits), expected_figures(once_on, visits))
+  expect (before[0], before[3]) != (after[0], after[3])
+
+  wait(1s)
+  expect tab.texts(css(".forecast span"))
+    == ["Refused: {before[0]} → {after[0]}", "Got a small note: {before[3]} → {after[3]}"]
+  expect tab.has_text(css(".preview"), "This rule is off") == not is_on
+
+  tab.click(if meanwhile == :deleted { "Add as rule 1" } else { "Save" })
+  expect tab.is_checked("Use rule {rank + 1}") == is_on
+  if not is_on { tab.click("Use rule {rank + 1}") }
+  expect tab.texts(css(".figure")) == after
+}
