@@ -96,7 +96,8 @@ A time is a whole minute, and means after all of that minute's withdrawals. A ru
 
 The proofs stop at the answers of those functions. They don't cover what the page passes in, or what it draws.
 
-- That the results, the trial, "Why?", the forecast and the comparison each get the right plan, machine and moment, and show their answers. Page tests read these back from a small weekend that's worked out by hand in sample.tests, and from the owner's cases in keep_back.tests. readback.tests compares 25 generated plans with a slow, plain model, which is in rules/model.tests.
+- That the results, the trial, "Why?", the forecast and the comparison each get the right plan, machine and moment, and show their answers. Page tests read these back from a small weekend that's worked out by hand in sample.tests, and from the owner's cases in keep_back.tests. readback.tests compares 31 generated plans with a slow, plain model, which is in rules/model.tests.
+- That a forecast gives the figures of the rule once it's saved and on, even if another tab switches or deletes it meanwhile (readback.tests and editor.tests).
 - That a plan without "Keep back" pays what it did before. The claims on `pay` leave just one mix, but the comparison with the earlier page is a test, of each example over one weekend (presets.tests).
 - Percentages and averages, the headline's count of machines, the refusals on each machine's card, and the chart's lines.
 - All wording, including times of day and the sentence that sums up the impossible amounts.
@@ -123,6 +124,7 @@ The limits on an amount, a time, a load and a slot are checked at run time, as e
 - A higher rule always outweighs all the lower ones together. A rule that can't be met is missed by as few notes as possible. Ties go to the fewest notes, then the fewest small ones, and then the fewest $50s.
 - A rule may cause a later refusal by using up notes: the opening rules refuse 201 withdrawals, where no rules refuse 12. Showing that cost is what the page is for, so nothing is held in reserve unless a rule asks for it.
 - Stock is judged just before each withdrawal. A condition on small notes counts both cassettes together.
+- A forecast's new figures are always those that she gets once the rule is saved and on. For a rule that's off, it goes from today's figures to those with the rule on at its rank, and says so. Saving leaves the rule off.
 - A new rule opens on a suggestion, with a stock condition. Picking another preference sets that to "Whatever is left", unless she has changed one of the condition's own fields, even if she changed it back. Picking "Use at most" again doesn't restore it. In a saved rule, picking a preference never changes the condition.
 - The count stays as it was typed when the preference is changed, and is then judged by the new one's range.
 - A machine's card gives its location even if its name matches that, so that all the cards read alike.

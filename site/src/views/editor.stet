@@ -63,6 +63,10 @@ view Forecast(original: Clause, clause: Clause) {
   var after: Tally? = none
   live before = results.totals
 
+  // Saving keeps the rule's rank and switch as they are by then, or puts it on top if it has gone.
+  live rank = desk.current.rank_of(original)
+  live is_on = if @rank is some(rank) { desk.current.clauses[rank].is_on } else { clause.is_on }
+
   // Replaying the network at every step of a slider would make it stutter, so wait for a pause.
   task forecast {
     restart on clause, desk.current, demand.current
@@ -71,10 +75,16 @@ view Forecast(original: Clause, clause: Clause) {
     await sleep(200ms)
     var proposal = copy desk.current
     proposal.put(original, clause)
+    proposal.clauses[@rank else 0].is_on = true
     @after = Tally.of(proposal.replay_all(demand.traffic))
   }
 
   <p><strong>"{describe_wish(clause.wish)}. "</strong>"{describe_scope(clause)}."</p>
+  if not @is_on {
+    <p class="off-notice">
+      "This rule is off, and saving leaves it off. These are the figures once it's on."
+    </p>
+  }
   <p class="forecast">
     if @after is some(after) {
       <span>
