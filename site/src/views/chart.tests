@@ -1,4 +1,4 @@
-import test_tabs { css }
+import test_tabs { BrowserTab, css, open_blank_tab }
 import ../sample { open_sample }
 
 with test_tabs
@@ -48,4 +48,49 @@ test "the playhead stands at the time that's shown" {
   tab = open_sample()
   tab.type("Time", "1110")
   expect tab.attribute(css(".future"), "style") == "left: 25.7%;"
+}
+
+const plots = css(".plots")
+
+// The opening page on a phone, and how far across its chart the middle of Friday is.
+fn open_phone() -> (BrowserTab, F64) {
+  tab = open_blank_tab()
+  tab.add_touch_screen()
+  tab.resize(390, 800)
+  tab.visit("/")
+  (tab, tab.bounding_box(plots).width / 6.0)
+}
+
+fn shown_time(tab: BrowserTab) -> Text { tab.texts(css(".now"))[0] }
+
+test "scrolling with a finger that starts on the chart leaves the time alone" {
+  set_time_limit(120s)
+  drift = each(0.0, 0.2)
+  (tab, friday) = open_phone()
+  tab.finger_down(plots, friday, 150.0)
+  top = tab.bounding_box(plots).y
+  always(
+    () => shown_time(tab) == "Sun 16:00",
+    () => {
+      for rise in [5.0, 30.0, 130.0] { tab.finger_move(plots, friday + drift * rise, 150.0 - rise) }
+      tab.finger_up()
+    },
+  )
+
+  expect tab.bounding_box(plots).y < top
+  expect tab.has_text(css("main"), "92 of 180 amounts impossible")
+}
+
+test "a tap on the chart moves the time, and so does a finger that's dragged sideways" {
+  set_time_limit(120s)
+  (tab, friday) = open_phone()
+  tab.finger_down(plots, friday, 150.0)
+  tab.finger_up()
+  expect shown_time(tab) == "Fri 12:00"
+
+  tab.finger_down(plots, friday, 150.0)
+  tab.finger_move(plots, 3.0 * friday, 150.0)
+  expect shown_time(tab) == "Sat 12:00"
+  tab.finger_up()
+  expect shown_time(tab) == "Sat 12:00"
 }
