@@ -1,3 +1,4 @@
+import math
 import test_tabs { BrowserTab, css, open_blank_tab }
 import ../sample { open_sample }
 
@@ -93,4 +94,64 @@ test "a tap on the chart moves the time, and so does a finger that's dragged sid
   expect shown_time(tab) == "Sat 12:00"
   tab.finger_up()
   expect shown_time(tab) == "Sat 12:00"
+}
+
+// The short strokes end before the browser would take over to scroll.
+test "whichever way a finger sets off, it moves the time only if that's mostly sideways" {
+  set_time_limit(180s)
+  length = each(12.0, 40.0)
+  (tab, friday) = open_phone()
+  for step in 0..16 {
+    angle = (F64(step) + 0.5) * math.pi / 8.0
+    (across, down) = (length * angle.cos(), length * angle.sin())
+    tab.type("Time", "3840")
+    tab.finger_down(plots, friday, 120.0)
+
+    // No finger is steady, so it first slips a little at right angles to where it's going.
+    tab.finger_move(plots, friday + down / length, 120.0 - across / length)
+    tab.finger_move(plots, friday + across, 120.0 + down)
+    tab.finger_up()
+    expect shown_time(tab)[..3] == if across.abs() > down.abs() { "Fri" } else { "Sun" }
+    expect across.abs() > down.abs() or shown_time(tab) == "Sun 16:00"
+  }
+}
+
+test "a finger that has set off upward doesn't move the time by turning, or with a second finger" {
+  set_time_limit(120s)
+  (tab, friday) = open_phone()
+  tab.finger_down(plots, friday, 150.0)
+  tab.finger_move(plots, friday, 138.0)
+  tab.finger_move(plots, 3.0 * friday, 138.0)
+  tab.finger_up()
+  expect shown_time(tab) == "Sun 16:00"
+
+  for finger in 1..=2 {
+    tab.finger_down(plots, F64(finger) * friday, 150.0, finger: finger)
+  }
+
+  for finger in 1..=2 {
+    tab.finger_move(plots, F64(finger) * friday, 110.0, finger: finger)
+  }
+
+  for finger in 1..=2 { tab.finger_up(finger: finger) }
+  expect shown_time(tab) == "Sun 16:00"
+}
+
+test "a tap that slips by a few pixels is still a tap" {
+  set_time_limit(120s)
+  (tab, friday) = open_phone()
+  tab.finger_down(plots, friday, 150.0)
+  tab.finger_move(plots, friday, 146.0)
+  tab.finger_up()
+  expect shown_time(tab) == "Fri 12:00"
+}
+
+test "scrolling with a finger that starts on the time's slider leaves the time alone" {
+  set_time_limit(120s)
+  (tab, _) = open_phone()
+  tab.type("Time", "3840")
+  tab.finger_down("Time", 20.0, 8.0)
+  for rise in [5.0, 30.0, 130.0] { tab.finger_move("Time", 20.0, 8.0 - rise) }
+  tab.finger_up()
+  expect shown_time(tab) == "Sun 16:00"
 }
