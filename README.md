@@ -103,6 +103,7 @@ The proofs stop at the answers of those functions. They don't cover what the pag
 - All wording, including times of day and the sentence that sums up the impossible amounts.
 - That the editor's fields show what the rule is made from, that a sound rule can be saved, and which reason is given (saved_as_shown.tests and editor.tests).
 - When picking a preference clears the stock condition, which chosen_condition.tests tries with the fields changed in drawn orders.
+- Which touches move the time. chart.tests tries 16 directions, with Chromium's emulated touch and not on a real phone.
 - Reading a typed amount, which is tried on every whole number from -100 to 9,200.
 - Which lists of rules count as her own, and that the page asks before it gives them up (own_rules.tests).
 - That the last file is kept, across made-up weekends, reloads and tabs (weekend_menu.tests).
@@ -127,6 +128,7 @@ The limits on an amount, a time, a load and a slot are checked at run time, as e
 - A forecast's new figures are always those that she gets once the rule is saved and on. For a rule that's off, it goes from today's figures to those with the rule on at its rank, and says so. Saving leaves the rule off.
 - A new rule opens on a suggestion, with a stock condition. Picking another preference sets that to "Whatever is left", unless she has changed one of the condition's own fields, even if she changed it back. Picking "Use at most" again doesn't restore it. In a saved rule, picking a preference never changes the condition.
 - The count stays as it was typed when the preference is changed, and is then judged by the new one's range.
+- On the chart and the time's slider, a finger that sets off more up or down than sideways leaves the time alone until it's lifted. That's judged once it has gone 10 pixels, and less than that is a tap.
 - A machine's card gives its location even if its name matches that, so that all the cards read alike.
 - A rule can't be saved while Location holds text that hasn't been picked, other than spaces. An empty field with nothing picked means everywhere.
 - A rule's amounts can be typed, as 1200 or $1,200, or set on the slider. It can't be saved unless both are multiples of $50 from $50 to $9,000, with the smallest not above the largest. What's typed is never rounded. The slider follows each amount that it can show, and moving a thumb changes just that end's field.

@@ -6,6 +6,7 @@ import ../rules/replay { Run }
 import ../rules/series { axis_marks, by_hour, stock_line }
 import ../state/playhead
 import ../words/figures { note_name }
+import ./pointers { Pointers }
 
 fn percent_across(minute: Minute) -> F64 {
   (F64(minute) * 10_000.0 / F64(last_minute)).round() / 100.0
@@ -17,23 +18,15 @@ fn move_playhead(pointer: PointerEvent) {
 }
 
 pub view Chart(run: Run) {
-  var is_dragging = false
+  var pointers = Pointers()
 
   <div class="chart">
     <div
       class="plots"
-      on.pointerdown={
-        if event.button != 0 { return }
-        @is_dragging = true
-        // A finger may only be starting to scroll the page, so it counts once it moves or lifts.
-        if not event.touch { move_playhead(event) }
-      }
-      on.pointermove={if @is_dragging { move_playhead(event) }}
-      on.pointerup={
-        if @is_dragging { move_playhead(event) }
-        @is_dragging = false
-      }
-      on.pointercancel={@is_dragging = false}
+      on.pointerdown={if event.button == 0 and @pointers.press(event) { move_playhead(event) }}
+      on.pointermove={if @pointers.move(event) { move_playhead(event) }}
+      on.pointerup={if @pointers.lift(event) { move_playhead(event) }}
+      on.pointercancel={@pointers.cancel(event)}
     >
       <div class="days">
         for day in Day.all { <span>{day.label}</span> }

@@ -153,5 +153,27 @@ test "scrolling with a finger that starts on the time's slider leaves the time a
   tab.finger_down("Time", 20.0, 8.0)
   for rise in [5.0, 30.0, 130.0] { tab.finger_move("Time", 20.0, 8.0 - rise) }
   tab.finger_up()
-  expect shown_time(tab) == "Sun 16:00"
+  expect shown_time(tab) == "Sun 16:00" and tab.value("Time") == "3840"
+}
+
+test "the time's slider follows a tap, a finger that's dragged sideways, and the mouse" {
+  set_time_limit(120s)
+  (tab, _) = open_phone()
+  tab.type("Time", "3840")
+  width = tab.bounding_box("Time").width
+  tab.finger_down("Time", 1.0, 8.0)
+  tab.finger_up()
+  expect shown_time(tab) == "Fri 00:00"
+
+  tab.finger_down("Time", 1.0, 8.0)
+  tab.finger_move("Time", width, 8.0)
+  expect shown_time(tab) == "Sun 23:59"
+  tab.finger_up()
+
+  tab.point_at("Time", width / 2.0, 8.0)
+  tab.pointer_down()
+  expect shown_time(tab).starts_with("Sat")
+  tab.point_at("Time", -20.0, -100.0)
+  tab.pointer_up()
+  expect shown_time(tab) == "Fri 00:00"
 }
