@@ -129,3 +129,23 @@ test "a machine that's removed and added again has the same rows, but other made
   add_machine(tab, "ATM-7", "Metro")
   expect tab.texts(css(".caveats p")) == [machines_differ]
 }
+
+test "an exact half of a tenth rounds up in the notes per payment, and in the compared figure" {
+  set_time_limit(120s)
+  (thousands, others, amount, shown) = each(
+    (19, 1, 1500, "2.1"),
+    (7, 13, 1500, "2.7"),
+    (19, 1, 500, "2.0"),
+    (15, 5, 1500, "2.3"),
+    (24, 1, 1500, "2.0"),
+  )
+
+  tab = open_with(Plan {}, List.filled_by(thousands + others, minute => Visit {
+    machine: "Mall",
+    minute,
+    amount: if minute < thousands { 1000 } else { amount },
+  }))
+
+  expect tab.texts(css(".figure"))[4] == shown
+  expect tab.texts(css(".compared"))[4] == "No rules: {shown}"
+}
