@@ -99,7 +99,8 @@ The proofs stop at the answers of those functions. They don't cover what the pag
 - That the results, the trial, "Why?", the forecast and the comparison each get the right plan, machine and moment, and show their answers. Page tests read these back from a small weekend that's worked out by hand in sample.tests, and from the owner's cases in keep_back.tests. readback.tests compares 31 generated plans with a slow, plain model, which is in rules/model.tests.
 - That a forecast gives the figures of the rule once it's saved and on, even if another tab switches or deletes it meanwhile (readback.tests and editor.tests).
 - That a plan without "Keep back" pays what it did before. The claims on `pay` leave just one mix, but the comparison with the earlier page is a test, of each example over one weekend (presets.tests).
-- Percentages and averages, the headline's count of machines, the refusals on each machine's card, and the chart's lines.
+- Percentages and averages, whose rounding figures.tests compares with the exact fractions.
+- The headline's count of machines, the refusals on each machine's card, and the chart's lines.
 - All wording, including times of day and the sentence that sums up the impossible amounts.
 - That the editor's fields show what the rule is made from, that a sound rule can be saved, and which reason is given (saved_as_shown.tests and editor.tests).
 - When picking a preference clears the stock condition, which chosen_condition.tests tries with the fields changed in drawn orders.
@@ -132,6 +133,7 @@ The limits on an amount, a time, a load and a slot are checked at run time, as e
 - A machine's card gives its location even if its name matches that, so that all the cards read alike.
 - A rule can't be saved while Location holds text that hasn't been picked, other than spaces. An empty field with nothing picked means everywhere.
 - A rule's amounts can be typed, as 1200 or $1,200, or set on the slider. It can't be saved unless both are multiples of $50 from $50 to $9,000, with the smallest not above the largest. What's typed is never rounded. The slider follows each amount that it can show, and moving a thumb changes just that end's field.
+- An exact half rounds up, in percentages and in "Notes per payment".
 - A customer who's refused leaves, and doesn't try another amount. "Got a small note" is a share of all customers, including those.
 - The plan, the pinned plan, the weekend and the last file are saved in the browser. Undo (Ctrl+Z) covers rules and machines, until a reload or a change in another tab. If one of the four can't be read, the page says so.
 - An example asks before it replaces rules of her own. They're her own unless they're exactly some example's, in what each says, their order and their switches, so an empty list is never asked about. If another tab changes them before she answers, she's asked again.

@@ -6,15 +6,20 @@ pub fn pesos(amount: Int) -> Text { "${amount.with_commas()}" }
 
 pub fn note_name(note: Note) -> Text { pesos(note.pesos) }
 
+// An exact half rounds up. A float wouldn't do, since it can't hold a half such as 2.05 exactly.
+fn nearest(part: Int, whole: Int) -> Int { (2 * part + whole) / (2 * whole) }
+
 // A share is never rounded to 0% or 100%, since those would say "nobody" and "everybody".
 pub fn percent(part: Int, whole: Int) -> Text {
   if whole == 0 { return "–" }
-  rounded = (200 * part + whole) / (2 * whole)
+  rounded = nearest(100 * part, whole)
   "{if 0 < part < whole { rounded.clamp(1, 99) } else { rounded }}%"
 }
 
 pub fn average(total: Int, count: Int) -> Text {
-  if count == 0 { "–" } else { (F64(total) / F64(count)).to_fixed(1) }
+  if count == 0 { return "–" }
+  tenths = nearest(10 * total, count)
+  "{tenths / 10}.{tenths % 10}"
 }
 
 pub fn time_or_never(minute: Minute?) -> Text { minute.map(time_text) else "Never" }
