@@ -9,10 +9,6 @@ It runs in the browser, with no server. It's written in Stet, whose pages are ex
     stet prove          # proves the claims
     stet release        # writes the site to site/dist
 
-## Open question
-
-Should a machine refuse a withdrawal that only kept notes can pay? It doesn't, since the brief says that a withdrawal is never refused because a preference can't be met. It takes as few of the kept notes as it can, unless a higher rule wants more, and "Why?" says how many.
-
 ## Using it
 
 1. **Write rules.** Each has a preference, and can be limited by location, amount and remaining stock, as in "include at least two $100 notes, unless $100 notes are below 100". The editor forecasts a rule's effect before you save it. Drag rules to rank them.
@@ -34,7 +30,7 @@ The other rules:
 - **"Keep back" has a count from 1 to 6,000,** where "Include at least" and "Use at most" have 0 to 60. The editor says which range applies.
 - **The kept notes are the last that many in the cassette,** just before each withdrawal. If it has fewer, all are kept. For small notes, both cassettes count together.
 - **Any mix that takes none of them meets the rule,** and it has no say among those mixes.
-- **Kept notes are paid** if a higher rule wants them, or if no mix can do without them. "Why?" says how many were taken.
+- **Kept notes are paid** if a higher rule wants them, or if no mix can do without them. So a withdrawal that only kept notes can pay is paid, with as few of them as the higher rules allow. "Why?" says how many were taken.
 - **Stock conditions, "Drain the cassettes evenly" and the chart** count every note in a cassette, kept or not.
 
 ## Her machines
@@ -156,6 +152,12 @@ The page doesn't respond while it replays, and the owner has accepted a minute's
 A tab that still runs an earlier version of the page can't read a plan or a file that this one has saved, so reload it before using it.
 
 Letters of other alphabets that merely look alike don't match, so "La Merced" with a Cyrillic "а" is another name.
+
+A file's other columns, such as a date or a status, are ignored. So two Fridays are replayed as one, and a row that's marked as declined is replayed like any other.
+
+The grid's marks don't show in high contrast, though the sentence above the grid still says which amounts are impossible.
+
+A browser that's killed can lose the last change.
 
 ## The code
 
