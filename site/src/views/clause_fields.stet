@@ -16,7 +16,11 @@ pub view WishFields(edit draft: ClauseForm) {
   <fieldset>
     <legend>"Preference"</legend>
     <div class="sentence">
-      <select aria-label="Kind of preference" value={@draft.wish_kind} on.change={@draft.set_wish_kind(value)}>
+      <select
+        aria-label="Kind of preference"
+        value={@draft.wish_kind}
+        on.change={@draft.set_wish_kind(value)}
+      >
         for kind in WishKind.all { <option value={kind.name}>{kind.label}</option> }
       </select>
       if @draft.wish_kind is :at_least | :at_most | :keep_back {

@@ -12,8 +12,12 @@ pub fn Pointers.new() -> Pointers { Pointers { gestures: Map() } }
 
 // Returns true if the control should follow it at once, as it does a mouse.
 pub fn Pointers.press(edit self, pointer: PointerEvent) -> Bool {
-  @gestures[pointer.id] =
-    if pointer.touch { :resting(pointer.client_x, pointer.client_y) } else { :dragging }
+  @gestures[pointer.id] = if pointer.touch {
+    :resting(pointer.client_x, pointer.client_y)
+  } else {
+    :dragging
+  }
+
   not pointer.touch
 }
 
