@@ -41,7 +41,7 @@ These must always hold:
 - Adding, editing or removing one machine never changes another's customers or notes.
 - Withdrawals whose names differ only in case, in the kind or number of spaces between their words, or in zero-width characters are replayed at one machine.
 - Whatever an earlier version of the page saved still opens, with every rule, machine and withdrawal.
-- A plan and a weekend that were saved when there were five fixed machines give the same notes and figures as they did.
+- A plan and a weekend that were saved when there were five fixed machines give the same notes and figures as they did, though "Notes per payment" is now written with an exact half rounded up.
 
 The other rules:
 
