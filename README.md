@@ -159,6 +159,10 @@ The grid's marks don't show in high contrast, though the sentence above the grid
 
 A browser that's killed can lose the last change.
 
+On a touch screen, a vertical swipe that starts on the editor's amounts slider moves a thumb. The field shows the new amount before the rule is saved.
+
+A pen counts as a mouse on the chart, so pressing it there moves the time at once.
+
 ## The code
 
 In site/src, rules/ has the logic, with no vars or views. words/ turns that into sentences, state/ has what the page remembers, and views/ draws it. The code calls a rule a *clause*, its preference a *wish*, a location a *place*, the machines a *fleet*, and the withdrawals at one name its *traffic*.
