@@ -1,5 +1,5 @@
 import test_tabs { css, open_blank_tab, open_tab, role }
-import ./sample { open_sample }
+import ./testing/sample { open_sample }
 
 with test_tabs
 

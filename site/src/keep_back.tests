@@ -3,11 +3,11 @@ import json
 import test_tabs { BrowserTab, css, open_blank_tab, open_tab, role, wait }
 import ./rules/clauses { Clause }
 import ./rules/machines { Fleet }
-import ./rules/model { Visit }
 import ./rules/notes { Bundle }
 import ./rules/plan { Plan }
 import ./rules/presets { Preset }
-import ./sample { at, open_with, show }
+import ./testing/sample { open_with, show }
+import ./testing/values { Visit, at }
 
 with test_tabs
 

@@ -1,7 +1,7 @@
 // What earlier versions of the page saved. The texts are those pages', and so are the figures for
 // five fixed machines.
 import test_tabs { BrowserTab, css, open_blank_tab }
-import ./sample { machine_names }
+import ./testing/sample { machine_names }
 
 with test_tabs
 

@@ -4,7 +4,7 @@ import test_tabs { BrowserTab, css }
 import ./rules/clauses { Clause }
 import ./rules/plan { Plan }
 import ./rules/presets { Preset }
-import ./sample { choose_example, open_sample }
+import ./testing/sample { choose_example, open_sample }
 
 with test_tabs
 

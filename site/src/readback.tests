@@ -7,13 +7,14 @@ import test_tabs { BrowserTab, css, wait }
 import ./rules/clauses { Clause }
 import ./rules/clock { Minute, time_text }
 import ./rules/machines { Machine }
-import ./rules/model {
-  Counts, Served, Visit, applies, counts_of, draw_minute, draw_plan, draw_visits, expected_payment,
-  expected_weekend, is_met, ways_to_pay,
-}
 import ./rules/notes { Note }
 import ./rules/plan { Plan }
-import ./sample { open_with }
+import ./testing/generators { draw_minute, draw_plan, draw_visits }
+import ./testing/model {
+  Counts, applies, counts_of, expected_payment, expected_weekend, is_at, is_met, ways_to_pay,
+}
+import ./testing/sample { open_with }
+import ./testing/values { Visit }
 import ./words/figures { average, percent, pesos, time_or_never }
 
 with test_tabs
@@ -67,7 +68,7 @@ fn expected_reach(clause: Clause, setup: Plan, visits: [Visit]) -> Text {
 }
 
 fn expected_left_out(setup: Plan, visits: [Visit]) -> Text {
-  strays = visits.filter(visit => not setup.fleet.machines.any(machine => visit.is_at(machine)))
+  strays = visits.filter(visit => not setup.fleet.machines.any(machine => is_at(visit, machine)))
   "{strays.size} withdrawals are left out, at {strays[0].machine}."
 }
 

@@ -1,7 +1,8 @@
 // Names that differ only in their spaces or zero-width characters. The figures are the owner's.
 import test_tabs { BrowserTab, becomes_true, css, open_tab }
 import ./rules/clock { time_of_day }
-import ./sample { add_machine, at, edit_machine, machine_names, open_sample, show }
+import ./testing/sample { add_machine, edit_machine, machine_names, open_sample, show }
+import ./testing/values { at }
 import ./views/weekend_menu { open_file }
 
 with test_tabs

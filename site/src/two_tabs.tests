@@ -3,13 +3,12 @@ import json
 import test_tabs { BrowserTab, css, open_tab }
 import ./rules/clauses { Clause }
 import ./rules/machines { Machine }
-import ./rules/names { named }
 import ./rules/plan { Plan }
-import ./rules/model { Visit, traffic_of }
 import ./rules/weekend { Weekend }
-import ./sample {
+import ./testing/sample {
   add_machine, choose_example, edit_machine, machine_names, open_clash, open_sample, remove_machine,
 }
+import ./testing/values { Visit, named, traffic_of }
 
 with test_tabs
 

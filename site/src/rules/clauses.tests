@@ -1,4 +1,4 @@
-const plenty = Bundle { fifties: 100, hundreds: 100, two_hundreds: 100, five_hundreds: 100 }
+import ../testing/values { plenty }
 
 fn ask(amount: Amount, place: Place = :metro, stock: Bundle = plenty) -> Request {
   Request { place, amount, stock, slot: 40 }

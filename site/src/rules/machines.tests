@@ -1,5 +1,5 @@
 import random
-import ./names { named }
+import ../testing/values { named }
 
 test "a file's names fit unless a new one has no place, or there would be over 20 machines" (
   seed: Int,

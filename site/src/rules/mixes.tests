@@ -1,4 +1,4 @@
-const plenty = Bundle { fifties: 100, hundreds: 100, two_hundreds: 100, five_hundreds: 100 }
+import ../testing/values { plenty }
 
 test "there are four ways to pay $250" {
   expect all_mixes(250, plenty, 40) == [

@@ -1,8 +1,7 @@
 import json
 import random
-import ./model { draw_spelling }
-
-pub fn named(text: Str) -> Name { Name.of(text) else panic("the test gives a name") }
+import ../testing/generators { draw_spelling }
+import ../testing/values { named }
 
 test "a name has 1 to 24 characters, without its outer spaces" {
   expect Name.of(each("", "   ", "\u{a0}\t", "x".repeat(25))) is none

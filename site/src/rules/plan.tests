@@ -1,7 +1,8 @@
 import json
 import random
 import unicode
-import ./model { as_seen, draw_load, draw_spelling }
+import ../testing/generators { draw_load, draw_spelling }
+import ../testing/model { as_seen, spaces }
 
 test "a saved plan keeps its rules, and is read with ids that are positive and all differ" (
   drawn: List<u8>,

@@ -1,5 +1,6 @@
 import random
-import ./model { counts_of, draw_clause, draw_load, expected_payment }
+import ../testing/generators { draw_clause, draw_load }
+import ../testing/model { counts_of, expected_payment }
 
 // With no clauses, this machine pays $250, then $500, refuses $50, and pays $200.
 fn short_weekend() -> Run {

@@ -1,7 +1,7 @@
+import ../testing/values { Visit, traffic_of }
 import ./machines { Fleet }
 import ./notes { Bundle }
 import ./plan { Plan }
-import ./model { Visit, traffic_of }
 
 test "a tally adds up every machine, and finds the earliest refusal among them" {
   setup = Plan {

@@ -1,9 +1,8 @@
 import random
+import ../testing/generators { draw_plan, draw_spelling, draw_visits }
+import ../testing/model { counts_of, expected_weekend }
+import ../testing/values { Visit, named, traffic_of }
 import ./machines { Fleet }
-import ./model {
-  Visit, counts_of, draw_plan, draw_spelling, draw_visits, expected_weekend, traffic_of,
-}
-import ./names { named }
 
 fn reason_for(rows: Str) -> Text {
   _ = read_visits("machine,day,time,amount\n{rows}") catch problem { return problem.reason }

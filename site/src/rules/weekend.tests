@@ -1,6 +1,5 @@
+import ../testing/values { Visit, named, traffic_of }
 import ./machines { Fleet }
-import ./model { Visit, traffic_of }
-import ./names { named }
 
 fn at_first_five(crowd: Crowd, seed: Int) -> List<Traffic> {
   Weekend.invented(crowd, seed).traffic(Fleet.first_five().machines)

@@ -1,4 +1,4 @@
-const plenty = Bundle { fifties: 100, hundreds: 100, two_hundreds: 100, five_hundreds: 100 }
+import ../testing/values { plenty }
 
 fn pay(amount: Amount, wishes: List<Wish>, stock: Bundle = plenty, slot: Slot = 40) -> Bundle? {
   best_mix(amount, stock, slot, wishes + tie_breaks)

@@ -1,5 +1,6 @@
 import test_tabs { css, role, wait }
-import ../sample { at, open_sample }
+import ../testing/sample { open_sample }
+import ../testing/values { at }
 
 with test_tabs
 

@@ -1,6 +1,6 @@
 import math
 import test_tabs { BrowserTab, css, open_blank_tab }
-import ../sample { open_sample }
+import ../testing/sample { open_sample }
 
 with test_tabs
 

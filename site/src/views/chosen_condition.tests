@@ -2,7 +2,7 @@
 // condition, and never loses one of hers.
 import random
 import test_tabs { BrowserTab, css }
-import ../sample { open_sample }
+import ../testing/sample { open_sample }
 
 with test_tabs
 

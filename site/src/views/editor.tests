@@ -1,5 +1,5 @@
 import test_tabs { BrowserTab, css, open_tab, role, wait }
-import ../sample { open_clash, open_sample }
+import ../testing/sample { open_clash, open_sample }
 
 with test_tabs
 

@@ -1,7 +1,7 @@
 import test_tabs { css }
 import ../rules/plan { Plan }
-import ../rules/model { Visit }
-import ../sample { open_clash, open_sample, open_with }
+import ../testing/sample { open_clash, open_sample, open_with }
+import ../testing/values { Visit }
 
 with test_tabs
 

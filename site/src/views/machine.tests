@@ -1,5 +1,6 @@
 import test_tabs { css, open_tab, wait }
-import ../sample { at, edit_machine, open_sample }
+import ../testing/sample { edit_machine, open_sample }
+import ../testing/values { at }
 
 with test_tabs
 

@@ -1,8 +1,9 @@
 import test_tabs { css, open_tab }
-import ../rules/model { Visit }
-import ../rules/names { named }
 import ../rules/plan { Plan }
-import ../sample { add_machine, machine_names, open_sample, open_with, remove_machine, show }
+import ../testing/sample {
+  add_machine, machine_names, open_sample, open_with, remove_machine, show,
+}
+import ../testing/values { Visit, named }
 
 with test_tabs
 

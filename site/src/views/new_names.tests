@@ -1,7 +1,7 @@
 import json
 import test_tabs { BrowserTab, becomes_true, css, open_tab }
 import ../rules/plan { Plan }
-import ../sample { edit_machine, machine_names, open_sample, show }
+import ../testing/sample { edit_machine, machine_names, open_sample, show }
 import ./weekend_menu { made_up, menu, open_file, pick }
 
 with test_tabs

@@ -2,7 +2,7 @@ import test_tabs { css, open_tab }
 import ../rules/machines { Fleet }
 import ../rules/notes { Bundle }
 import ../rules/plan { Plan }
-import ../sample { choose_example, open_clash, open_sample, open_with }
+import ../testing/sample { choose_example, open_clash, open_sample, open_with }
 
 with test_tabs
 

@@ -5,7 +5,7 @@ import random
 import test_tabs { BrowserTab, css }
 import ../rules/places { Place }
 import ../rules/plan { Plan }
-import ../sample { open_clash }
+import ../testing/sample { open_clash }
 
 with test_tabs
 

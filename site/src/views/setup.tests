@@ -1,7 +1,7 @@
 import test_tabs { css, open_tab }
 import ../rules/machines { Fleet }
 import ../rules/plan { Plan }
-import ../sample { edit_machine, machine_names, open_sample, open_with, show }
+import ../testing/sample { edit_machine, machine_names, open_sample, open_with, show }
 
 with test_tabs
 

@@ -1,5 +1,5 @@
 import test_tabs { css }
-import ../sample { open_clash, open_sample }
+import ../testing/sample { open_clash, open_sample }
 
 with test_tabs
 

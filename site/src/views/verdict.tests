@@ -1,7 +1,7 @@
 import test_tabs { css, open_tab }
-import ../rules/model { Visit }
 import ../rules/plan { Plan }
-import ../sample { add_machine, edit_machine, open_sample, open_with, remove_machine }
+import ../testing/sample { add_machine, edit_machine, open_sample, open_with, remove_machine }
+import ../testing/values { Visit }
 
 with test_tabs
 

@@ -1,8 +1,8 @@
 import random
 import test_tabs { BrowserTab, becomes_true, css, open_tab }
 import ../rules/plan { Plan }
-import ../rules/model { Visit }
-import ../sample { open_sample, open_with }
+import ../testing/sample { open_sample, open_with }
+import ../testing/values { Visit }
 
 with test_tabs
 

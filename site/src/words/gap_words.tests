@@ -1,5 +1,6 @@
 import random
-import ../rules/model { counts_of, draw_load, ways_to_pay }
+import ../testing/generators { draw_load }
+import ../testing/model { counts_of, ways_to_pay }
 
 fn gaps_with(stock: Bundle) -> Text {
   describe_gaps(all_amounts.filter(amount => gaps.obstacle(amount, stock, 40) is not none))

@@ -1,4 +1,4 @@
-import ../rules/model { Visit, traffic_of }
+import ../testing/values { Visit, traffic_of }
 
 test "a name that's left out is given once, though an old file has it at every row" {
   row = traffic_of([Visit { machine: "Mall", minute: 0, amount: 50 }])

@@ -13,15 +13,12 @@
 //            Sat 11:30 $1,000  500 200 100 100 100   3     1     4     1
 import json
 import test_tabs { BrowserTab, css, open_blank_tab }
-import ./rules/clauses { Clause }
-import ./rules/clock { Day, Minute }
-import ./rules/machines { Fleet }
-import ./rules/notes { Bundle }
-import ./rules/plan { Plan }
-import ./rules/model { Visit, traffic_of }
-import ./rules/weekend { Weekend }
-
-pub fn at(day: Day, hour: Int, minute: Int) -> Minute { (Int(day) * 24 + hour) * 60 + minute }
+import ../rules/clauses { Clause }
+import ../rules/machines { Fleet }
+import ../rules/notes { Bundle }
+import ../rules/plan { Plan }
+import ../rules/weekend { Weekend }
+import ./values { Visit, at, traffic_of }
 
 const sample_plan = Plan {
   clauses: [
