@@ -1,5 +1,6 @@
 import test_tabs { css, open_blank_tab, open_tab, role }
 import ./testing/sample { open_sample }
+import ./testing/steps { pick }
 
 with test_tabs
 
@@ -60,8 +61,7 @@ test "whatever the page saves is reported while it can't be read" {
   set_time_limit(120s)
   tab = open_sample()
   tab.click("Pin to compare")
-  tab.click(css("#weekend"))
-  tab.click("Quiet weekend")
+  pick(tab, "Quiet weekend")
   keys = tab.stored_keys(:local)
   expect keys.size >= 4
   for key in keys {

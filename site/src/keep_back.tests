@@ -6,7 +6,8 @@ import ./rules/machines { Fleet }
 import ./rules/notes { Bundle }
 import ./rules/plan { Plan }
 import ./rules/presets { Preset }
-import ./testing/sample { open_with, show }
+import ./testing/sample { open_with }
+import ./testing/steps { show }
 import ./testing/values { Visit, at }
 
 with test_tabs

@@ -1,7 +1,7 @@
 // What earlier versions of the page saved. The texts are those pages', and so are the figures for
 // five fixed machines.
 import test_tabs { BrowserTab, css, open_blank_tab }
-import ./testing/sample { machine_names }
+import ./testing/steps { machine_names, pick, show }
 
 with test_tabs
 
@@ -16,7 +16,7 @@ test "a plan that was saved or pinned with a slot of 20 has five slots of 20" {
   expect tab.texts(css(".figure")) == figures
   expect tab.texts(css(".compared")) == figures.map(figure => "Pinned: {figure}")
   for name in ["Metro", "Market", "Factory", "Mall", "Village"] {
-    tab.click(css("[data-card={name}]"))
+    show(tab, name)
     expect tab.is_visible("Its slot takes 20 notes.")
   }
 
@@ -40,8 +40,7 @@ test "a file that was in use, or kept, gives the figures that it did" {
 
   tab.visit("/")
   for choice in ["Quiet weekend", "old.csv"] {
-    tab.click(css("#weekend"))
-    tab.click(css("[role^=menuitem]", text: choice))
+    pick(tab, choice)
     tab.reload()
   }
 

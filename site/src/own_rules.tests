@@ -4,7 +4,8 @@ import test_tabs { BrowserTab, css }
 import ./rules/clauses { Clause }
 import ./rules/plan { Plan }
 import ./rules/presets { Preset }
-import ./testing/sample { choose_example, open_sample }
+import ./testing/sample { open_sample }
+import ./testing/steps { change_elsewhere, choose_example, saved_plan }
 
 with test_tabs
 
@@ -46,14 +47,6 @@ fn Difference.applied_to(self, preset: Preset) -> List<Clause> {
   rules
 }
 
-fn save_elsewhere(tab: BrowserTab, rules: [Clause], is_heard: Bool) {
-  tab.store(:local, "plan", json.encode(Plan { clauses: rules }), is_heard: is_heard)
-}
-
-fn saved_rules(tab: BrowserTab) -> List<Clause> {
-  json.decode<Plan>(tab.stored(:local, "plan") else panic("the sample is saved")).clauses
-}
-
 test "an example asks just when the saved rules are her own, and they stay until she agrees" {
   set_time_limit(180s)
   (start, chosen) = each(
@@ -64,17 +57,18 @@ test "an example asks just when the saved rules are her own, and they stay until
   is_heard = each(true, false)
   tab = open_sample()
   for difference in Difference.all {
-    save_elsewhere(tab, start.clauses(), true)
+    change_elsewhere(tab, true, it => it.clauses = start.clauses())
     rules = difference.applied_to(start)
-    save_elsewhere(tab, rules, is_heard)
+    change_elsewhere(tab, is_heard, it => it.clauses = rules)
     choose_example(tab, chosen.label)
     expect (tab.count(css("dialog")) == 1) == difference.is_her_own
     if difference.is_her_own {
-      expect tab.has_text(css("dialog"), "your {rules.size} rule") and saved_rules(tab) == rules
+      expect tab.has_text(css("dialog"), "your {rules.size} rule")
+        and saved_plan(tab).clauses == rules
       tab.click("Replace")
     }
 
-    expect saved_rules(tab) == chosen.clauses()
+    expect saved_plan(tab).clauses == chosen.clauses()
   }
 }
 
@@ -83,19 +77,20 @@ test "if another tab changes the rules while she's being asked, she's asked abou
   tab = open_sample()
   choose_example(tab, "No rules")
   rules = Difference.added.applied_to(:first_draft)
-  save_elsewhere(tab, rules, each(true, false))
+  change_elsewhere(tab, each(true, false), it => it.clauses = rules)
   tab.click("Replace")
-  expect tab.is_visible("Replace your 4 rules with “No rules”?") and saved_rules(tab) == rules
+  expect tab.is_visible("Replace your 4 rules with “No rules”?")
+    and saved_plan(tab).clauses == rules
   expect tab.is_focused("Keep my rules")
   tab.click("Replace")
-  expect saved_rules(tab).is_empty()
+  expect saved_plan(tab).clauses.is_empty()
 }
 
 test "while storage is full, an example still asks about rules that this tab hasn't heard of" {
   set_time_limit(120s)
   tab = open_sample()
-  save_elsewhere(tab, Preset.lasting.clauses(), true)
-  save_elsewhere(tab, Difference.added.applied_to(:first_draft), false)
+  change_elsewhere(tab, true, it => it.clauses = Preset.lasting.clauses())
+  change_elsewhere(tab, false, it => it.clauses = Difference.added.applied_to(:first_draft))
   tab.set_storage_full(true)
   choose_example(tab, "No rules")
   expect tab.is_visible("Replace your 4 rules with “No rules”?")

@@ -14,6 +14,7 @@ import ./testing/model {
   Counts, applies, counts_of, expected_payment, expected_weekend, is_at, is_met, ways_to_pay,
 }
 import ./testing/sample { open_with }
+import ./testing/steps { show }
 import ./testing/values { Visit }
 import ./words/figures { average, percent, pesos, time_or_never }
 
@@ -116,7 +117,7 @@ test "a machine's stock, grid and trial at any moment are the model's" {
   (tab, setup, visits) = open_drawn(edit rng)
   machine = setup.fleet.machines[position]
   now = draw_minute(edit rng)
-  tab.click(css("[data-card='{machine.name}']"))
+  show(tab, machine.name.text)
   tab.type("Time", "{now}")
 
   history = history_at(machine, setup, visits)
@@ -147,7 +148,7 @@ test "a machine's chart plots the model's stock, and flags each cassette that ru
   var rng = random.new(30 + position)
   (tab, setup, visits) = open_drawn(edit rng)
   machine = setup.fleet.machines[position]
-  tab.click(css("[data-card='{machine.name}']"))
+  show(tab, machine.name.text)
   history = history_at(machine, setup, visits)
   load = history[0].1
 
@@ -175,7 +176,7 @@ test "the journal's rows, and their explanations, are the model's" {
   var rng = random.new(20 + position)
   (tab, setup, visits) = open_drawn(edit rng)
   machine = setup.fleet.machines[position]
-  tab.click(css("[data-card='{machine.name}']"))
+  show(tab, machine.name.text)
   served = expected_weekend(setup, machine, visits)
   expect tab.texts(css(".journal tbody tr > :first-child"))
     == served.map(it => time_text(it.minute))

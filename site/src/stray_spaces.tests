@@ -1,30 +1,27 @@
 // Names that differ only in their spaces or zero-width characters. The figures are the owner's.
 import test_tabs { BrowserTab, becomes_true, css, open_tab }
 import ./rules/clock { time_of_day }
-import ./testing/sample { add_machine, edit_machine, machine_names, open_sample, show }
+import ./testing/sample { open_sample }
+import ./testing/steps { add_machine, be_asked_about, edit_machine, machine_names, open_file, show }
 import ./testing/values { at }
-import ./views/weekend_menu { open_file }
 
 with test_tabs
 
 // 200 withdrawals of $5,000, one a minute, at "La Merced" and the other spelling by turns.
-fn be_asked_about_merced(other: Str) -> BrowserTab {
+fn merced_rows(other: Str) -> Text {
   rows = List.filled_by(200, n => {
     name = if n % 2 == 0 { "La Merced" } else { other }
     "{name},Fri,{time_of_day(at(:friday, 8, n))},5000"
   })
 
-  tab = open_tab("/")
-  open_file(tab, "merced.csv", rows.join("\n"))
-  expect becomes_true(5s, () => tab.count("Go on") == 1)
-  tab
+  rows.join("\n")
 }
 
 test "a stray space in a file doesn't share one machine's withdrawals between two" {
   set_time_limit(180s)
-  tab = be_asked_about_merced(
-    each("La  Merced", "La\u{a0}Merced", "La\tMerced", "La Merced\u{200b}")
-  )
+  other = each("La  Merced", "La\u{a0}Merced", "La\tMerced", "La Merced\u{200b}")
+  tab = open_tab("/")
+  be_asked_about(tab, "merced.csv", merced_rows(other))
   expect tab.texts(css(".new-names strong, .new-names small")) == ["La Merced", "200 withdrawals"]
   tab.type("Location of La Merced", "Market")
   tab.click("Go on")
@@ -37,7 +34,9 @@ test "a stray space in a file doesn't share one machine's withdrawals between tw
 test "a missing space or an accent makes another name in a file" {
   set_time_limit(120s)
   other = each("LaMerced", "La Mercéd")
-  expect be_asked_about_merced(other).texts(css(".new-names strong")) == ["La Merced", other]
+  tab = open_tab("/")
+  be_asked_about(tab, "merced.csv", merced_rows(other))
+  expect tab.texts(css(".new-names strong")) == ["La Merced", other]
 }
 
 test "no machine can be given another's name with a stray space, or a name that can't be seen" {

@@ -5,8 +5,9 @@ import ./rules/clauses { Clause }
 import ./rules/machines { Machine }
 import ./rules/plan { Plan }
 import ./rules/weekend { Weekend }
-import ./testing/sample {
-  add_machine, choose_example, edit_machine, machine_names, open_clash, open_sample, remove_machine,
+import ./testing/sample { open_clash, open_sample }
+import ./testing/steps {
+  add_machine, change_elsewhere, choose_example, edit_machine, machine_names, remove_machine, show,
 }
 import ./testing/values { Visit, named, traffic_of }
 
@@ -69,13 +70,6 @@ test "saving one cassette's load leaves the slot and the cassette that another t
   tab.click("Save")
   expect tab.texts(css(".cassettes .left")) == ["7 of 7", "4 of 4", "5 of 5", "8 of 8"]
   expect tab.is_visible("Its slot takes 9 notes.")
-}
-
-// Saves as another tab would. This tab may not have heard of that by its next click.
-fn change_elsewhere(tab: BrowserTab, is_heard: Bool, make_change: fn(edit Plan)) {
-  var saved = json.decode<Plan>(tab.stored(:local, "plan") else panic("the sample is saved"))
-  make_change(edit saved)
-  tab.store(:local, "plan", json.encode(saved), is_heard: is_heard)
 }
 
 test "a tab that hasn't heard of a new rule doesn't erase it" {
@@ -143,7 +137,7 @@ test "a machine that another tab's Undo has removed isn't taken for the next tha
   set_time_limit(120s)
   (tab, other) = (open_sample(), open_tab("/"))
   add_machine(other, "Norte", "Mall")
-  tab.click(css("[data-card=Norte]"))
+  show(tab, "Norte")
   tab.click("Edit machine")
   other.click("Undo")
   add_machine(other, "Sur", "Mall")
@@ -209,11 +203,7 @@ fn Edit.make(self, tab: BrowserTab) {
       // A tab that hadn't heard of the new rule asks again.
       if tab.count("Replace") == 1 { tab.click("Replace") }
     }
-    :load => {
-      tab.click("Edit machine")
-      tab.type("$50 notes", "7")
-      tab.click("Save")
-    }
+    :load => edit_machine(tab, "Metro", "$50 notes", "7")
     :name => edit_machine(tab, "Metro", "Name", "Centro")
     :new_machine => add_machine(tab, "Centro", "Mall")
     :removal => remove_machine(tab, "Market")

@@ -61,32 +61,3 @@ pub fn open_clash() -> BrowserTab {
   clashing = Clause { id: 2, wish: :at_most(0, :only(:hundred)), places: [:mall] }
   open_with(Plan { ..sample_plan, clauses: [clashing] + sample_plan.clauses }, sample_visits)
 }
-
-pub fn choose_example(tab: BrowserTab, label: Str) {
-  tab.click("Examples")
-  tab.click(label)
-}
-
-pub fn show(tab: BrowserTab, name: Str) { tab.click(css("[data-card='{name}']")) }
-
-// Types into one of a machine's fields, and saves it.
-pub fn edit_machine(tab: BrowserTab, name: Str, field: Str, text: Str) {
-  show(tab, name)
-  tab.click("Edit machine")
-  tab.type(field, text)
-  tab.click("Save")
-}
-
-pub fn machine_names(tab: BrowserTab) -> List<Text> { tab.texts(css(".machine-card strong")) }
-
-pub fn add_machine(tab: BrowserTab, name: Str, location: Str) {
-  tab.click("Add a machine")
-  tab.type("Name", name)
-  tab.type("Location", location)
-  tab.click("Add")
-}
-
-pub fn remove_machine(tab: BrowserTab, name: Str) {
-  show(tab, name)
-  for label in ["Edit machine", "Remove"] { tab.click(label) }
-}

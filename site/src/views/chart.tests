@@ -1,6 +1,7 @@
 import math
 import test_tabs { BrowserTab, css, open_blank_tab }
 import ../testing/sample { open_sample }
+import ../testing/steps { show }
 
 with test_tabs
 
@@ -26,7 +27,7 @@ test "a refusal is drawn in its hour" {
   expect tab.count(css("rect.visits")) == 6
   expect tab.attribute(css("rect.refused"), "x") == "56.1"
 
-  tab.click(css("[data-card=Mall]"))
+  show(tab, "Mall")
   expect tab.attribute(css(".hour-plot"), "viewBox") == "0 0 72 2"
   expect tab.attribute(css("rect.visits"), "height") == "2"
   expect tab.attribute(css("rect.refused"), "height") == "1"

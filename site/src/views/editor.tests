@@ -1,5 +1,6 @@
 import test_tabs { BrowserTab, css, open_tab, role, wait }
 import ../testing/sample { open_clash, open_sample }
+import ../testing/steps { show }
 
 with test_tabs
 
@@ -22,7 +23,7 @@ test "a rule is built by location, amount and stock, and goes to the top" {
     == "At the Mall, from $500 to $1,000, unless $50 notes are below 2"
 
   // The Mall's $1,000 is now 500 200 100 100 50 50.
-  tab.click(css("[data-card=Mall]"))
+  show(tab, "Mall")
   expect tab.texts(css(".cassettes .left")) == ["1 of 3", "2 of 4", "4 of 5", "1 of 2"]
 }
 

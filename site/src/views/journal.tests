@@ -1,17 +1,18 @@
 import test_tabs { css }
 import ../rules/plan { Plan }
 import ../testing/sample { open_clash, open_sample, open_with }
+import ../testing/steps { show }
 import ../testing/values { Visit }
 
 with test_tabs
 
 test "the journal lists each withdrawal with the notes that it got" {
   tab = open_sample()
-  tab.click(css("[data-card=Mall]"))
+  show(tab, "Mall")
   expect tab.texts(css(".journal tbody .status")) == ["Refused", "Paid"]
   expect tab.texts(css(".note-chip")) == ["1 × $500", "1 × $200", "3 × $100"]
 
-  tab.click(css("[data-card=Village]"))
+  show(tab, "Village")
   expect tab.is_visible("Nobody uses this machine this weekend.")
 }
 
@@ -42,7 +43,7 @@ test "the journal sorts by amount, and keeps each with its time" {
 
 test "a withdrawal is explained by the rules in order of rank, and with its row's notes" {
   tab = open_clash()
-  tab.click(css("[data-card=Mall]"))
+  show(tab, "Mall")
   expect tab.texts(css(".note-chip")) == ["2 × $500"]
   tab.click("Why? $1,000 at Sat 11:30")
   expect tab.texts(css(".why h2")) == ["$1,000 at Sat 11:30"]

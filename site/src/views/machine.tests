@@ -1,5 +1,6 @@
 import test_tabs { css, open_tab, wait }
-import ../testing/sample { edit_machine, open_sample }
+import ../testing/sample { open_sample }
+import ../testing/steps { edit_machine, show }
 import ../testing/values { at }
 
 with test_tabs
@@ -19,7 +20,7 @@ test "the cassettes follow the time" {
 
 test "picking another machine shows its cassettes" {
   tab = open_sample()
-  tab.click(css("[data-card=Mall]"))
+  show(tab, "Mall")
   expect tab.texts(css(".machine h2")) == ["Mall"]
   expect tab.texts(css(".cassettes .left")) == ["3 of 3", "1 of 4", "4 of 5", "1 of 2"]
 }

@@ -1,8 +1,7 @@
 import test_tabs { css, open_tab }
 import ../rules/plan { Plan }
-import ../testing/sample {
-  add_machine, machine_names, open_sample, open_with, remove_machine, show,
-}
+import ../testing/sample { open_sample, open_with }
+import ../testing/steps { add_machine, machine_names, remove_machine, show }
 import ../testing/values { Visit, named }
 
 with test_tabs

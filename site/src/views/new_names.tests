@@ -1,8 +1,9 @@
-import json
 import test_tabs { BrowserTab, becomes_true, css, open_tab }
-import ../rules/plan { Plan }
-import ../testing/sample { edit_machine, machine_names, open_sample, show }
-import ./weekend_menu { made_up, menu, open_file, pick }
+import ../testing/sample { open_sample }
+import ../testing/steps {
+  be_asked_about, change_elsewhere, edit_machine, machine_names, made_up, menu, open_file, pick,
+  show,
+}
 
 with test_tabs
 
@@ -15,11 +16,6 @@ const own_rows = """
   """
 
 const remove_others = "Remove the machines that this file doesn't name"
-
-fn be_asked_about(tab: BrowserTab, name: Str, rows: Str) {
-  open_file(tab, name, rows)
-  expect becomes_true(5s, () => tab.count("Go on") == 1)
-}
 
 fn open_own_file() -> BrowserTab {
   tab = open_tab("/")
@@ -129,15 +125,13 @@ test "a file with 21 names, or a blank one, changes no machine" {
 test "a name whose machine another tab has removed is asked about, whenever that's found out" {
   set_time_limit(120s)
   tab = open_sample()
-  var without_mall = Plan {}
-  expect without_mall.fleet.remove(4)
   if each(false, true) {
-    tab.store(:local, "plan", json.encode(without_mall), is_heard: false)
+    change_elsewhere(tab, false, it => { expect it.fleet.remove(4) })
     be_asked_about(tab, "own.csv", "Mall,Sat,11:00,1000")
   } else {
     be_asked_about(tab, "own.csv", "Mall,Sat,11:00,1000\nATM-7,Fri,09:00,500")
     tab.type("Location of ATM-7", "Metro")
-    tab.store(:local, "plan", json.encode(without_mall), is_heard: false)
+    change_elsewhere(tab, false, it => { expect it.fleet.remove(4) })
     tab.click("Go on")
   }
 

@@ -2,7 +2,8 @@ import test_tabs { css, open_tab }
 import ../rules/machines { Fleet }
 import ../rules/notes { Bundle }
 import ../rules/plan { Plan }
-import ../testing/sample { choose_example, open_clash, open_sample, open_with }
+import ../testing/sample { open_clash, open_sample, open_with }
+import ../testing/steps { choose_example }
 
 with test_tabs
 
@@ -31,8 +32,7 @@ test "ranking a rule higher changes what's paid" {
   tab.type("Amount to try", "1300")
   expect tab.texts(css(".pile-count")) == ["1 × $500", "3 × $200", "2 × $100"]
 
-  tab.click("Examples")
-  tab.click("Customers first")
+  choose_example(tab, "Customers first")
   tab.type("Amount to try", "900")
   expect tab.texts(css(".pile-count")) == ["1 × $500", "3 × $100", "2 × $50"]
 
@@ -78,8 +78,7 @@ test "an example replaces the rules, and keeps the slot and the loads" {
     Plan { fleet: Fleet.first_five(loads: List.filled(5, Bundle { hundreds: 7 }), slot: 11) },
     [],
   )
-  tab.click("Examples")
-  tab.click("Last the weekend")
+  choose_example(tab, "Last the weekend")
   expect tab.texts(css(".wish")) == ["Avoid $50 notes", "Drain the cassettes evenly"]
   expect tab.texts(css(".cassettes .left")) == ["0 of 0", "7 of 7", "0 of 0", "0 of 0"]
   expect tab.is_visible("Its slot takes 11 notes.")

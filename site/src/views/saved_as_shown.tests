@@ -6,6 +6,7 @@ import test_tabs { BrowserTab, css }
 import ../rules/places { Place }
 import ../rules/plan { Plan }
 import ../testing/sample { open_clash }
+import ../testing/steps { saved_plan }
 
 with test_tabs
 
@@ -48,11 +49,10 @@ fn expect_saved_as_shown(tab: BrowserTab, by_button: Bool) {
 
   before = tab.stored(:local, "plan")
   tab.press_in(if is_complete and by_button { "Save" } else { "How many notes" }, "enter")
-  after = tab.stored(:local, "plan")
-  expect (after != before) == is_complete
+  expect (tab.stored(:local, "plan") != before) == is_complete
   if not is_complete { return tab.click("Cancel") }
 
-  saved = json.decode<Plan>(after else panic("it has been saved")).clauses[0]
+  saved = saved_plan(tab).clauses[0]
   expect Place.all.filter(place => saved.places.has(place)) == shown
   expect amounts == [saved.from, saved.to]
 }

@@ -1,13 +1,14 @@
 import test_tabs { css, open_tab }
 import ../rules/machines { Fleet }
 import ../rules/plan { Plan }
-import ../testing/sample { edit_machine, machine_names, open_sample, open_with, show }
+import ../testing/sample { open_sample, open_with }
+import ../testing/steps { edit_machine, machine_names, show }
 
 with test_tabs
 
 test "a new load is for one machine, and the weekend is replayed with it" {
   tab = open_sample()
-  tab.click(css("[data-card=Mall]"))
+  show(tab, "Mall")
   tab.click("Edit machine")
   expect tab.texts(css(".total"))
     == ["That's $2,550. Customers here ask for $3,000. No rule can make up the missing $450."]
@@ -19,16 +20,13 @@ test "a new load is for one machine, and the weekend is replayed with it" {
   expect tab.texts(css(".cassettes .left")) == ["3 of 3", "4 of 4", "5 of 5", "9 of 9"]
   expect tab.texts(css(".headline")) == ["1 of 5 machines turns customers away"]
 
-  tab.click(css("[data-card=Metro]"))
+  show(tab, "Metro")
   expect tab.texts(css(".cassettes .left"))[3] == "2 of 2"
 }
 
 test "a slot of seven pays the Mall's $2,000, which leaves too little for its $1,000" {
   tab = open_sample()
-  tab.click(css("[data-card=Mall]"))
-  tab.click("Edit machine")
-  tab.type("Slot capacity", "7")
-  tab.click("Save")
+  edit_machine(tab, "Mall", "Slot capacity", "7")
   expect tab.texts(css(".figure"))[..3] == ["2", "Sat 11:30", "$1,350"]
   tab.click("Undo")
   expect tab.texts(css(".figure"))[..3] == ["2", "Sat 11:00", "$2,350"]
@@ -61,10 +59,7 @@ test "the dialog starts from the saved load and slot, so saving it untouched cha
 
 test "a slot is one machine's own" {
   tab = open_tab("/")
-  tab.click(css("[data-card=Factory]"))
-  tab.click("Edit machine")
-  tab.type("Slot capacity", "20")
-  tab.click("Save")
+  edit_machine(tab, "Factory", "Slot capacity", "20")
   expect tab.texts(css(".figure")) == ["203", "Sat 08:57", "$186,000", "70%", "5.8"]
   expect tab.texts(css(".outcome"))
     == ["106 refused", "71 refused", "2 refused", "All paid", "24 refused"]

@@ -1,5 +1,6 @@
 import test_tabs { css }
 import ../testing/sample { open_clash, open_sample }
+import ../testing/steps { show }
 
 with test_tabs
 
@@ -35,7 +36,7 @@ test "by Sunday the rule has paused, and some amounts are refused" {
   tab.type("Amount to try", "800")
   expect tab.texts(css(".refusal span")) == ["Only $700 is left."]
 
-  tab.click(css("[data-card=Village]"))
+  show(tab, "Village")
   tab.type("Amount to try", "2000")
   expect tab.texts(css(".refusal span")) == ["It takes 7 notes, and the slot holds 6."]
 }
@@ -61,7 +62,7 @@ test "a trial follows the rules for the machine that's picked" {
   expect tab.has_text(css(".reasons li:nth-child(2)"), "Avoid $100 notes")
   expect tab.has_text(css(".reasons li:nth-child(3)"), "Include at least two $100 notes")
 
-  tab.click(css("[data-card=Mall]"))
+  show(tab, "Mall")
   expect tab.texts(css(".pile-count")) == ["2 × $200"]
   expect tab.texts(css(".reasons small")) == ["Met", "Missed by 2 notes, for a higher rule"]
 }

@@ -1,6 +1,7 @@
 import test_tabs { css, open_tab }
 import ../rules/plan { Plan }
-import ../testing/sample { add_machine, edit_machine, open_sample, open_with, remove_machine }
+import ../testing/sample { open_sample, open_with }
+import ../testing/steps { add_machine, edit_machine, pick, remove_machine, show }
 import ../testing/values { Visit }
 
 with test_tabs
@@ -27,18 +28,13 @@ test "the figures are compared with no rules, until a plan is pinned" {
 
 test "the figures for no rules follow the plan's slot and loads" {
   tab = open_sample()
-  tab.click(css("[data-card=Mall]"))
-  tab.click("Edit machine")
-  tab.type("Slot capacity", "7")
-  tab.click("Save")
+  edit_machine(tab, "Mall", "Slot capacity", "7")
 
   // The Mall now pays its $2,000, and has too little left for its $1,000.
   expect tab.texts(css(".compared"))[..3]
     == ["No rules: 2", "No rules: Sat 11:30", "No rules: $1,350"]
 
-  tab.click("Edit machine")
-  tab.type("$500 notes", "9")
-  tab.click("Save")
+  edit_machine(tab, "Mall", "$500 notes", "9")
   expect tab.texts(css(".compared"))[..3]
     == ["No rules: 1", "No rules: Sun 08:00", "No rules: $350"]
 }
@@ -46,7 +42,7 @@ test "the figures for no rules follow the plan's slot and loads" {
 test "a pinned plan keeps its own slot and loads" {
   tab = open_sample()
   tab.click("Pin to compare")
-  tab.click(css("[data-card=Mall]"))
+  show(tab, "Mall")
   tab.click("Edit machine")
   tab.type("Slot capacity", "7")
   tab.type("$500 notes", "9")
@@ -74,7 +70,7 @@ test "withdrawals at names that no machine has count in no figure, and are repor
   tab.click("Pin to compare")
   expect tab.texts(css(".caveats p"))[1] == "With the pinned plan, {notice}"
 
-  for target in [css("#weekend"), css("[role=menuitem]")] { tab.click(target) }
+  pick(tab, "Use your own withdrawals…")
   expect tab.is_visible("In a download, as in the figures, {notice}")
   tab.click("Download this weekend")
   expect tab.downloads()[0].text().lines()[1..] == ["Mall,Fri,00:00,1000"]
@@ -120,10 +116,7 @@ test "a machine that's removed and added again has the same rows, but other made
   add_machine(tab, "Metro", "Metro")
   expect tab.texts(css(".caveats p")) == []
 
-  for target in [css("#weekend"), css("[role^=menuitem]", text: "Quiet weekend")] {
-    tab.click(target)
-  }
-
+  pick(tab, "Quiet weekend")
   expect tab.has_text(css(".caveats"), "so its made-up customers aren't the same.")
 
   add_machine(tab, "ATM-7", "Metro")

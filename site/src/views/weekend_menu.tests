@@ -2,20 +2,10 @@ import random
 import test_tabs { BrowserTab, becomes_true, css, open_tab }
 import ../rules/plan { Plan }
 import ../testing/sample { open_sample, open_with }
+import ../testing/steps { accept_file, drop_file, made_up, menu, open_file, pick }
 import ../testing/values { Visit }
 
 with test_tabs
-
-pub fn pick(tab: BrowserTab, item: Str) {
-  tab.click(css("#weekend"))
-  tab.click(css("[role^=menuitem]", text: item))
-}
-
-// The file begins with a byte-order mark, as Excel's do.
-fn drop_file(tab: BrowserTab, name: Str, rows: Str) {
-  tab.add_file(name, "text/csv", "\u{feff}machine,day,time,amount\n{rows}".bytes)
-  tab.drop_files(css(".drop-zone"), [name])
-}
 
 test "another crowd, or another draw of it, is replayed" {
   tab = open_sample()
@@ -30,8 +20,7 @@ test "another crowd, or another draw of it, is replayed" {
 
 test "a bad file changes nothing, and a good one is replayed in order of time and kept" {
   tab = open_sample()
-  pick(tab, "Use your own withdrawals…")
-  drop_file(tab, "bad.csv", "Metro,Fri,09:00,500\nMetro,Thu,09:00,500")
+  open_file(tab, "bad.csv", "Metro,Fri,09:00,500\nMetro,Thu,09:00,500")
   expect tab.is_visible("bad.csv wasn't used. On line 3, the day has to be Fri, Sat or Sun.")
   expect tab.texts(css("#weekend")) == ["sample.csv"]
 
@@ -51,26 +40,9 @@ test "the weekend can be downloaded, to start a file from" {
 
 test "in a file that lists the newest first, whoever came seconds earlier is paid first" {
   tab = open_sample()
-  pick(tab, "Use your own withdrawals…")
-  drop_file(tab, "newest.csv", "Metro,Fri,09:00:50,1500\nMetro,Fri,09:00:05,1200")
+  open_file(tab, "newest.csv", "Metro,Fri,09:00:50,1500\nMetro,Fri,09:00:05,1200")
   expect tab.is_visible("Replayed 2 withdrawals from newest.csv.")
   expect tab.texts(css(".figure"))[..3] == ["1", "Fri 09:00", "$1,500"]
-}
-
-pub const made_up: List<Text> = ["Quiet weekend", "Payday weekend", "Aguinaldo weekend"]
-
-pub fn open_file(tab: BrowserTab, name: Str, rows: Str) {
-  pick(tab, "Use your own withdrawals…")
-  drop_file(tab, name, rows)
-}
-
-// The weekends in the menu, and those of them that are ticked.
-pub fn menu(tab: BrowserTab) -> (List<Text>, List<Text>) {
-  tab.click(css("#weekend"))
-  listed = tab.texts(css("[role=menuitemradio]"))
-  ticked = tab.texts(css("[role=menuitemradio][aria-checked=true]"))
-  tab.press("escape")
-  (listed, ticked)
 }
 
 test "her file outlasts a made-up weekend, a reload and a bad file, until the next is accepted" {
@@ -109,11 +81,6 @@ fn expect_replays(tab: BrowserTab, name: Str, rows: Str) {
   tab.click("Close")
   downloads = tab.downloads()
   expect downloads[downloads.size - 1].text().lines()[1..] == rows.lines()
-}
-
-fn accept_file(tab: BrowserTab, name: Str, rows: Str) {
-  open_file(tab, name, rows)
-  expect becomes_true(5s, () => tab.count(css("dialog")) == 0)
 }
 
 // This has the file only as the weekend in use, as the page's earlier versions saved it.
