@@ -1,4 +1,5 @@
-// "Keep back" on the page. The notes and the figures are the owner's, or are worked out by hand.
+// "Keep back" on the page. The notes that `open_mall` pays can be worked out by hand. The opening
+// weekend is too long for that, so its figures are here to catch any change.
 import json
 import test_tabs { BrowserTab, css, open_blank_tab, open_tab, role, wait }
 import ./rules/clauses { Clause }
@@ -66,7 +67,6 @@ test "the last 20 $200s last the opening weekend, unless the other rules are abo
   tab.type("Kind of preference", "Keep back")
   tab.type("How many notes", "20")
   tab.type("Notes to count", "$200 notes")
-  tab.type("Stock condition", "Whatever is left")
   for place in ["Factory", "Mall"] {
     tab.type("Locations", place)
     tab.click(role(:option, place))

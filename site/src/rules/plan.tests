@@ -2,7 +2,7 @@ import json
 import random
 import unicode
 import ../testing/generators { draw_load, draw_spelling }
-import ../testing/model { as_seen, spaces }
+import ../testing/model { as_seen }
 
 test "a saved plan keeps its rules, and is read with ids that are positive and all differ" (
   drawn: List<u8>,

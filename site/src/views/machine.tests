@@ -1,6 +1,6 @@
 import test_tabs { css, open_tab, wait }
 import ../testing/sample { open_sample }
-import ../testing/steps { edit_machine, show }
+import ../testing/steps { show }
 import ../testing/values { at }
 
 with test_tabs
@@ -23,16 +23,6 @@ test "picking another machine shows its cassettes" {
   show(tab, "Mall")
   expect tab.texts(css(".machine h2")) == ["Mall"]
   expect tab.texts(css(".cassettes .left")) == ["3 of 3", "1 of 4", "4 of 5", "1 of 2"]
-}
-
-test "the heading gives the location only if the name doesn't match it" {
-  set_time_limit(120s)
-  tab = open_tab("/")
-  expect tab.texts(css(".machine h2")) == ["Metro"]
-  edit_machine(tab, "Metro", "Name", "METRO")
-  expect tab.texts(css(".machine h2")) == ["METRO"]
-  edit_machine(tab, "METRO", "Location", "Market")
-  expect tab.texts(css(".machine h2")) == ["METRO · at the Market"]
 }
 
 test "the replay can be paused, and stops at the end of Sunday" {

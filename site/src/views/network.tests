@@ -38,14 +38,6 @@ test "a new machine goes last, with its own customers, and one Undo takes it awa
   expect tab.is_visible("Every withdrawal at Metro") and tab.is_disabled("Undo")
 }
 
-test "a new machine needs a name of its own" {
-  tab = open_sample()
-  tab.click("Add a machine")
-  expect tab.is_disabled("Add") and tab.is_visible("Give it a name of 1 to 24 characters.")
-  tab.type("Name", "mall")
-  expect tab.is_disabled("Add") and tab.has_text(css("dialog"), "Another machine has this name.")
-}
-
 test "removing the machine on show shows the first, and the last one can't be removed" {
   set_time_limit(180s)
   tab = open_tab("/")

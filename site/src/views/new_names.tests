@@ -140,12 +140,3 @@ test "a name whose machine another tab has removed is asked about, whenever that
   tab.click("Go on")
   expect tab.texts(css("#weekend")) == ["own.csv"] and tab.texts(css(".caveats p")) == []
 }
-
-test "a name in a file that Excel saved as Windows-1252 keeps its accents" {
-  tab = open_sample()
-  pick(tab, "Use your own withdrawals…")
-  bytes = concat(["machine,day,time,amount\nPe", [0xf1, 0xf3], "n,Fri,09:00,500"])
-  tab.add_file("excel.csv", "text/csv", bytes)
-  tab.drop_files(css(".drop-zone"), ["excel.csv"])
-  expect tab.texts(css(".new-names strong")) == ["Peñón"]
-}

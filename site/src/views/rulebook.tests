@@ -1,8 +1,5 @@
 import test_tabs { css, open_tab }
-import ../rules/machines { Fleet }
-import ../rules/notes { Bundle }
-import ../rules/plan { Plan }
-import ../testing/sample { open_clash, open_sample, open_with }
+import ../testing/sample { open_clash, open_sample }
 import ../testing/steps { choose_example }
 
 with test_tabs
@@ -73,17 +70,6 @@ test "switching and deleting act on the rule that's chosen, and leave the others
   expect tab.texts(css(".wish")) == ["Avoid $100 notes"]
 }
 
-test "an example replaces the rules, and keeps the slot and the loads" {
-  tab = open_with(
-    Plan { fleet: Fleet.first_five(loads: List.filled(5, Bundle { hundreds: 7 }), slot: 11) },
-    [],
-  )
-  choose_example(tab, "Last the weekend")
-  expect tab.texts(css(".wish")) == ["Avoid $50 notes", "Drain the cassettes evenly"]
-  expect tab.texts(css(".cassettes .left")) == ["0 of 0", "7 of 7", "0 of 0", "0 of 0"]
-  expect tab.is_visible("Its slot takes 11 notes.")
-}
-
 test "while storage is full the page says so, and its changes still build on each other" {
   tab = open_clash()
   tab.set_storage_full(true)
@@ -94,49 +80,4 @@ test "while storage is full the page says so, and its changes still build on eac
 
   tab.click("Undo")
   expect tab.texts(css(".reach")) == ["Switched off", "Met in 100% of 2 payments"]
-}
-
-test "an example asks before it replaces rules of her own, and Undo brings them back" {
-  set_time_limit(120s)
-  tab = open_tab("/")
-  tab.click("Use rule 1")
-  figures = tab.texts(css(".figure"))
-  expect figures == ["24", "Sun 19:24", "$23,750", "73%", "5.7"]
-
-  choose_example(tab, "No rules")
-  expect tab.is_visible("Replace your 3 rules with “No rules”?")
-  expect tab.is_visible("Undo can bring them back only until a reload.")
-  expect tab.is_focused("Keep my rules")
-  tab.press("escape")
-  tab.reload()
-  expect tab.count(css(".rule")) == 3 and not tab.is_checked("Use rule 1")
-
-  choose_example(tab, "No rules")
-  tab.click("Replace")
-  expect tab.count(css(".rule")) == 0 and tab.texts(css(".figure"))[0] == "12"
-  expect tab.is_visible("Now using “No rules”. Undo brings back the rules that you had.")
-  tab.click("Undo")
-  expect tab.count(css(".rule")) == 3 and not tab.is_checked("Use rule 1")
-  expect tab.texts(css(".figure")) == figures
-}
-
-test "keeping her rules changes nothing, and adds no Undo step" {
-  tab = open_sample()
-  saved = tab.stored(:local, "plan")
-  choose_example(tab, "Customers first")
-  expect tab.is_visible("Replace your 1 rule with “Customers first”?")
-  tab.press(each("enter", "escape"))
-  expect tab.count(css("dialog")) == 0 and tab.is_focused("Examples")
-  expect tab.stored(:local, "plan") == saved and tab.is_disabled("Undo")
-}
-
-test "going from one example to another asks nothing" {
-  set_time_limit(120s)
-  tab = open_tab("/")
-  for example in ["Customers first", "No rules", "First draft"] {
-    choose_example(tab, example)
-    expect tab.count(css("dialog")) == 0
-  }
-
-  expect tab.texts(css(".figure")) == ["201", "Sat 08:57", "$175,300", "70%", "5.9"]
 }

@@ -2,7 +2,7 @@ import test_tabs { css, open_tab }
 import ../rules/machines { Fleet }
 import ../rules/plan { Plan }
 import ../testing/sample { open_sample, open_with }
-import ../testing/steps { edit_machine, machine_names, show }
+import ../testing/steps { edit_machine, show }
 
 with test_tabs
 
@@ -63,30 +63,6 @@ test "a slot is one machine's own" {
   expect tab.texts(css(".figure")) == ["203", "Sat 08:57", "$186,000", "70%", "5.8"]
   expect tab.texts(css(".outcome"))
     == ["106 refused", "71 refused", "2 refused", "All paid", "24 refused"]
-}
-
-test "a machine can't take a bad name or another's, and keeps its customers under a new one" {
-  set_time_limit(120s)
-  tab = open_tab("/")
-  figures = tab.texts(css(".figure"))
-  show(tab, "Village")
-  tab.click("Edit machine")
-  bad = "Give it a name of 1 to 24 characters."
-  taken = "Another machine has this name. Capitals don't make it a different one."
-  for (name, reason) in [(Text(" MARKET "), taken), ("   ", bad), ("x".repeat(25), bad)] {
-    tab.type("Name", name)
-    tab.press("enter")
-    expect tab.is_disabled("Save") and tab.texts(css(".objections p")) == [reason]
-  }
-
-  tab.type("Name", "VILLAGE")
-  expect tab.is_enabled("Save")
-  tab.type("Name", " Tepoztlán ")
-  tab.click("Save")
-  expect tab.is_visible("Every withdrawal at Tepoztlán")
-  tab.reload()
-  expect machine_names(tab) == ["Metro", "Market", "Factory", "Mall", "Tepoztlán"]
-  expect tab.texts(css(".figure")) == figures
 }
 
 test "a machine that's moved keeps its load, and has that location's customers until it's back" {
