@@ -1,6 +1,5 @@
 // The Examples menu. It never takes away rules of the operator's own without asking, whichever tab
 // wrote them.
-import json
 import test_tabs { css, open_tab }
 import ./rules/clauses { Clause }
 import ./rules/machines { Fleet }

@@ -1,5 +1,5 @@
 // What the page does with a machine's name: as it's typed, in a heading, and in a file.
-import test_tabs { BrowserTab, becomes_true, css, open_tab }
+import test_tabs { css, open_tab }
 import ./rules/clock { time_of_day }
 import ./testing/sample { open_sample }
 import ./testing/steps {

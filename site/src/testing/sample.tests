@@ -12,7 +12,7 @@
 //     Mall   Sat 11:00 $2,000  needs seven notes
 //            Sat 11:30 $1,000  500 200 100 100 100   3     1     4     1
 import json
-import test_tabs { BrowserTab, css, open_blank_tab }
+import test_tabs { BrowserTab, open_blank_tab }
 import ../rules/clauses { Clause }
 import ../rules/machines { Fleet }
 import ../rules/notes { Bundle }

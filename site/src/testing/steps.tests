@@ -1,6 +1,6 @@
 // What an operator does on the page, and what another tab does behind her back.
 import json
-import test_tabs { BrowserTab, becomes_true, css }
+import test_tabs { BrowserTab, becomes_true, css, wait }
 import ../rules/plan { Plan }
 
 pub fn choose_example(tab: BrowserTab, label: Str) {
@@ -83,4 +83,10 @@ pub fn change_elsewhere(tab: BrowserTab, is_heard: Bool, make_change: fn(edit Pl
   var saved = saved_plan(tab)
   make_change(edit saved)
   tab.store(:local, "plan", json.encode(saved), is_heard: is_heard)
+}
+
+// The rule as the editor reads it out, and then its forecast.
+pub fn preview(tab: BrowserTab) -> List<Text> {
+  wait(1s)
+  tab.texts(css(".preview > p:first-child, .forecast span"))
 }

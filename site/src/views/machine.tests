@@ -1,4 +1,4 @@
-import test_tabs { css, open_tab, wait }
+import test_tabs { css, wait }
 import ../testing/sample { open_sample }
 import ../testing/steps { show }
 import ../testing/values { at }

@@ -1,5 +1,5 @@
 import random
-import test_tabs { BrowserTab, becomes_true, css, open_tab }
+import test_tabs { BrowserTab, css, open_tab }
 import ../rules/plan { Plan }
 import ../testing/sample { open_sample, open_with }
 import ../testing/steps { accept_file, drop_file, made_up, menu, open_file, pick }
