@@ -1,7 +1,18 @@
 // What an operator does on the page, and what another tab does behind her back.
 import json
-import test_tabs { BrowserTab, becomes_true, css, wait }
+import test_tabs { BrowserTab, becomes_true, css, open_blank_tab, wait }
 import ../rules/plan { Plan }
+
+// The opening page, on a touch screen.
+pub fn open_phone() -> BrowserTab {
+  tab = open_blank_tab()
+  tab.add_touch_screen()
+  tab.resize(390, 800)
+  tab.visit("/")
+  tab
+}
+
+pub fn shown_time(tab: BrowserTab) -> Text { tab.texts(css(".now"))[0] }
 
 pub fn choose_example(tab: BrowserTab, label: Str) {
   tab.click("Examples")

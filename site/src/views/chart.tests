@@ -1,7 +1,7 @@
 import math
-import test_tabs { BrowserTab, css, open_blank_tab }
+import test_tabs { BrowserTab, css }
 import ../testing/sample { open_sample }
-import ../testing/steps { show }
+import ../testing/steps { open_phone, show, shown_time }
 
 with test_tabs
 
@@ -54,21 +54,14 @@ test "the playhead stands at the time that's shown" {
 
 const plots = css(".plots")
 
-// The opening page on a phone, and how far across its chart the middle of Friday is.
-fn open_phone() -> (BrowserTab, F64) {
-  tab = open_blank_tab()
-  tab.add_touch_screen()
-  tab.resize(390, 800)
-  tab.visit("/")
-  (tab, tab.bounding_box(plots).width / 6.0)
-}
-
-fn shown_time(tab: BrowserTab) -> Text { tab.texts(css(".now"))[0] }
+// How far across the chart the middle of Friday is.
+fn friday_noon(tab: BrowserTab) -> F64 { tab.bounding_box(plots).width / 6.0 }
 
 test "scrolling with a finger that starts on the chart leaves the time alone" {
   set_time_limit(120s)
   drift = each(0.0, 0.2)
-  (tab, friday) = open_phone()
+  tab = open_phone()
+  friday = friday_noon(tab)
   tab.finger_down(plots, friday, 150.0)
   top = tab.bounding_box(plots).y
   always(
@@ -85,7 +78,8 @@ test "scrolling with a finger that starts on the chart leaves the time alone" {
 
 test "a tap on the chart moves the time, and so does a finger that's dragged sideways" {
   set_time_limit(120s)
-  (tab, friday) = open_phone()
+  tab = open_phone()
+  friday = friday_noon(tab)
   tab.finger_down(plots, friday, 150.0)
   tab.finger_up()
   expect shown_time(tab) == "Fri 12:00"
@@ -101,7 +95,8 @@ test "a tap on the chart moves the time, and so does a finger that's dragged sid
 test "whichever way a finger sets off, it moves the time only if that's mostly sideways" {
   set_time_limit(180s)
   length = each(12.0, 40.0)
-  (tab, friday) = open_phone()
+  tab = open_phone()
+  friday = friday_noon(tab)
   for step in 0..16 {
     angle = (F64(step) + 0.5) * math.pi / 8.0
     (across, down) = (length * angle.cos(), length * angle.sin())
@@ -119,7 +114,8 @@ test "whichever way a finger sets off, it moves the time only if that's mostly s
 
 test "a finger that has set off upward doesn't move the time by turning, or with a second finger" {
   set_time_limit(120s)
-  (tab, friday) = open_phone()
+  tab = open_phone()
+  friday = friday_noon(tab)
   tab.finger_down(plots, friday, 150.0)
   tab.finger_move(plots, friday, 138.0)
   tab.finger_move(plots, 3.0 * friday, 138.0)
@@ -140,41 +136,10 @@ test "a finger that has set off upward doesn't move the time by turning, or with
 
 test "a tap that slips by a few pixels is still a tap" {
   set_time_limit(120s)
-  (tab, friday) = open_phone()
+  tab = open_phone()
+  friday = friday_noon(tab)
   tab.finger_down(plots, friday, 150.0)
   tab.finger_move(plots, friday, 146.0)
   tab.finger_up()
   expect shown_time(tab) == "Fri 12:00"
-}
-
-test "scrolling with a finger that starts on the time's slider leaves the time alone" {
-  set_time_limit(120s)
-  (tab, _) = open_phone()
-  tab.type("Time", "3840")
-  tab.finger_down("Time", 20.0, 8.0)
-  for rise in [5.0, 30.0, 130.0] { tab.finger_move("Time", 20.0, 8.0 - rise) }
-  tab.finger_up()
-  expect shown_time(tab) == "Sun 16:00" and tab.value("Time") == "3840"
-}
-
-test "the time's slider follows a tap, a finger that's dragged sideways, and the mouse" {
-  set_time_limit(120s)
-  (tab, _) = open_phone()
-  tab.type("Time", "3840")
-  width = tab.bounding_box("Time").width
-  tab.finger_down("Time", 1.0, 8.0)
-  tab.finger_up()
-  expect shown_time(tab) == "Fri 00:00"
-
-  tab.finger_down("Time", 1.0, 8.0)
-  tab.finger_move("Time", width, 8.0)
-  expect shown_time(tab) == "Sun 23:59"
-  tab.finger_up()
-
-  tab.point_at("Time", width / 2.0, 8.0)
-  tab.pointer_down()
-  expect shown_time(tab).starts_with("Sat")
-  tab.point_at("Time", -20.0, -100.0)
-  tab.pointer_up()
-  expect shown_time(tab) == "Fri 00:00"
 }
