@@ -1,5 +1,5 @@
 import math
-import test_tabs { BrowserTab, css }
+import test_tabs { BrowserTab, css, open_tab }
 import ../testing/sample { open_sample }
 import ../testing/steps { open_phone, show, shown_time }
 
@@ -53,6 +53,15 @@ test "the playhead stands at the time that's shown" {
 }
 
 const plots = css(".plots")
+
+test "a left click on the chart moves the time, and a right click doesn't" {
+  set_time_limit(120s)
+  tab = open_tab("/")
+  tab.right_click(plots)
+  expect shown_time(tab) == "Sun 16:00"
+  tab.click(plots)
+  expect shown_time(tab) == "Sat 12:00"
+}
 
 // How far across the chart the middle of Friday is.
 fn friday_noon(tab: BrowserTab) -> F64 { tab.bounding_box(plots).width / 6.0 }

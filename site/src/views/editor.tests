@@ -1,9 +1,30 @@
 // Building and saving a rule. The editor_*.tests files have its other fields, and its forecast.
-import test_tabs { css, role }
+import test_tabs { css, open_tab, role }
 import ../testing/sample { open_sample }
-import ../testing/steps { show }
+import ../testing/steps { choose_example, preview, show }
 
 with test_tabs
+
+test "the brief's own rule is built, forecast and added: two small notes, unless those are low" {
+  set_time_limit(120s)
+  tab = open_tab("/")
+  choose_example(tab, "No rules")
+  tab.click("Add a rule")
+  tab.type("Kind of preference", "Include at least")
+  tab.type("How many notes", "2")
+  tab.type("Notes to count", "small notes ($50 + $100)")
+  tab.type("Stock condition", "Unless")
+  tab.type("Low mark", "200")
+  expect preview(tab) == [
+    "Include at least two small notes. Everywhere, unless small notes are below 200.",
+    "Refused: 12 → 313",
+    "Got a small note: 49% → 78%",
+  ]
+
+  tab.click("Add as rule 1")
+  expect tab.texts(css(".figure")) == ["313", "Fri 17:03", "$482,800", "78%", "5.1"]
+  expect tab.texts(css(".reach")) == ["Met in 99% of 2,339 payments"]
+}
 
 test "a rule is built by location, amount and stock, and goes to the top" {
   tab = open_sample()

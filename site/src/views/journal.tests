@@ -1,4 +1,4 @@
-import test_tabs { css }
+import test_tabs { BrowserTab, css, open_tab }
 import ../rules/plan { Plan }
 import ../testing/sample { open_clash, open_sample, open_with }
 import ../testing/steps { show }
@@ -77,4 +77,26 @@ test "a search finds just the rows whose time, amount or outcome shows it" {
     found = tab.texts(cells_shown).chunks(3).filter(cells => cells.size == 3)
     expect found.map(cells => cells.join(" ")) == rows.filter(row => row.contains(word))
   }
+}
+
+fn times_and_amounts(tab: BrowserTab) -> List<Text> {
+  tab.texts(css(".journal tbody tr > :nth-child(-n + 2)")).chunks(2).map(cells => cells.join(" "))
+}
+
+test "the filter counts each outcome, and a later page of refusals still explains its own rows" {
+  set_time_limit(120s)
+  tab = open_tab("/")
+  tab.click("Filter by Outcome")
+  expect tab.texts(css(".journal [popover] label")) == ["Paid 794", "Refused 106"]
+  tab.click(css(".journal [popover] label", text: "Refused 106"))
+  tab.press("escape")
+  expect tab.texts(css(".journal tbody .status")) == List.filled(10, Text("Refused"))
+  first_page = times_and_amounts(tab)
+  expect (first_page[0], first_page[9]) == ("Sat 08:57 $2,150", "Sat 13:04 $750")
+
+  tab.click("Next page")
+  expect times_and_amounts(tab)[0] == "Sat 13:20 $350"
+  tab.click(css(".journal tbody tr:first-child button"))
+  expect tab.texts(css(".why h2, .why .refusal span"))
+    == ["$350 at Sat 13:20", "The notes that are left can't make this amount."]
 }

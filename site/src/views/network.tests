@@ -55,6 +55,19 @@ test "removing the machine on show shows the first, and the last one can't be re
   expect machine_names(tab) == ["Market", "Village"]
 }
 
+test "the keys undo a machine's removal, and redo it" {
+  set_time_limit(120s)
+  tab = open_tab("/")
+  remove_machine(tab, "Metro")
+  expect tab.texts(css(".figure")) == ["95", "Sat 20:26", "$91,400", "71%", "6.5"]
+  tab.press("ctrl+z")
+  expect machine_names(tab)[0] == "Metro" and tab.texts(css(".figure"))[0] == "201"
+  expect tab.is_enabled("Redo")
+  tab.press("ctrl+shift+z")
+  expect not machine_names(tab).has("Metro") and tab.texts(css(".figure"))[0] == "95"
+  expect tab.is_disabled("Redo")
+}
+
 test "twenty cards show their long names and their locations in full, on a phone too" {
   set_time_limit(120s)
   long_names = List.filled_by(15, n => "{"W".repeat(22)}{n + 10}")

@@ -62,6 +62,17 @@ test "scrolling with a finger that starts on the time's slider leaves the time a
   expect shown_time(tab) == "Sun 16:00" and tab.value("Time") == "3840"
 }
 
+test "after a finger has scrolled from the time's slider, the keys still move it by a minute" {
+  set_time_limit(120s)
+  tab = open_phone()
+  tab.finger_down("Time", 20.0, 8.0)
+  for rise in [5.0, 30.0, 130.0] { tab.finger_move("Time", 20.0, 8.0 - rise) }
+  tab.finger_up()
+  expect shown_time(tab) == "Sun 16:00"
+  tab.press_in("Time", "right")
+  expect shown_time(tab) == "Sun 16:01"
+}
+
 test "the time's slider follows a tap, a finger that's dragged sideways, and the mouse" {
   set_time_limit(120s)
   tab = open_phone()

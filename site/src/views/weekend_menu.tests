@@ -18,6 +18,23 @@ test "another crowd, or another draw of it, is replayed" {
   expect tab.texts(css(".figure")) != first_draw
 }
 
+fn weekend_and_refusals(tab: BrowserTab) -> (Text, Text) {
+  (tab.texts(css("#weekend"))[0], tab.texts(css(".figure"))[0])
+}
+
+test "each new draw gets the next number and outlasts a reload, until its crowd is picked again" {
+  set_time_limit(120s)
+  tab = open_tab("/")
+  pick(tab, "Draw different customers")
+  expect weekend_and_refusals(tab) == ("Payday weekend #2", "243")
+  pick(tab, "Draw different customers")
+  expect weekend_and_refusals(tab) == ("Payday weekend #3", "228")
+  tab.reload()
+  expect weekend_and_refusals(tab) == ("Payday weekend #3", "228")
+  pick(tab, "Payday weekend")
+  expect weekend_and_refusals(tab) == ("Payday weekend", "201")
+}
+
 test "a bad file changes nothing, and a good one is replayed in order of time and kept" {
   tab = open_sample()
   open_file(tab, "bad.csv", "Metro,Fri,09:00,500\nMetro,Thu,09:00,500")
@@ -166,6 +183,23 @@ test "a file that's opened while storage is full is kept until a reload" {
   expect_replays(tab, "new.csv", "Mall,Sat,11:00,50")
   tab.reload()
   expect_replays(tab, "sample.csv", old_rows)
+}
+
+// A made-up weekend would fit here, unlike in storage that's full. Saving it would lose the file.
+test "with room for one copy of her file, a made-up weekend is shown but not saved over it" {
+  set_time_limit(120s)
+  tab = open_tab("/")
+  tab.store(:local, "other", "x".repeat(5_233_000))
+  accept_file(tab, "w.csv", "Mall,Fri,09:00,500\n".repeat(200))
+  expect tab.stored(:local, "weekend") is not none and tab.stored(:local, "file") is none
+
+  pick(tab, "Quiet weekend")
+  expect tab.texts(css(".figure")) == ["52", "Sat 18:05", "$39,700", "88%", "5.2"]
+  expect tab.has_text(css("body"), "Your changes couldn't be saved")
+
+  tab.reload()
+  expect tab.texts(css("#weekend")) == ["w.csv"]
+  expect tab.texts(css(".figure")) == ["0", "Never", "$0", "100%", "4.0"]
 }
 
 test "a kept file that's damaged is reported until another takes its place" {
