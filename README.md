@@ -71,7 +71,7 @@ These hold for every amount, stock, slot, list of rules and weekend. A *mix* is 
 | Every withdrawal is either replayed at exactly one machine or left out, and the two counts add up to the whole weekend. | `accounts_for_every_withdrawal` in promises.stet |
 | Under the same rules, a machine has the same customers and pays the same notes whatever other machines there are, in a file or a made-up weekend. | `others_make_no_difference` |
 | A plan has 1 to 20 machines, and no two have matching names. A name is accepted exactly when something in it is visible, and it has at most 24 characters, either without its outer spaces or as it's seen. What's visible is only tested. | `Fleet` in machines.stet, and `Name.of` in names.stet |
-| Renaming a saved plan's machines keeps every one, in its order, with its location, load and slot, and leaves no two names that match. Which ones are renamed, and to what, is only tested. | `FleetV1.with_distinct_names` |
+| Renaming a saved plan's machines keeps every one, in its order, with its location, load and slot, and leaves no two names that match. Which ones are renamed, and to what, is only tested. | `VerbatimFleet.with_distinct_names` |
 | Adding, editing or removing a machine changes no other. A new one goes last, with its location's usual load and a slot of 40. Adding is refused only if there's no room or the name is taken, and removing only if it would leave none. An edit is refused if the name is taken or the machine has gone. That every other edit is accepted is only tested. | `Fleet.add`, `Fleet.put` and `Fleet.remove` |
 | Once she goes on with a file's new names, each name in it has a machine. The new ones have the locations that were picked, and the old ones stay as they were, apart from those that she asked to remove. | `Fleet.fitted_to` |
 | The stock at any minute is the load, less the notes that were paid by the end of that minute. | `Run` and `stock_at` in replay.stet |

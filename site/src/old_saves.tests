@@ -1,5 +1,5 @@
 // What earlier versions of the page saved. The texts are those pages', and so are the figures for
-// five fixed machines.
+// five fixed machines. rules/old_saves/README.md lists the versions.
 import test_tabs { BrowserTab, css, open_blank_tab }
 import ./testing/steps { machine_names, pick, show }
 

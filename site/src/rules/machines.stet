@@ -1,9 +1,11 @@
 // The operator's cash machines.
 import json { Json }
 import ./mixes { Slot }
-import ./names { Name, NameV1, no_name }
+import ./names { Name }
 import ./notes { Bundle, Note }
 import ./places { Place }
+
+part old_saves/fleet
 
 pub const max_machines = 20
 pub const usual_slot = 40
@@ -39,51 +41,7 @@ pub type Fleet { pub readonly machines: List<Machine>, next_id: Int }
 
 pub Fleet is Json {
   version = 2
-  fn upgrade(take old: FleetV1) -> Fleet { old.with_distinct_names() }
-}
-
-// These are as they were saved when names could differ in just their spaces, or be invisible.
-data MachineV1 { id: Int, name: NameV1, place: Place, load: Bundle, slot: Slot }
-
-pub MachineV1 is Json
-
-type FleetV1 { machines: List<MachineV1>, next_id: Int }
-  claim 1 <= @machines.size <= max_machines
-  claim 0 < @next_id and every machine in @machines { 0 < machine.id < @next_id }
-  // allow(slow-guard): there are 20 machines at most.
-  claim every later in 0..@machines.size {
-    every earlier in 0..later { @machines[earlier].id != @machines[later].id }
-  }
-
-pub FleetV1 is Json
-
-// The first machine of each name keeps it. The rest get names that no other has, or is to keep.
-fn FleetV1.with_distinct_names(self) -> Fleet {
-  claim result.next_id == @next_id and result.machines.size == @machines.size
-  claim every n, it in result.machines { @machines[n].named(it.name) == it }
-
-  saved_names = @machines.filter_map(it => Name.of(it.name.text))
-  var machines = List<Machine>()
-  for n, it in @machines {
-    invariant machines.size == n and every m, done in machines {
-      @machines[m].named(done.name) == done
-        and every earlier in 0..m { not machines[earlier].name.matches(done.name) }
-    }
-
-    given = machines.map(machine => machine.name)
-    name = match Name.of(it.name.text) {
-      some(own) if not given.any(other => other.matches(own)) => own
-      own => (own else no_name).unlike(given + copy saved_names)
-    }
-
-    machines.push(it.named(name))
-  }
-
-  Fleet { machines, next_id: @next_id }
-}
-
-fn MachineV1.named(self, name: Name) -> Machine {
-  Machine { id: @id, name, place: @place, load: @load, slot: @slot }
+  fn upgrade(take old: VerbatimFleet) -> Fleet { old.with_distinct_names() }
 }
 
 pub fn first_id_at(place: Place) -> Int { Int(place) + 1 }

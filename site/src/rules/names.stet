@@ -2,6 +2,8 @@
 import unicode
 import ./places { Place }
 
+part old_saves/name
+
 const longest_name = 24
 
 // The key is worked out once, since names are matched at every replay.
@@ -40,26 +42,6 @@ pub fn Name.of(typed: Str) -> Name? {
   Name { text, key: unicode.name_key(words) }
 }
 
-// This stands in for a saved name that has nothing visible, both in a plan and in a file, so that
-// the machine keeps its withdrawals.
-pub const no_name = Name { text: "(no name)", key: "(no name)" }
-
-// The first of "Name", "Name (2)", "Name (3)" and so on that isn't taken.
-pub fn Name.unlike(self, taken: [Name]) -> Name {
-  claim every other in taken { other.key != result.key }
-
-  // An upgrade calls this and mustn't panic, so it counts by a list's size, which can't overflow.
-  var name = copy self, tried = List<Name>()
-  while taken.any(other => other.matches(name)) {
-    tried.push(copy name)
-    suffix = " ({tried.size + 1})"
-    stem = unicode.first_graphemes(@text, longest_name - suffix.size)
-    if Name.of("{stem}{suffix}") is some(numbered) { name = numbered }
-  }
-
-  name
-}
-
 // The opening plan's machines are named after their places.
 pub fn Name.after(place: Place) -> Name { Name { text: place.label, key: place.name } }
 
@@ -71,15 +53,4 @@ pub Name is Shown {
 
 pub Name is FromText {
   fn read(text: Str) -> Name? { Name.of(text) }
-}
-
-// A name as it was saved when every space and character counted, so it may have nothing visible.
-pub data NameV1 { text: Text }
-
-pub NameV1 is Shown {
-  fn text(self) -> Text { @text }
-}
-
-pub NameV1 is FromText {
-  fn read(text: Str) -> NameV1? { NameV1 { text } }
 }

@@ -1,13 +1,13 @@
 // Everything that the operator decides: her clauses and her machines.
 import json { Json }
 import ./clauses { Clause }
-import ./machines { Fleet, usual_load }
-import ./mixes { Slot }
-import ./notes { Bundle }
+import ./machines { Fleet }
 import ./places { Place }
 import ./presets { Preset, are_her_own }
 import ./replay { Run }
 import ./weekend { Traffic, queue_at }
+
+part old_saves/plan
 
 // No clause in a plan has this id.
 pub const unsaved_id = 0
@@ -21,19 +21,10 @@ pub data Plan {
 pub Plan is Json {
   is_saved = true
   version = 2
-  fn upgrade(take old: PlanV1) -> Plan {
+  fn upgrade(take old: FiveMachinePlan) -> Plan {
     Plan { clauses: old.clauses, fleet: Fleet.first_five(loads: old.loads, slot: old.slot) }
   }
 }
-
-// A plan as it was saved when there was one machine at each place, and they all had one slot.
-data PlanV1 {
-  clauses: List<Clause> = [],
-  loads: List<Bundle> = Place.all.map(usual_load),
-  slot: Slot = 40,
-} where loads.size == Place.all.size
-
-pub PlanV1 is Json
 
 // The page draws and ranks the clauses by their ids, so if a saved plan's won't do, it gets new
 // ones.

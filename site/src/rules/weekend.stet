@@ -4,9 +4,11 @@ import random
 import ./clock { Minute, minutes_per_day }
 import ./machines { Machine, first_id_at }
 import ./mixes { Amount, amount_step, max_amount }
-import ./names { Name, NameV1, no_name }
+import ./names { Name }
 import ./places { Place }
 import ./replay { Withdrawal, is_in_order }
+
+part old_saves/traffic
 
 // Withdrawals at one name. They belong to whichever machine has that name. A file that an earlier
 // version of the page saved has one of these for each row, so a name can come more than once.
@@ -14,26 +16,8 @@ pub data Traffic { name: Name, withdrawals: List<Withdrawal> }
 
 pub Traffic is Json {
   version = 3
-  fn upgrade(take old: TrafficV2) -> Traffic {
-    Traffic { name: Name.of(old.name.text) else no_name, withdrawals: old.withdrawals }
-  }
+  fn upgrade(take old: VerbatimTraffic) -> Traffic { old.with_visible_name() }
 }
-
-// This is as it was saved when a name could be invisible.
-data TrafficV2 { name: NameV1, withdrawals: List<Withdrawal> }
-
-pub TrafficV2 is Json {
-  version = 2
-  fn upgrade(take old: TrafficV1) -> TrafficV2 {
-    withdrawal = Withdrawal { minute: old.minute, amount: old.amount }
-    TrafficV2 { name: NameV1 { text: old.place.label }, withdrawals: [withdrawal] }
-  }
-}
-
-// A file's row, as it was saved when there was one machine at each place.
-data TrafficV1 { place: Place, minute: Minute, amount: Amount }
-
-pub TrafficV1 is Json
 
 pub fn count_withdrawals(traffic: [Traffic]) -> Int { traffic.sum(it => Int(it.withdrawals.size)) }
 
