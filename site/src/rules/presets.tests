@@ -1,7 +1,8 @@
+import ./customers { Crowd }
 import ./notes { Note }
 import ./plan { Plan }
 import ./tally { Tally }
-import ./weekend { Crowd, Weekend }
+import ./weekend { Weekend }
 
 fn refusals(preset: Preset) -> Int {
   setup = Plan { clauses: preset.clauses() }

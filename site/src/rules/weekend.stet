@@ -1,11 +1,8 @@
 // A weekend of withdrawals, which is either on record or made up.
 import json { Json }
-import random
-import ./clock { Minute, minutes_per_day }
-import ./machines { Machine, first_id_at }
-import ./mixes { Amount, amount_step, max_amount }
+import ./customers { Crowd, invent }
+import ./machines { Machine }
 import ./names { Name }
-import ./places { Place }
 import ./replay { Withdrawal, is_in_order }
 
 part old_saves/traffic
@@ -20,15 +17,6 @@ pub Traffic is Json {
 }
 
 pub fn count_withdrawals(traffic: [Traffic]) -> Int { traffic.sum(it => Int(it.withdrawals.size)) }
-
-// The aguinaldo is the bonus that every employer has to pay by December 20.
-pub table Crowd | label: Str          | percent_of_visits: Int | percent_of_amount: Int {
-  quiet         | "Quiet weekend"     | 65                     | 85
-  payday        | "Payday weekend"    | 100                    | 100
-  aguinaldo     | "Aguinaldo weekend" | 110                    | 125
-}
-
-Crowd is Json
 
 pub type Weekend = invented(crowd: Crowd, seed: Int) | recorded(name: Text, traffic: List<Traffic>)
 
@@ -68,60 +56,6 @@ Recording is Json {
 pub fn Weekend.recording(self) -> Recording? {
   :recorded(name, traffic) = self else return none
   Recording { name, traffic }
-}
-
-// These are plausible guesses, and aren't measured. `odd_share` is the share of amounts that end in
-// 50, and `days` says how busy each day is.
-data Habits { visits: Int, usual_amount: Int, odd_share: F64, days: [F64; 3] }
-
-table habits_at(place: Place) -> Habits {
-  :metro   => Habits { visits: 900, usual_amount: 600, odd_share: 0.22, days: [5.0, 3.0, 2.5] }
-  :market  => Habits { visits: 760, usual_amount: 750, odd_share: 0.28, days: [3.0, 4.5, 3.5] }
-  :factory => Habits { visits: 520, usual_amount: 2100, odd_share: 0.16, days: [6.0, 3.0, 1.5] }
-  :mall    => Habits { visits: 600, usual_amount: 1600, odd_share: 0.05, days: [3.0, 4.0, 4.0] }
-  :village => Habits { visits: 420, usual_amount: 1000, odd_share: 0.2, days: [2.5, 3.0, 5.0] }
-}
-
-const busyness_by_hour: [F64; 24] = [
-  0.6, 0.3, 0.2, 0.2, 0.3, 1.0, 2.5, 4.0, 5.0, 5.5, 6.5, 7.5,
-  8.0, 8.5, 9.5, 9.0, 8.0, 9.0, 10.0, 9.0, 7.0, 4.5, 2.5, 1.2,
-]
-
-// One machine's customers. They depend on its id and its place, and on no other machine.
-fn invent(crowd: Crowd, seed: Int, id: Int, place: Place) -> List<Withdrawal> {
-  var rng = random.stream(seed, id)
-
-  // A saved weekend is only its seed, and the first five have always drawn in turn from one stream.
-  if id == first_id_at(place) {
-    rng = random.new(seed)
-    for earlier in Place.all[..Int(place)] { _ = draw_customers(edit rng, earlier, crowd) }
-  }
-
-  draw_customers(edit rng, place, crowd)
-}
-
-fn draw_customers(edit rng: random.Rng, place: Place, crowd: Crowd) -> List<Withdrawal> {
-  habits = habits_at(place)
-  List.filled_by(habits.visits * crowd.percent_of_visits / 100, _ => {
-    minute = draw_minute(edit rng, habits)
-    Withdrawal { minute, amount: draw_amount(edit rng, habits, crowd) }
-  })
-}
-
-fn draw_minute(edit rng: random.Rng, habits: Habits) -> Minute {
-  day = rng.weighted(habits.days) else panic("the weights are positive")
-  hour = rng.weighted(busyness_by_hour) else panic("the weights are positive")
-  day * minutes_per_day + hour * 60 + rng.below(60)
-}
-
-fn draw_amount(edit rng: random.Rng, habits: Habits, crowd: Crowd) -> Amount {
-  usual = F64(habits.usual_amount * crowd.percent_of_amount) / 100.0
-  needed = (usual * (0.8 * rng.normal()).exp()).to_int_clamped(amount_step, max_amount)
-  if rng.chance(habits.odd_share) { return needed.ceil_div(100) * 100 - 50 }
-
-  // Most people ask for a round sum, and the more they need, the rounder it is.
-  unit = if needed > 1200 and rng.chance(0.6) { 500 } else { 100 }
-  (needed + unit / 2) / unit * unit
 }
 
 pub spec fn asked_at(name: Name, traffic: [Traffic]) -> [Withdrawal] {

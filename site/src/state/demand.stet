@@ -1,6 +1,7 @@
 // The weekend that's being replayed, and the last file that was accepted.
 import storage
-import ../rules/weekend { Crowd, Recording, Traffic, Weekend }
+import ../rules/customers { Crowd }
+import ../rules/weekend { Recording, Traffic, Weekend }
 import ./desk
 
 // A made-up weekend that can't be saved, since it would overwrite the only copy of the file.

@@ -5,8 +5,9 @@ import uploads
 import widgets/dialog
 import widgets/menus
 import widgets/toasts
+import ../rules/customers { Crowd }
 import ../rules/visit_file { decode_file, read_visits, write_visits }
-import ../rules/weekend { Crowd, Recording, Weekend, count_withdrawals }
+import ../rules/weekend { Recording, Weekend, count_withdrawals }
 import ../state/demand
 import ../state/desk
 import ../state/results

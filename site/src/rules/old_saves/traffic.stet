@@ -1,7 +1,10 @@
 // A file's withdrawals, as earlier versions of the page saved them.
 part of weekend
 
+import ../clock { Minute }
+import ../mixes { Amount }
 import ../names { VerbatimName, no_name }
+import ../places { Place }
 
 // A file's row, as it was saved when there was one machine at each place.
 data FiveMachineRow { place: Place, minute: Minute, amount: Amount }
