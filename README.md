@@ -104,7 +104,7 @@ The proofs stop at the answers of those functions. They don't cover what the pag
 - Reading a typed amount, which is tried on every whole number from -100 to 9,200.
 - Which lists of rules count as her own, and that the page asks before it gives them up (own_rules.tests).
 - That the last file is kept, across made-up weekends, reloads and tabs (weekend_menu.tests).
-- Which spellings of a name match, what's visible, and what counts as one character. names.tests and visit_file.tests draw spellings with many kinds of space and zero-width character, and stray_spaces.tests has the owner's cases.
+- Which spellings of a name match, what's visible, and what counts as one character. names.tests and withdrawal_file.tests draw spellings with many kinds of space and zero-width character, and stray_spaces.tests has the owner's cases.
 - That a plan or a file that was saved with matching or invisible names opens, and which machine gets the withdrawals (plan.tests and old_saves.tests).
 - When she can go on with a file's new names (machines.tests and new_names.tests), and the notices about what's left out and about a pinned plan's machines (verdict.tests).
 - That what was saved with five fixed machines gives the same figures (old_saves.tests), and that those five keep their made-up customers, which is checked for three draws of each crowd (weekend.tests).

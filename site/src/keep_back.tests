@@ -9,7 +9,7 @@ import ./rules/plan { Plan }
 import ./rules/presets { Preset }
 import ./testing/sample { open_with }
 import ./testing/steps { show }
-import ./testing/values { Visit, at }
+import ./testing/values { FileRow, at }
 
 with test_tabs
 
@@ -19,7 +19,7 @@ const ten_of_each = Bundle { fifties: 10, hundreds: 10, two_hundreds: 10, five_h
 fn open_mall(rules: List<Clause>, amounts: [Int]) -> BrowserTab {
   tab = open_with(
     Plan { clauses: rules, fleet: Fleet.first_five(loads: List.filled(5, ten_of_each)) },
-    List.filled_by(amounts.size, n => Visit {
+    List.filled_by(amounts.size, n => FileRow {
       machine: "Mall",
       minute: at(:friday, 9 + n, 0),
       amount: amounts[n],

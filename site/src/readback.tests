@@ -9,13 +9,13 @@ import ./rules/clock { Minute, time_text }
 import ./rules/machines { Machine }
 import ./rules/notes { Note }
 import ./rules/plan { Plan }
-import ./testing/generators { draw_minute, draw_plan, draw_visits }
+import ./testing/generators { draw_minute, draw_plan, draw_rows }
 import ./testing/model {
   Counts, applies, counts_of, expected_payment, expected_weekend, is_at, is_met, ways_to_pay,
 }
 import ./testing/sample { open_with }
 import ./testing/steps { show }
-import ./testing/values { Visit }
+import ./testing/values { FileRow }
 import ./words/figures { average, percent, pesos, time_or_never }
 
 with test_tabs
@@ -23,9 +23,9 @@ with test_tabs
 // The stock from Friday 00:00, and from each withdrawal on.
 type History = List<(Minute, Counts)>
 
-fn history_at(machine: Machine, setup: Plan, visits: [Visit]) -> History {
+fn history_at(machine: Machine, setup: Plan, rows: [FileRow]) -> History {
   var history: History = [(0, counts_of(machine.load))]
-  for it in expected_weekend(setup, machine, visits) { history.push((it.minute, it.after)) }
+  for it in expected_weekend(setup, machine, rows) { history.push((it.minute, it.after)) }
   history
 }
 
@@ -38,8 +38,8 @@ fn stock_then(history: History, now: Minute) -> Counts {
   stock
 }
 
-fn expected_figures(setup: Plan, visits: [Visit]) -> List<Text> {
-  served = setup.fleet.machines.flat_map(machine => expected_weekend(setup, machine, visits))
+fn expected_figures(setup: Plan, rows: [FileRow]) -> List<Text> {
+  served = setup.fleet.machines.flat_map(machine => expected_weekend(setup, machine, rows))
   (paid, refused) = (served.filter_map(it => it.paid), served.filter(it => it.paid is none))
   [
     "{refused.size}",
@@ -50,10 +50,10 @@ fn expected_figures(setup: Plan, visits: [Visit]) -> List<Text> {
   ]
 }
 
-fn expected_reach(clause: Clause, setup: Plan, visits: [Visit]) -> Text {
+fn expected_reach(clause: Clause, setup: Plan, rows: [FileRow]) -> Text {
   var applied = 0, met = 0
   for machine in setup.fleet.machines {
-    for it in expected_weekend(setup, machine, visits) {
+    for it in expected_weekend(setup, machine, rows) {
       if it.paid is some(way) and applies(clause, machine.place, it.amount, it.before) {
         applied += 1
         if is_met(clause.wish, way, it.before) { met += 1 }
@@ -68,8 +68,8 @@ fn expected_reach(clause: Clause, setup: Plan, visits: [Visit]) -> Text {
   "Met in {percent(met, applied)} of {payments}"
 }
 
-fn expected_left_out(setup: Plan, visits: [Visit]) -> Text {
-  strays = visits.filter(visit => not setup.fleet.machines.any(machine => is_at(visit, machine)))
+fn expected_left_out(setup: Plan, rows: [FileRow]) -> Text {
+  strays = rows.filter(row => not setup.fleet.machines.any(machine => is_at(row, machine)))
   "{strays.size} withdrawals are left out, at {strays[0].machine}."
 }
 
@@ -78,52 +78,51 @@ fn piles(paid: Counts?) -> List<Text> {
   [3, 2, 1, 0].filter(n => way[n] > 0).map(n => "{way[n]} × ${[50, 100, 200, 500][n]}")
 }
 
-fn open_drawn(edit rng: random.Rng) -> (BrowserTab, Plan, List<Visit>) {
-  (setup, visits) = (draw_plan(edit rng), draw_visits(edit rng))
-  (open_with(setup, visits), setup, visits)
+fn open_drawn(edit rng: random.Rng) -> (BrowserTab, Plan, List<FileRow>) {
+  (setup, rows) = (draw_plan(edit rng), draw_rows(edit rng))
+  (open_with(setup, rows), setup, rows)
 }
 
 test "the network's figures and run-out times are the model's" {
   set_time_limit(120s)
   var rng = random.new(each(0..5))
-  (tab, setup, visits) = open_drawn(edit rng)
-  expect tab.texts(css(".figure")) == expected_figures(setup, visits)
-  expect tab.texts(css(".caveats p"))[0].starts_with(expected_left_out(setup, visits))
-  expect tab.texts(css(".reach")) == setup.clauses.map(it => expected_reach(it, setup, visits))
+  (tab, setup, rows) = open_drawn(edit rng)
+  expect tab.texts(css(".figure")) == expected_figures(setup, rows)
+  expect tab.texts(css(".caveats p"))[0].starts_with(expected_left_out(setup, rows))
+  expect tab.texts(css(".reach")) == setup.clauses.map(it => expected_reach(it, setup, rows))
   for machine in setup.fleet.machines {
-    refused = expected_weekend(setup, machine, visits).count(it => it.paid is none)
+    refused = expected_weekend(setup, machine, rows).count(it => it.paid is none)
     expect tab.texts(css("[data-card='{machine.name}'] .outcome"))
       == [if refused == 0 { "All paid" } else { "{refused} refused" }]
 
-    history = history_at(machine, setup, visits)
+    history = history_at(machine, setup, rows)
     ends = [0, 1, 2, 3].map(n => first_time(history, stock => stock[n] == 0))
     expect tab.texts(css("[data-card='{machine.name}'] .until"))
       == ends.map(end => end.map(time_text) else "lasts")
   }
 
   expect tab.texts(css(".compared"))
-    == expected_figures(Plan { ..setup, clauses: [] }, visits).map(it => "No rules: {it}")
+    == expected_figures(Plan { ..setup, clauses: [] }, rows).map(it => "No rules: {it}")
 
   pinned = draw_plan(edit rng)
   tab.store(:local, "pinned", json.encode(pinned))
-  expect tab.texts(css(".compared")) == expected_figures(pinned, visits).map(it => "Pinned: {it}")
-  expect tab.is_visible("With the pinned plan, {expected_left_out(pinned, visits)}")
+  expect tab.texts(css(".compared")) == expected_figures(pinned, rows).map(it => "Pinned: {it}")
+  expect tab.is_visible("With the pinned plan, {expected_left_out(pinned, rows)}")
 }
 
 test "a machine's stock, grid and trial at any moment are the model's" {
   set_time_limit(120s)
   position = each(0..5)
   var rng = random.new(10 + position)
-  (tab, setup, visits) = open_drawn(edit rng)
+  (tab, setup, rows) = open_drawn(edit rng)
   machine = setup.fleet.machines[position]
   now = draw_minute(edit rng)
   show(tab, machine.name.text)
   tab.type("Time", "{now}")
 
-  history = history_at(machine, setup, visits)
+  history = history_at(machine, setup, rows)
   (load, stock) = (history[0].1, stock_then(history, now))
-  refused =
-    expected_weekend(setup, machine, visits).count(it => it.paid is none and it.minute <= now)
+  refused = expected_weekend(setup, machine, rows).count(it => it.paid is none and it.minute <= now)
   expect tab.texts(css(".cassettes .left")) == [0, 1, 2, 3].map(n => "{stock[n]} of {load[n]}")
   expect tab.texts(css(".so-far")) == ["{refused} refused so far"]
 
@@ -146,10 +145,10 @@ test "a machine's chart plots the model's stock, and flags each cassette that ru
   set_time_limit(120s)
   position = each(0..5)
   var rng = random.new(30 + position)
-  (tab, setup, visits) = open_drawn(edit rng)
+  (tab, setup, rows) = open_drawn(edit rng)
   machine = setup.fleet.machines[position]
   show(tab, machine.name.text)
-  history = history_at(machine, setup, visits)
+  history = history_at(machine, setup, rows)
   load = history[0].1
 
   top = tab.texts(css(".mark")).last()?.to_int() else panic("the axis has marks")
@@ -157,7 +156,7 @@ test "a machine's chart plots the model's stock, and flags each cassette that ru
   expect tab.attribute(css(".stock-plot svg"), "viewBox") == "0 0 4319 {top}"
   for n, note in Note.all {
     var corners: List<Text> = ["0,{load[n]}"]
-    for it in expected_weekend(setup, machine, visits) {
+    for it in expected_weekend(setup, machine, rows) {
       if it.after[n] < it.before[n] {
         corners.push("{it.minute},{it.before[n]} {it.minute},{it.after[n]}")
       }
@@ -174,10 +173,10 @@ test "the journal's rows, and their explanations, are the model's" {
   set_time_limit(120s)
   position = each(0..5)
   var rng = random.new(20 + position)
-  (tab, setup, visits) = open_drawn(edit rng)
+  (tab, setup, rows) = open_drawn(edit rng)
   machine = setup.fleet.machines[position]
   show(tab, machine.name.text)
-  served = expected_weekend(setup, machine, visits)
+  served = expected_weekend(setup, machine, rows)
   expect tab.texts(css(".journal tbody tr > :first-child"))
     == served.map(it => time_text(it.minute))
   expect tab.texts(css(".journal tbody tr > :nth-child(2)")) == served.map(it => pesos(it.amount))
@@ -193,11 +192,11 @@ test "the journal's rows, and their explanations, are the model's" {
 test "the forecast for an edit is the model's, and so is what saving it gives" {
   set_time_limit(120s)
   var rng = random.new(each(0..5))
-  (tab, setup, visits) = open_drawn(edit rng)
+  (tab, setup, rows) = open_drawn(edit rng)
   rank = rng.below(setup.clauses.size)
   var edited = copy setup
   edited.clauses[rank].wish = :drain_evenly
-  (before, after) = (expected_figures(setup, visits), expected_figures(edited, visits))
+  (before, after) = (expected_figures(setup, rows), expected_figures(edited, rows))
 
   tab.click("Edit rule {rank + 1}")
   tab.type("Kind of preference", "Drain the cassettes evenly")
@@ -215,9 +214,9 @@ test "on or off, a rule's forecast is the model's once it's saved and on, whatev
   (was_on, meanwhile) = (each(false, true), each(Meanwhile.all))
   var rng = random.new(40 + 2 * Int(meanwhile) + Int(was_on))
   var setup = draw_plan(edit rng), rank = rng.below(setup.clauses.size)
-  visits = draw_visits(edit rng)
+  rows = draw_rows(edit rng)
   setup.clauses[rank] = Clause { id: 9, wish: :fewest_notes, is_on: was_on }
-  tab = open_with(setup, visits)
+  tab = open_with(setup, rows)
   tab.click("Edit rule {rank + 1}")
   tab.type("Kind of preference", "Include at least")
 
@@ -232,7 +231,7 @@ test "on or off, a rule's forecast is the model's once it's saved and on, whatev
   if meanwhile == :deleted { rank = 0 }
   var once_on = Plan { ..setup, clauses: setup.clauses.filter(clause => clause.id != 9) }
   once_on.clauses.insert(rank, Clause { id: 9, wish: :at_least(2, :small) })
-  (before, after) = (expected_figures(setup, visits), expected_figures(once_on, visits))
+  (before, after) = (expected_figures(setup, rows), expected_figures(once_on, rows))
   expect (before[0], before[3]) != (after[0], after[3])
 
   wait(1s)

@@ -9,7 +9,7 @@ import ./testing/sample { open_clash, open_sample }
 import ./testing/steps {
   add_machine, change_elsewhere, choose_example, edit_machine, machine_names, remove_machine, show,
 }
-import ./testing/values { Visit, named, traffic_of }
+import ./testing/values { FileRow, named, traffic_of }
 
 with test_tabs
 
@@ -252,8 +252,8 @@ test "a tab that hasn't heard of new rules doesn't rank one in place of the rule
 }
 
 fn replay_elsewhere(tab: BrowserTab, withdrawals: Size) {
-  visits = List.filled(withdrawals, Visit { machine: "Metro", minute: 0, amount: 100 })
-  tab.store(:local, "weekend", json.encode(Weekend.recorded("other.csv", traffic_of(visits))))
+  rows = List.filled(withdrawals, FileRow { machine: "Metro", minute: 0, amount: 100 })
+  tab.store(:local, "weekend", json.encode(Weekend.recorded("other.csv", traffic_of(rows))))
 }
 
 test "an explanation that another tab's weekend has closed doesn't open again by itself" {

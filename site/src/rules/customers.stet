@@ -8,24 +8,24 @@ import ./places { Place }
 import ./replay { Withdrawal }
 
 // The aguinaldo is the bonus that every employer has to pay by December 20.
-pub table Crowd | label: Str          | percent_of_visits: Int | percent_of_amount: Int {
-  quiet         | "Quiet weekend"     | 65                     | 85
-  payday        | "Payday weekend"    | 100                    | 100
-  aguinaldo     | "Aguinaldo weekend" | 110                    | 125
+pub table Crowd | label: Str          | percent_of_withdrawals: Int | percent_of_amount: Int {
+  quiet         | "Quiet weekend"     | 65                          | 85
+  payday        | "Payday weekend"    | 100                         | 100
+  aguinaldo     | "Aguinaldo weekend" | 110                         | 125
 }
 
 Crowd is Json
 
 // These are plausible guesses, and aren't measured. `odd_share` is the share of amounts that end in
 // 50, and `days` says how busy each day is.
-data Habits { visits: Int, usual_amount: Int, odd_share: F64, days: [F64; 3] }
+data Habits { withdrawals: Int, usual_amount: Int, odd_share: F64, days: [F64; 3] }
 
 table habits_at(place: Place) -> Habits {
-  :metro   => Habits { visits: 900, usual_amount: 600, odd_share: 0.22, days: [5.0, 3.0, 2.5] }
-  :market  => Habits { visits: 760, usual_amount: 750, odd_share: 0.28, days: [3.0, 4.5, 3.5] }
-  :factory => Habits { visits: 520, usual_amount: 2100, odd_share: 0.16, days: [6.0, 3.0, 1.5] }
-  :mall    => Habits { visits: 600, usual_amount: 1600, odd_share: 0.05, days: [3.0, 4.0, 4.0] }
-  :village => Habits { visits: 420, usual_amount: 1000, odd_share: 0.2, days: [2.5, 3.0, 5.0] }
+  :metro   => Habits { withdrawals: 900, usual_amount: 600, odd_share: 0.22, days: [5.0, 3.0, 2.5] }
+  :market  => Habits { withdrawals: 760, usual_amount: 750, odd_share: 0.28, days: [3.0, 4.5, 3.5] }
+  :factory => Habits { withdrawals: 520, usual_amount: 2100, odd_share: 0.16, days: [6.0, 3.0, 1.5] }
+  :mall    => Habits { withdrawals: 600, usual_amount: 1600, odd_share: 0.05, days: [3.0, 4.0, 4.0] }
+  :village => Habits { withdrawals: 420, usual_amount: 1000, odd_share: 0.2, days: [2.5, 3.0, 5.0] }
 }
 
 const busyness_by_hour: [F64; 24] = [
@@ -48,7 +48,7 @@ pub fn invent(crowd: Crowd, seed: Int, id: Int, place: Place) -> List<Withdrawal
 
 fn draw_customers(edit rng: random.Rng, place: Place, crowd: Crowd) -> List<Withdrawal> {
   habits = habits_at(place)
-  List.filled_by(habits.visits * crowd.percent_of_visits / 100, _ => {
+  List.filled_by(habits.withdrawals * crowd.percent_of_withdrawals / 100, _ => {
     minute = draw_minute(edit rng, habits)
     Withdrawal { minute, amount: draw_amount(edit rng, habits, crowd) }
   })

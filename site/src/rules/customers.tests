@@ -10,11 +10,11 @@ test "a seed repeats its weekend, and another seed gives another" {
   expect at_first_five(:payday, 1) != at_first_five(:payday, 2)
 }
 
-test "a busier weekend has more visits, and larger ones" {
+test "a busier weekend has more withdrawals, and larger ones" {
   weekends = Crowd.all.map(crowd => at_first_five(crowd, 1).flat_map(it => it.withdrawals))
-  expect weekends.map(visits => visits.size) == [2080, 3200, 3520]
+  expect weekends.map(drawn => drawn.size) == [2080, 3200, 3520]
 
-  means = weekends.map(visits => visits.sum(visit => Int(visit.amount)) / visits.size)
+  means = weekends.map(drawn => drawn.sum(it => Int(it.amount)) / drawn.size)
   expect means[0] < means[1] < means[2]
 }
 

@@ -42,7 +42,7 @@ test "a clause stops applying partway through, as its cassette gets low" {
   expect run.stocks.map(stock => stock.hundreds) == [6, 4, 2, 2]
 }
 
-test "a machine that nobody visits keeps its load" {
+test "a machine that nobody uses keeps its load" {
   run = replay(:mall, Bundle { fifties: 5 }, 40, [], [])
   expect run.stock_at(4000) == Bundle { fifties: 5 }
   expect run.runs_out_at(:fifty) is none

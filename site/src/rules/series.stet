@@ -17,19 +17,19 @@ pub fn stock_line(run: Run, note: Note) -> List<(Minute, Int)> {
   corners
 }
 
-pub data Hour { visits: Int = 0, refused: Int = 0 }
+pub data Hour { withdrawals: Int = 0, refused: Int = 0 }
 
 pub fn by_hour(run: Run) -> List<Hour> {
   claim result.size == 72
   claim every n, hour in result {
-    hour.visits == run.entries.count(entry => entry.minute / 60 == n)
+    hour.withdrawals == run.entries.count(entry => entry.minute / 60 == n)
       and hour.refused == run.entries.count(entry => entry.minute / 60 == n and entry.paid is none)
   }
 
   var hours = List.filled(weekend_minutes / 60, Hour {})
   for entry in run.entries {
     edit hour = hours[entry.minute / 60]
-    hour.visits += 1
+    hour.withdrawals += 1
     if entry.paid is none { hour.refused += 1 }
   }
 

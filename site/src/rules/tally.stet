@@ -73,7 +73,7 @@ pub fn Tally.of(runs: [Run]) -> Tally {
   tally
 }
 
-pub fn Tally.visits(self) -> Int { @paid + @refused }
+pub fn Tally.withdrawals(self) -> Int { @paid + @refused }
 
 // How many payments a clause applied to, and how many of those met it in full.
 pub data Reach { applied: Int = 0, met: Int = 0 }

@@ -1,4 +1,4 @@
-import ../testing/values { Visit, traffic_of }
+import ../testing/values { FileRow, traffic_of }
 import ./machines { Fleet }
 import ./notes { Bundle }
 import ./plan { Plan }
@@ -8,14 +8,14 @@ test "a tally adds up every machine, and finds the earliest refusal among them" 
     fleet: Fleet.first_five(loads: List.filled(5, Bundle { hundreds: 1, five_hundreds: 4 })),
   }
 
-  visits = [
-    Visit { machine: "Metro", minute: 1, amount: 600 },
-    Visit { machine: "Metro", minute: 50, amount: 100 },
-    Visit { machine: "Mall", minute: 20, amount: 250 },
-    Visit { machine: "Mall", minute: 30, amount: 1500 },
-    Visit { machine: "Village", minute: 40, amount: 9000 },
+  rows = [
+    FileRow { machine: "Metro", minute: 1, amount: 600 },
+    FileRow { machine: "Metro", minute: 50, amount: 100 },
+    FileRow { machine: "Mall", minute: 20, amount: 250 },
+    FileRow { machine: "Mall", minute: 30, amount: 1500 },
+    FileRow { machine: "Village", minute: 40, amount: 9000 },
   ]
-  expect Tally.of(setup.replay_all(traffic_of(visits))) == Tally {
+  expect Tally.of(setup.replay_all(traffic_of(rows))) == Tally {
     paid: 2,
     refused: 3,
     pesos_refused: 9350,
@@ -25,6 +25,6 @@ test "a tally adds up every machine, and finds the earliest refusal among them" 
   }
 }
 
-test "a weekend with no visits has nothing to count" {
+test "a weekend with no withdrawals has nothing to count" {
   expect Tally.of(Plan {}.replay_all([])) == Tally {}
 }

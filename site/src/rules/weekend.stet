@@ -50,6 +50,8 @@ pub data Recording { name: Text, traffic: List<Traffic> }
 
 Recording is Json {
   is_saved = true
+
+  // The browser's storage has this under its old name.
   traffic as "visits"
 }
 

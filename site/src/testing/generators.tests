@@ -9,7 +9,7 @@ import ../rules/places { Place }
 import ../rules/plan { Plan }
 import ../rules/wishes { Counted, Wish }
 import ./model { spaces, zero_widths }
-import ./values { Visit, named }
+import ./values { FileRow, named }
 
 fn draw_counted(edit rng: random.Rng) -> Counted {
   if rng.chance(0.3) { :small } else { :only(Note.all[rng.below(4)]) }
@@ -76,10 +76,10 @@ pub fn draw_plan(edit rng: random.Rng) -> Plan {
   Plan { clauses: List.filled_by(rng.between(2, 6), n => draw_clause(edit rng, n + 1)), fleet }
 }
 
-// There are few times to choose from, so that visits often share one. They're in no order, and each
-// name has ten, which fill one page of a journal.
-pub fn draw_visits(edit rng: random.Rng) -> List<Visit> {
-  List.filled_by(60, n => Visit {
+// There are few times to choose from, so that withdrawals often share one. They're in no order, and
+// each name has ten, which fill one page of a journal.
+pub fn draw_rows(edit rng: random.Rng) -> List<FileRow> {
+  List.filled_by(60, n => FileRow {
     machine: unicode.upper(drawn_names[n % 6]),
     minute: draw_minute(edit rng),
     amount: 50 * rng.between(1, 24),

@@ -8,7 +8,7 @@ import ../rules/notes { Bundle }
 import ../rules/places { Place }
 import ../rules/plan { Plan }
 import ../rules/wishes { Counted, Wish }
-import ./values { Visit }
+import ./values { FileRow }
 
 // These are numbers of $50s, $100s, $200s and $500s.
 pub type Counts = [Int; 4]
@@ -115,24 +115,24 @@ pub fn as_seen(name: Str) -> Text {
   unicode.upper(unicode.nfc(seen))
 }
 
-pub fn is_at(visit: Visit, machine: Machine) -> Bool {
-  as_seen(visit.machine) == as_seen(machine.name.text)
+pub fn is_at(row: FileRow, machine: Machine) -> Bool {
+  as_seen(row.machine) == as_seen(machine.name.text)
 }
 
 // A customer, and what the machine held when they came and when they left.
 pub data Served { minute: Minute, amount: Int, paid: Counts?, before: Counts, after: Counts }
 
-pub fn expected_weekend(setup: Plan, machine: Machine, visits: [Visit]) -> List<Served> {
+pub fn expected_weekend(setup: Plan, machine: Machine, rows: [FileRow]) -> List<Served> {
   var served = List<Served>(), stock = counts_of(machine.load)
-  for visit in visits.sorted_by(visit => visit.minute) {
-    if not is_at(visit, machine) { continue }
+  for row in rows.sorted_by(row => row.minute) {
+    if not is_at(row, machine) { continue }
     before = stock
-    paid = expected_payment(setup.clauses, machine.place, visit.amount, stock, machine.slot)
+    paid = expected_payment(setup.clauses, machine.place, row.amount, stock, machine.slot)
     if paid is some(way) {
       for n in 0..4 { stock[n] -= way[n] }
     }
 
-    served.push(Served { minute: visit.minute, amount: visit.amount, paid, before, after: stock })
+    served.push(Served { minute: row.minute, amount: row.amount, paid, before, after: stock })
   }
 
   served

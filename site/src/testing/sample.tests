@@ -18,7 +18,7 @@ import ../rules/machines { Fleet }
 import ../rules/notes { Bundle }
 import ../rules/plan { Plan }
 import ../rules/weekend { Weekend }
-import ./values { Visit, at, traffic_of }
+import ./values { FileRow, at, traffic_of }
 
 const sample_plan = Plan {
   clauses: [
@@ -34,30 +34,30 @@ const sample_plan = Plan {
   ),
 }
 
-const sample_visits: List<Visit> = [
-  Visit { machine: "Metro", minute: at(:friday, 9, 0), amount: 700 },
-  Visit { machine: "Metro", minute: at(:friday, 18, 30), amount: 750 },
-  Visit { machine: "Metro", minute: at(:saturday, 10, 0), amount: 150 },
-  Visit { machine: "Metro", minute: at(:saturday, 12, 15), amount: 250 },
-  Visit { machine: "Metro", minute: at(:sunday, 8, 0), amount: 350 },
-  Visit { machine: "Metro", minute: at(:sunday, 20, 0), amount: 400 },
-  Visit { machine: "Mall", minute: at(:saturday, 11, 0), amount: 2000 },
-  Visit { machine: "Mall", minute: at(:saturday, 11, 30), amount: 1000 },
+const sample_rows: List<FileRow> = [
+  FileRow { machine: "Metro", minute: at(:friday, 9, 0), amount: 700 },
+  FileRow { machine: "Metro", minute: at(:friday, 18, 30), amount: 750 },
+  FileRow { machine: "Metro", minute: at(:saturday, 10, 0), amount: 150 },
+  FileRow { machine: "Metro", minute: at(:saturday, 12, 15), amount: 250 },
+  FileRow { machine: "Metro", minute: at(:sunday, 8, 0), amount: 350 },
+  FileRow { machine: "Metro", minute: at(:sunday, 20, 0), amount: 400 },
+  FileRow { machine: "Mall", minute: at(:saturday, 11, 0), amount: 2000 },
+  FileRow { machine: "Mall", minute: at(:saturday, 11, 30), amount: 1000 },
 ]
 
-pub fn open_with(saved: Plan, visits: [Visit]) -> BrowserTab {
+pub fn open_with(saved: Plan, rows: [FileRow]) -> BrowserTab {
   tab = open_blank_tab()
   tab.store(:local, "plan", json.encode(saved))
-  tab.store(:local, "weekend", json.encode(Weekend.recorded("sample.csv", traffic_of(visits))))
+  tab.store(:local, "weekend", json.encode(Weekend.recorded("sample.csv", traffic_of(rows))))
   tab.visit("/")
   tab
 }
 
-pub fn open_sample() -> BrowserTab { open_with(sample_plan, sample_visits) }
+pub fn open_sample() -> BrowserTab { open_with(sample_plan, sample_rows) }
 
 // One rule for everywhere can't show a mix-up of ranks or of places. So this puts "avoid $100s at
 // the Mall" above it, and the Mall's $1,000 is then 500 500.
 pub fn open_clash() -> BrowserTab {
   clashing = Clause { id: 2, wish: :at_most(0, :only(:hundred)), places: [:mall] }
-  open_with(Plan { ..sample_plan, clauses: [clashing] + sample_plan.clauses }, sample_visits)
+  open_with(Plan { ..sample_plan, clauses: [clashing] + sample_plan.clauses }, sample_rows)
 }

@@ -12,12 +12,12 @@ pub fn at(day: Day, hour: Int, minute: Int) -> Minute { (Int(day) * 24 + hour) *
 
 pub fn named(text: Str) -> Name { Name.of(text) else panic("the test gives a name") }
 
-// A row of a file.
-pub data Visit { machine: Text, minute: Minute, amount: Amount }
+// A withdrawal with its machine's name, as a file has it.
+pub data FileRow { machine: Text, minute: Minute, amount: Amount }
 
-pub fn traffic_of(visits: [Visit]) -> List<Traffic> {
+pub fn traffic_of(rows: [FileRow]) -> List<Traffic> {
   var by_name = Map<Text, List<Withdrawal>>()
-  for it in visits {
+  for it in rows {
     by_name.get_or_insert(it.machine, []).push(Withdrawal { minute: it.minute, amount: it.amount })
   }
 

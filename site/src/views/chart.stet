@@ -81,7 +81,7 @@ view StockPlot(run: Run) {
 
 view HourPlot(run: Run) {
   live hours = by_hour(run)
-  live busiest = @hours.map(hour => hour.visits).max() else 0
+  live busiest = @hours.map(hour => hour.withdrawals).max() else 0
 
   <svg
     class="hour-plot"
@@ -92,8 +92,8 @@ view HourPlot(run: Run) {
   >
     for n, hour in @hours key n {
       x = F64(n) + 0.1
-      if hour.visits > 0 {
-        <rect class="visits" x={x} width="0.8" height={hour.visits}/>
+      if hour.withdrawals > 0 {
+        <rect class="withdrawals" x={x} width="0.8" height={hour.withdrawals}/>
       }
       if hour.refused > 0 {
         <rect class="refused" x={x} width="0.8" height={hour.refused}/>

@@ -24,12 +24,12 @@ test "a flag stands where each cassette runs out" {
 
 test "a refusal is drawn in its hour" {
   tab = open_sample()
-  expect tab.count(css("rect.visits")) == 6
+  expect tab.count(css("rect.withdrawals")) == 6
   expect tab.attribute(css("rect.refused"), "x") == "56.1"
 
   show(tab, "Mall")
   expect tab.attribute(css(".hour-plot"), "viewBox") == "0 0 72 2"
-  expect tab.attribute(css("rect.visits"), "height") == "2"
+  expect tab.attribute(css("rect.withdrawals"), "height") == "2"
   expect tab.attribute(css("rect.refused"), "height") == "1"
 }
 

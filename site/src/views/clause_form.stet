@@ -4,7 +4,7 @@ import ../rules/clauses { Clause, LowMark, StockTest }
 import ../rules/mixes { Amount }
 import ../rules/places { Place }
 import ../rules/plan { unsaved_id }
-import ../rules/visit_file { read_amount }
+import ../rules/withdrawal_file { read_amount }
 import ../rules/wishes { Counted, KeptCount, Wish, WishedCount }
 
 pub table WishKind | label: Str                   | hint: Str {

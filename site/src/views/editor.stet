@@ -91,8 +91,8 @@ view Forecast(original: Clause, clause: Clause) {
         "Refused: {@before.refused.with_commas()} → " <b>{after.refused.with_commas()}</b>
       </span>
       <span>
-        "Got a small note: {percent(@before.with_small, @before.visits())} → "
-        <b>{percent(after.with_small, after.visits())}</b>
+        "Got a small note: {percent(@before.with_small, @before.withdrawals())} → "
+        <b>{percent(after.with_small, after.withdrawals())}</b>
       </span>
     } else {
       "Replaying the weekend…"

@@ -2,7 +2,7 @@ import test_tabs { BrowserTab, css, open_tab }
 import ../rules/plan { Plan }
 import ../testing/sample { open_clash, open_sample, open_with }
 import ../testing/steps { show }
-import ../testing/values { Visit }
+import ../testing/values { FileRow }
 
 with test_tabs
 
@@ -59,7 +59,7 @@ test "the journal sorts by how many notes were paid" {
 }
 
 test "a search for 50 doesn't find a withdrawal of $100 at midnight" {
-  tab = open_with(Plan {}, List.filled(60, Visit { machine: "Metro", minute: 0, amount: 100 }))
+  tab = open_with(Plan {}, List.filled(60, FileRow { machine: "Metro", minute: 0, amount: 100 }))
   tab.type(css(".journal input[type=search]"), "50")
   test_tabs.wait(1s)
   expect tab.texts(css(".journal tbody .status")) == []

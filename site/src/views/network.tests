@@ -2,7 +2,7 @@ import test_tabs { css, open_tab }
 import ../rules/plan { Plan }
 import ../testing/sample { open_sample, open_with }
 import ../testing/steps { add_machine, machine_names, remove_machine, show }
-import ../testing/values { Visit, named }
+import ../testing/values { FileRow, named }
 
 with test_tabs
 
@@ -73,7 +73,7 @@ test "twenty cards show their long names and their locations in full, on a phone
   long_names = List.filled_by(15, n => "{"W".repeat(22)}{n + 10}")
   var setup = Plan {}
   for name in long_names { expect setup.fleet.add(named(name), :factory) }
-  tab = open_with(setup, [Visit { machine: "M".repeat(24), minute: 0, amount: 50 }])
+  tab = open_with(setup, [FileRow { machine: "M".repeat(24), minute: 0, amount: 50 }])
   show(tab, long_names[14])
   expect machine_names(tab)[5..] == long_names
   expect tab.texts(css(".place"))[3..7] == ["Mall", "Village", "Factory", "Factory"]

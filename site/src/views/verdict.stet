@@ -21,7 +21,7 @@ fn Figure.text(self, totals: Tally) -> Text {
     :refused => totals.refused.with_commas()
     :first_refusal => time_or_never(totals.first_refusal)
     :pesos_refused => pesos(totals.pesos_refused)
-    :with_small => percent(totals.with_small, totals.visits())
+    :with_small => percent(totals.with_small, totals.withdrawals())
     :notes => average(totals.notes, totals.paid)
   }
 }
@@ -42,7 +42,7 @@ pub view Verdict() {
           }
         </h2>
         <p>
-          "{results.totals.visits().with_noun("withdrawal", "withdrawals")} in a {@origin} weekend. Small notes are 50 and 100 pesos."
+          "{results.totals.withdrawals().with_noun("withdrawal", "withdrawals")} in a {@origin} weekend. Small notes are 50 and 100 pesos."
         </p>
       </div>
       <div class="row"><PinButton/><WeekendMenu/></div>

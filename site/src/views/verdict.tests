@@ -2,7 +2,7 @@ import test_tabs { css, open_tab }
 import ../rules/plan { Plan }
 import ../testing/sample { open_sample, open_with }
 import ../testing/steps { add_machine, edit_machine, pick, remove_machine, show }
-import ../testing/values { Visit }
+import ../testing/values { FileRow }
 
 with test_tabs
 
@@ -60,7 +60,7 @@ test "a weekend with no withdrawals has no refusals, and no shares or averages" 
 
 test "withdrawals at names that no machine has count in no figure, and are reported" {
   rows = [("ATM-7", 9000), ("mall", 1000), ("Peñón", 50), ("ATM-7", 50)]
-  tab = open_with(Plan {}, rows.map(((machine, amount)) => Visit { machine, minute: 0, amount }))
+  tab = open_with(Plan {}, rows.map(((machine, amount)) => FileRow { machine, minute: 0, amount }))
   expect tab.has_text(css("main"), "1 withdrawal in a recorded weekend")
   expect tab.texts(css(".figure")) == ["0", "Never", "$0", "0%", "2.0"]
   notice = "3 withdrawals are left out, at ATM-7 and Peñón."
@@ -133,7 +133,7 @@ test "an exact half of a tenth rounds up in the notes per payment, and in the co
     (24, 1, 1500, "2.0"),
   )
 
-  tab = open_with(Plan {}, List.filled_by(thousands + others, minute => Visit {
+  tab = open_with(Plan {}, List.filled_by(thousands + others, minute => FileRow {
     machine: "Mall",
     minute,
     amount: if minute < thousands { 1000 } else { amount },

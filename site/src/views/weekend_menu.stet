@@ -6,8 +6,8 @@ import widgets/dialog
 import widgets/menus
 import widgets/toasts
 import ../rules/customers { Crowd }
-import ../rules/visit_file { decode_file, read_visits, write_visits }
 import ../rules/weekend { Recording, Weekend, count_withdrawals }
+import ../rules/withdrawal_file { decode_file, read_withdrawals, write_withdrawals }
 import ../state/demand
 import ../state/desk
 import ../state/results
@@ -23,7 +23,7 @@ fn title(chosen: Weekend) -> Text {
 }
 
 fn download() {
-  Files.download(File([write_visits(desk.machines, demand.traffic)], "withdrawals.csv"))
+  Files.download(File([write_withdrawals(desk.machines, demand.traffic)], "withdrawals.csv"))
 }
 
 fn accept(file: Recording) {
@@ -100,7 +100,7 @@ view OpenFile(on.ask: Recording, on.close) {
       return
     }
 
-    traffic = read_visits(decode_file(bytes)) catch unreadable {
+    traffic = read_withdrawals(decode_file(bytes)) catch unreadable {
       @problem = "{name} wasn't used. {unreadable.reason}"
       return
     }

@@ -3,7 +3,7 @@ import test_tabs { BrowserTab, css, open_tab }
 import ../rules/plan { Plan }
 import ../testing/sample { open_sample, open_with }
 import ../testing/steps { accept_file, drop_file, made_up, menu, open_file, pick }
-import ../testing/values { Visit }
+import ../testing/values { FileRow }
 
 with test_tabs
 
@@ -102,7 +102,7 @@ fn expect_replays(tab: BrowserTab, name: Str, rows: Str) {
 
 // This has the file only as the weekend in use, as the page's earlier versions saved it.
 fn open_with_old_file() -> BrowserTab {
-  open_with(Plan {}, [900, 300].map(amount => Visit { machine: "Metro", minute: 0, amount }))
+  open_with(Plan {}, [900, 300].map(amount => FileRow { machine: "Metro", minute: 0, amount }))
 }
 
 const old_rows = "Metro,Fri,00:00,900\nMetro,Fri,00:00,300"

@@ -8,7 +8,7 @@ import ./replay { Withdrawal }
 import ./weekend { Traffic, queue_at }
 
 // The weekend is kept in the browser's storage, and is replayed at every change.
-const max_visits = 20_000
+const max_withdrawals = 20_000
 
 const column_names: List<Text> = ["machine", "day", "time", "amount"]
 
@@ -21,14 +21,14 @@ data Row { withdrawal: Withdrawal, second: Int }
 data NamedRows { name: Name, rows: List<Row> = [] }
 
 // Writes just what these machines replay, so that reading it back gives the same figures.
-pub fn write_visits(machines: [Machine], traffic: [Traffic]) -> Text {
-  visits = machines.flat_map(
+pub fn write_withdrawals(machines: [Machine], traffic: [Traffic]) -> Text {
+  withdrawals = machines.flat_map(
     machine => queue_at(machine.name, traffic).map(withdrawal => (machine.name, withdrawal))
   )
 
   var writer = csv.Writer.for_programs(',')
   writer.write_row(column_names)
-  for (name, it) in visits.sorted_by(((_, it)) => it.minute) {
+  for (name, it) in withdrawals.sorted_by(((_, it)) => it.minute) {
     writer.write_row([name.text, day_of(it.minute).short, time_of_day(it.minute), "{it.amount}"])
   }
 
@@ -53,7 +53,7 @@ pub fn decode_file(bytes: [u8]) -> Text {
 
 // The names come in the order of their first rows. One bad row fails the whole file, since a
 // weekend with rows left out would look better than it was.
-pub fn read_visits(text: Str) -> List<Traffic> {
+pub fn read_withdrawals(text: Str) -> List<Traffic> {
   separator = csv.guess_separator(text)
   by_name = read_rows(csv.repair(text, separator), separator) catch csv.ParseError(problem) {
     fail Unreadable { reason: "Line {problem.line} isn't valid CSV." }
@@ -76,8 +76,8 @@ fn read_rows(text: Str, separator: csv.Separator) -> List<NamedRows> {
   var by_key = Map<Text, NamedRows>(), count = 0
   while reader.next() {
     if reader.row.all(cell => cell.is_blank()) { continue }
-    if count == max_visits {
-      fail Unreadable { reason: "It has more than {max_visits.with_commas()} withdrawals." }
+    if count == max_withdrawals {
+      fail Unreadable { reason: "It has more than {max_withdrawals.with_commas()} withdrawals." }
     }
 
     name = Name.of(reader.get("machine") else "")

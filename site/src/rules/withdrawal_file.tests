@@ -1,11 +1,11 @@
 import random
-import ../testing/generators { draw_plan, draw_spelling, draw_visits }
+import ../testing/generators { draw_plan, draw_spelling, draw_rows }
 import ../testing/model { counts_of, expected_weekend }
-import ../testing/values { Visit, named, traffic_of }
+import ../testing/values { FileRow, named, traffic_of }
 import ./machines { Fleet }
 
 fn reason_for(rows: Str) -> Text {
-  _ = read_visits("machine,day,time,amount\n{rows}") catch problem { return problem.reason }
+  _ = read_withdrawals("machine,day,time,amount\n{rows}") catch problem { return problem.reason }
   "It was read."
 }
 
@@ -18,7 +18,7 @@ test "a weekend that's written reads back" (first: Withdrawal, rest: List<(u8, W
   })
 
   machines = traffic.map(it => Machine { ..Fleet.first_five().machines[0], name: it.name })
-  read_back = read_visits(write_visits(machines, traffic))
+  read_back = read_withdrawals(write_withdrawals(machines, traffic))
   expect read_back.all(it => awkward_names.has(it.name.text))
   for it in traffic {
     expect queue_at(it.name, read_back) == queue_at(it.name, traffic)
@@ -27,7 +27,7 @@ test "a weekend that's written reads back" (first: Withdrawal, rest: List<(u8, W
 
 test "names come in the order of their first rows, and are spelled as there" {
   rows = "Peñón ,Sun,09:00,50\natm-7,Fri,09:00,100\nPEÑÓN,Fri,09:00,150\nATM-7,Sat,09:00,200"
-  traffic = read_visits("machine,day,time,amount\n{rows}")
+  traffic = read_withdrawals("machine,day,time,amount\n{rows}")
   expect traffic.map(it => "{it.name} {it.withdrawals.sum(row => Int(row.amount))}")
     == ["Peñón 200", "atm-7 300"]
 }
@@ -35,16 +35,16 @@ test "names come in the order of their first rows, and are spelled as there" {
 test "however each row's name is spaced, every machine serves the model's customers" (seed: Int) {
   var rng = random.new(seed)
   setup = draw_plan(edit rng)
-  visits =
-    draw_visits(edit rng).map(it => Visit { ..it, machine: draw_spelling(edit rng, it.machine) })
-  rows = visits.map(
+  rows =
+    draw_rows(edit rng).map(it => FileRow { ..it, machine: draw_spelling(edit rng, it.machine) })
+  lines = rows.map(
     it => "\"{it.machine}\",{day_of(it.minute).short},{time_of_day(it.minute)},{it.amount}"
   )
 
-  traffic = read_visits("machine,day,time,amount\n{rows.join("\n")}")
+  traffic = read_withdrawals("machine,day,time,amount\n{lines.join("\n")}")
   expect traffic.size == 6
   for n, run in setup.replay_all(traffic) {
-    expected = expected_weekend(setup, setup.fleet.machines[n], visits)
+    expected = expected_weekend(setup, setup.fleet.machines[n], rows)
     expect expected.size == 10
     expect run.entries.map(it => it.paid.map(counts_of)) == expected.map(it => it.paid)
   }
@@ -62,8 +62,8 @@ test "a bad name, or a 21st different one, is a bad row" {
 
 test "a spreadsheet's spellings, and its extra columns, are accepted" {
   text = "Amount;Card; Time ;Day;Machine\r\n$1,200.00;x;9:05:59;Saturday;MALL\r\n;;;;\r\n"
-  expect read_visits(text)
-    == traffic_of([Visit { machine: "MALL", minute: 1440 + 545, amount: 1200 }])
+  expect read_withdrawals(text)
+    == traffic_of([FileRow { machine: "MALL", minute: 1440 + 545, amount: 1200 }])
 }
 
 test "a bad row is named by its line" {
@@ -77,7 +77,10 @@ test "a bad row is named by its line" {
 }
 
 test "a file needs its columns, and from 1 to 20,000 rows" {
-  expect read_visits("machine,day,time\n") fails Unreadable { reason: "It has no “amount” column." }
+  expect read_withdrawals("machine,day,time\n") fails Unreadable {
+    reason: "It has no “amount” column.",
+  }
+
   expect reason_for("") == "It has no withdrawals."
   expect reason_for("Mall,Fri,10:00,50\n".repeat(20_000)) == "It was read."
   expect reason_for("Mall,Fri,10:00,50\n".repeat(20_001)) == "It has more than 20,000 withdrawals."
@@ -93,7 +96,7 @@ test "rows in any order are replayed in order of time, to the second" (seed: Int
   }
 
   rng.shuffle(edit rows)
-  queue = queue_at(named("Mall"), read_visits("machine,day,time,amount\n{rows.join("\n")}"))
+  queue = queue_at(named("Mall"), read_withdrawals("machine,day,time,amount\n{rows.join("\n")}"))
   expect queue.map(withdrawal => Int(withdrawal.amount)) == List.filled_by(12, n => 50 * (n + 1))
 }
 
