@@ -23,9 +23,9 @@ with test_tabs
 // The stock from Friday 00:00, and from each withdrawal on.
 type History = List<(Minute, Counts)>
 
-fn history_at(machine: Machine, setup: Plan, rows: [FileRow]) -> History {
+fn history_at(machine: Machine, plan: Plan, rows: [FileRow]) -> History {
   var history: History = [(0, counts_of(machine.load))]
-  for it in expected_weekend(setup, machine, rows) { history.push((it.minute, it.after)) }
+  for it in expected_weekend(plan, machine, rows) { history.push((it.minute, it.after)) }
   history
 }
 
@@ -38,8 +38,8 @@ fn stock_then(history: History, now: Minute) -> Counts {
   stock
 }
 
-fn expected_figures(setup: Plan, rows: [FileRow]) -> List<Text> {
-  served = setup.fleet.machines.flat_map(machine => expected_weekend(setup, machine, rows))
+fn expected_figures(plan: Plan, rows: [FileRow]) -> List<Text> {
+  served = plan.fleet.machines.flat_map(machine => expected_weekend(plan, machine, rows))
   (paid, refused) = (served.filter_map(it => it.paid), served.filter(it => it.paid is none))
   [
     "{refused.size}",
@@ -50,10 +50,10 @@ fn expected_figures(setup: Plan, rows: [FileRow]) -> List<Text> {
   ]
 }
 
-fn expected_reach(clause: Clause, setup: Plan, rows: [FileRow]) -> Text {
+fn expected_reach(clause: Clause, plan: Plan, rows: [FileRow]) -> Text {
   var applied = 0, met = 0
-  for machine in setup.fleet.machines {
-    for it in expected_weekend(setup, machine, rows) {
+  for machine in plan.fleet.machines {
+    for it in expected_weekend(plan, machine, rows) {
       if it.paid is some(way) and applies(clause, machine.place, it.amount, it.before) {
         applied += 1
         if is_met(clause.wish, way, it.before) { met += 1 }
@@ -68,8 +68,8 @@ fn expected_reach(clause: Clause, setup: Plan, rows: [FileRow]) -> Text {
   "Met in {percent(met, applied)} of {payments}"
 }
 
-fn expected_left_out(setup: Plan, rows: [FileRow]) -> Text {
-  strays = rows.filter(row => not setup.fleet.machines.any(machine => is_at(row, machine)))
+fn expected_left_out(plan: Plan, rows: [FileRow]) -> Text {
+  strays = rows.filter(row => not plan.fleet.machines.any(machine => is_at(row, machine)))
   "{strays.size} withdrawals are left out, at {strays[0].machine}."
 }
 
@@ -79,30 +79,30 @@ fn piles(paid: Counts?) -> List<Text> {
 }
 
 fn open_drawn(edit rng: random.Rng) -> (BrowserTab, Plan, List<FileRow>) {
-  (setup, rows) = (draw_plan(edit rng), draw_rows(edit rng))
-  (open_with(setup, rows), setup, rows)
+  (plan, rows) = (draw_plan(edit rng), draw_rows(edit rng))
+  (open_with(plan, rows), plan, rows)
 }
 
 test "the network's figures and run-out times are the model's" {
   set_time_limit(120s)
   var rng = random.new(each(0..5))
-  (tab, setup, rows) = open_drawn(edit rng)
-  expect tab.texts(css(".figure")) == expected_figures(setup, rows)
-  expect tab.texts(css(".caveats p"))[0].starts_with(expected_left_out(setup, rows))
-  expect tab.texts(css(".reach")) == setup.clauses.map(it => expected_reach(it, setup, rows))
-  for machine in setup.fleet.machines {
-    refused = expected_weekend(setup, machine, rows).count(it => it.paid is none)
+  (tab, plan, rows) = open_drawn(edit rng)
+  expect tab.texts(css(".figure")) == expected_figures(plan, rows)
+  expect tab.texts(css(".caveats p"))[0].starts_with(expected_left_out(plan, rows))
+  expect tab.texts(css(".reach")) == plan.clauses.map(it => expected_reach(it, plan, rows))
+  for machine in plan.fleet.machines {
+    refused = expected_weekend(plan, machine, rows).count(it => it.paid is none)
     expect tab.texts(css("[data-card='{machine.name}'] .outcome"))
       == [if refused == 0 { "All paid" } else { "{refused} refused" }]
 
-    history = history_at(machine, setup, rows)
+    history = history_at(machine, plan, rows)
     ends = [0, 1, 2, 3].map(n => first_time(history, stock => stock[n] == 0))
     expect tab.texts(css("[data-card='{machine.name}'] .until"))
       == ends.map(end => end.map(time_text) else "lasts")
   }
 
   expect tab.texts(css(".compared"))
-    == expected_figures(Plan { ..setup, clauses: [] }, rows).map(it => "No rules: {it}")
+    == expected_figures(Plan { ..plan, clauses: [] }, rows).map(it => "No rules: {it}")
 
   pinned = draw_plan(edit rng)
   tab.store(:local, "pinned", json.encode(pinned))
@@ -114,15 +114,15 @@ test "a machine's stock, grid and trial at any moment are the model's" {
   set_time_limit(120s)
   position = each(0..5)
   var rng = random.new(10 + position)
-  (tab, setup, rows) = open_drawn(edit rng)
-  machine = setup.fleet.machines[position]
+  (tab, plan, rows) = open_drawn(edit rng)
+  machine = plan.fleet.machines[position]
   now = draw_minute(edit rng)
   show(tab, machine.name.text)
   tab.type("Time", "{now}")
 
-  history = history_at(machine, setup, rows)
+  history = history_at(machine, plan, rows)
   (load, stock) = (history[0].1, stock_then(history, now))
-  refused = expected_weekend(setup, machine, rows).count(it => it.paid is none and it.minute <= now)
+  refused = expected_weekend(plan, machine, rows).count(it => it.paid is none and it.minute <= now)
   expect tab.texts(css(".cassettes .left")) == [0, 1, 2, 3].map(n => "{stock[n]} of {load[n]}")
   expect tab.texts(css(".so-far")) == ["{refused} refused so far"]
 
@@ -137,7 +137,7 @@ test "a machine's stock, grid and trial at any moment are the model's" {
 
     tab.type("Amount to try", "{amount}")
     expect tab.texts(css(".trial .pile-count"))
-      == piles(expected_payment(setup.clauses, machine.place, amount, stock, machine.slot))
+      == piles(expected_payment(plan.clauses, machine.place, amount, stock, machine.slot))
   }
 }
 
@@ -145,10 +145,10 @@ test "a machine's chart plots the model's stock, and flags each cassette that ru
   set_time_limit(120s)
   position = each(0..5)
   var rng = random.new(30 + position)
-  (tab, setup, rows) = open_drawn(edit rng)
-  machine = setup.fleet.machines[position]
+  (tab, plan, rows) = open_drawn(edit rng)
+  machine = plan.fleet.machines[position]
   show(tab, machine.name.text)
-  history = history_at(machine, setup, rows)
+  history = history_at(machine, plan, rows)
   load = history[0].1
 
   top = tab.texts(css(".mark")).last()?.to_int() else panic("the axis has marks")
@@ -156,7 +156,7 @@ test "a machine's chart plots the model's stock, and flags each cassette that ru
   expect tab.attribute(css(".stock-plot svg"), "viewBox") == "0 0 4319 {top}"
   for n, note in Note.all {
     var corners: List<Text> = ["0,{load[n]}"]
-    for it in expected_weekend(setup, machine, rows) {
+    for it in expected_weekend(plan, machine, rows) {
       if it.after[n] < it.before[n] {
         corners.push("{it.minute},{it.before[n]} {it.minute},{it.after[n]}")
       }
@@ -173,10 +173,10 @@ test "the journal's rows, and their explanations, are the model's" {
   set_time_limit(120s)
   position = each(0..5)
   var rng = random.new(20 + position)
-  (tab, setup, rows) = open_drawn(edit rng)
-  machine = setup.fleet.machines[position]
+  (tab, plan, rows) = open_drawn(edit rng)
+  machine = plan.fleet.machines[position]
   show(tab, machine.name.text)
-  served = expected_weekend(setup, machine, rows)
+  served = expected_weekend(plan, machine, rows)
   expect tab.texts(css(".journal tbody tr > :first-child"))
     == served.map(it => time_text(it.minute))
   expect tab.texts(css(".journal tbody tr > :nth-child(2)")) == served.map(it => pesos(it.amount))
@@ -192,11 +192,11 @@ test "the journal's rows, and their explanations, are the model's" {
 test "the forecast for an edit is the model's, and so is what saving it gives" {
   set_time_limit(120s)
   var rng = random.new(each(0..5))
-  (tab, setup, rows) = open_drawn(edit rng)
-  rank = rng.below(setup.clauses.size)
-  var edited = copy setup
+  (tab, plan, rows) = open_drawn(edit rng)
+  rank = rng.below(plan.clauses.size)
+  var edited = copy plan
   edited.clauses[rank].wish = :drain_evenly
-  (before, after) = (expected_figures(setup, rows), expected_figures(edited, rows))
+  (before, after) = (expected_figures(plan, rows), expected_figures(edited, rows))
 
   tab.click("Edit rule {rank + 1}")
   tab.type("Kind of preference", "Drain the cassettes evenly")
@@ -213,25 +213,25 @@ test "on or off, a rule's forecast is the model's once it's saved and on, whatev
   set_time_limit(120s)
   (was_on, meanwhile) = (each(false, true), each(Meanwhile.all))
   var rng = random.new(40 + 2 * Int(meanwhile) + Int(was_on))
-  var setup = draw_plan(edit rng), rank = rng.below(setup.clauses.size)
+  var plan = draw_plan(edit rng), rank = rng.below(plan.clauses.size)
   rows = draw_rows(edit rng)
-  setup.clauses[rank] = Clause { id: 9, wish: :fewest_notes, is_on: was_on }
-  tab = open_with(setup, rows)
+  plan.clauses[rank] = Clause { id: 9, wish: :fewest_notes, is_on: was_on }
+  tab = open_with(plan, rows)
   tab.click("Edit rule {rank + 1}")
   tab.type("Kind of preference", "Include at least")
 
   match meanwhile {
     :nothing => {}
-    :switched => setup.clauses[rank].is_on = not was_on
-    :deleted => _ = setup.clauses.remove(rank)
+    :switched => plan.clauses[rank].is_on = not was_on
+    :deleted => _ = plan.clauses.remove(rank)
   }
 
-  tab.store(:local, "plan", json.encode(setup))
+  tab.store(:local, "plan", json.encode(plan))
   is_on = was_on != (meanwhile == :switched)
   if meanwhile == :deleted { rank = 0 }
-  var once_on = Plan { ..setup, clauses: setup.clauses.filter(clause => clause.id != 9) }
+  var once_on = Plan { ..plan, clauses: plan.clauses.filter(clause => clause.id != 9) }
   once_on.clauses.insert(rank, Clause { id: 9, wish: :at_least(2, :small) })
-  (before, after) = (expected_figures(setup, rows), expected_figures(once_on, rows))
+  (before, after) = (expected_figures(plan, rows), expected_figures(once_on, rows))
   expect (before[0], before[3]) != (after[0], after[3])
 
   wait(1s)

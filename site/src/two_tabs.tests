@@ -89,9 +89,9 @@ test "a tab that hasn't heard of a new rule doesn't take it for the one that had
   expect tab.texts(css(".wish")) == ["Drain the cassettes evenly"] and tab.is_checked("Use rule 1")
 }
 
-fn rename(edit setup: Plan, position: Int, name: Str) {
-  machine = copy setup.fleet.machines[position]
-  _ = setup.fleet.put(machine, Machine { ..machine, name: named(name) })
+fn rename(edit plan: Plan, position: Int, name: Str) {
+  machine = copy plan.fleet.machines[position]
+  _ = plan.fleet.put(machine, Machine { ..machine, name: named(name) })
 }
 
 test "a name that another tab has taken isn't saved, and the dialog says so" {

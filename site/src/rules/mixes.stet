@@ -8,6 +8,15 @@ pub type Amount = Int
   where amount_step <= it <= max_amount and it % amount_step == 0,
     "Enter a multiple of $50, from $50 to $9,000."
 
+// Reads "1200" or "$1,200.00". A comma anywhere else may be a decimal mark, so it isn't guessed at.
+pub fn read_amount(text: Str) -> Amount? {
+  unsigned = text.strip_prefix("$") else text
+  whole = unsigned.strip_suffix(".00") else unsigned
+  number = try whole.replace(",", "").parse_digits(10)
+  if whole.has(',') and whole != number.with_commas() { return none }
+  Amount.of(number)
+}
+
 // How many notes fit through the slot at once.
 pub type Slot = Int where 1 <= it <= 60, "A slot takes 1 to 60 notes."
 

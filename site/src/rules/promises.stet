@@ -7,9 +7,9 @@ import ./replay { Run, Withdrawal }
 import ./weekend { Traffic, Weekend, asked_at, queue_at }
 
 // Every withdrawal is replayed at exactly one machine, or is reported as left out.
-pub proof fn accounts_for_every_withdrawal(setup: Plan, traffic: [Traffic]) {
+pub proof fn accounts_for_every_withdrawal(plan: Plan, traffic: [Traffic]) {
   spec (machines, runs, left_out) =
-    (setup.fleet.machines, setup.replay_all(traffic), setup.left_out(traffic))
+    (plan.fleet.machines, plan.replay_all(traffic), plan.left_out(traffic))
   claim every it in traffic {
     machines.count(machine => machine.name.key == it.name.key) + Int(left_out.has(it)) == 1
   }
@@ -18,7 +18,7 @@ pub proof fn accounts_for_every_withdrawal(setup: Plan, traffic: [Traffic]) {
     == traffic.sum(it => it.withdrawals.size)
 
   runs_add_up(runs, machines, traffic, machines.size)
-  shares_add_up(setup.fleet, traffic, machines.size)
+  shares_add_up(plan.fleet, traffic, machines.size)
 }
 
 // A machine's customers and notes are the same whatever other machines there are.

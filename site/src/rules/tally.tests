@@ -4,7 +4,7 @@ import ./notes { Bundle }
 import ./plan { Plan }
 
 test "a tally adds up every machine, and finds the earliest refusal among them" {
-  setup = Plan {
+  plan = Plan {
     fleet: Fleet.first_five(loads: List.filled(5, Bundle { hundreds: 1, five_hundreds: 4 })),
   }
 
@@ -15,7 +15,7 @@ test "a tally adds up every machine, and finds the earliest refusal among them" 
     FileRow { machine: "Mall", minute: 30, amount: 1500 },
     FileRow { machine: "Village", minute: 40, amount: 9000 },
   ]
-  expect Tally.of(setup.replay_all(traffic_of(rows))) == Tally {
+  expect Tally.of(plan.replay_all(traffic_of(rows))) == Tally {
     paid: 2,
     refused: 3,
     pesos_refused: 9350,

@@ -2,7 +2,7 @@
 import csv
 import ./clock { Day, day_of, minutes_per_day, time_of_day }
 import ./machines { Machine, max_machines }
-import ./mixes { Amount }
+import ./mixes { Amount, read_amount }
 import ./names { Name }
 import ./replay { Withdrawal }
 import ./weekend { Traffic, queue_at }
@@ -118,13 +118,4 @@ fn read_time(text: Str) -> (Int, Int)? {
   for part in text.split(':') { parts.push(try part.parse_digits(10)) }
   if not (2 <= parts.size <= 3) or parts[0] >= 24 or parts.any(part => part >= 60) { return none }
   (parts[0] * 60 + parts[1], parts.get(2) else 0)
-}
-
-// Reads "1200" or "$1,200.00". A comma anywhere else may be a decimal mark, so it isn't guessed at.
-pub fn read_amount(text: Str) -> Amount? {
-  unsigned = text.strip_prefix("$") else text
-  whole = unsigned.strip_suffix(".00") else unsigned
-  number = try whole.replace(",", "").parse_digits(10)
-  if whole.has(',') and whole != number.with_commas() { return none }
-  Amount.of(number)
 }

@@ -34,7 +34,7 @@ test "names come in the order of their first rows, and are spelled as there" {
 
 test "however each row's name is spaced, every machine serves the model's customers" (seed: Int) {
   var rng = random.new(seed)
-  setup = draw_plan(edit rng)
+  plan = draw_plan(edit rng)
   rows =
     draw_rows(edit rng).map(it => FileRow { ..it, machine: draw_spelling(edit rng, it.machine) })
   lines = rows.map(
@@ -43,8 +43,8 @@ test "however each row's name is spaced, every machine serves the model's custom
 
   traffic = read_withdrawals("machine,day,time,amount\n{lines.join("\n")}")
   expect traffic.size == 6
-  for n, run in setup.replay_all(traffic) {
-    expected = expected_weekend(setup, setup.fleet.machines[n], rows)
+  for n, run in plan.replay_all(traffic) {
+    expected = expected_weekend(plan, plan.fleet.machines[n], rows)
     expect expected.size == 10
     expect run.entries.map(it => it.paid.map(counts_of)) == expected.map(it => it.paid)
   }

@@ -122,12 +122,12 @@ pub fn is_at(row: FileRow, machine: Machine) -> Bool {
 // A customer, and what the machine held when they came and when they left.
 pub data Served { minute: Minute, amount: Int, paid: Counts?, before: Counts, after: Counts }
 
-pub fn expected_weekend(setup: Plan, machine: Machine, rows: [FileRow]) -> List<Served> {
+pub fn expected_weekend(plan: Plan, machine: Machine, rows: [FileRow]) -> List<Served> {
   var served = List<Served>(), stock = counts_of(machine.load)
   for row in rows.sorted_by(row => row.minute) {
     if not is_at(row, machine) { continue }
     before = stock
-    paid = expected_payment(setup.clauses, machine.place, row.amount, stock, machine.slot)
+    paid = expected_payment(plan.clauses, machine.place, row.amount, stock, machine.slot)
     if paid is some(way) {
       for n in 0..4 { stock[n] -= way[n] }
     }

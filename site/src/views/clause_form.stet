@@ -1,10 +1,9 @@
 // A clause as its form holds it. Unlike a Clause, this can be half filled in, and it remembers the
 // fields that the current choices hide.
 import ../rules/clauses { Clause, LowMark, StockTest }
-import ../rules/mixes { Amount }
+import ../rules/mixes { Amount, read_amount }
 import ../rules/places { Place }
 import ../rules/plan { unsaved_id }
-import ../rules/withdrawal_file { read_amount }
 import ../rules/wishes { Counted, KeptCount, Wish, WishedCount }
 
 pub table WishKind | label: Str                   | hint: Str {

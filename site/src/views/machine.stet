@@ -12,7 +12,7 @@ import ./amounts { Amounts }
 import ./cassettes { Cassettes }
 import ./chart { Chart }
 import ./journal { Journal }
-import ./setup { Setup }
+import ./machine_editor { MachineEditor }
 import ./transport { Transport }
 import ./trial { Trial }
 
@@ -54,6 +54,6 @@ pub view MachinePanel() {
     <Transport/>
   </tabs.Panel>
   if @editing is some(opened) {
-    <Setup key={opened.id} opened={opened} on.close={@editing = none}/>
+    <MachineEditor key={opened.id} opened={opened} on.close={@editing = none}/>
   }
 }

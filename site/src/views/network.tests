@@ -71,9 +71,9 @@ test "the keys undo a machine's removal, and redo it" {
 test "twenty cards show their long names and their locations in full, on a phone too" {
   set_time_limit(120s)
   long_names = List.filled_by(15, n => "{"W".repeat(22)}{n + 10}")
-  var setup = Plan {}
-  for name in long_names { expect setup.fleet.add(named(name), :factory) }
-  tab = open_with(setup, [FileRow { machine: "M".repeat(24), minute: 0, amount: 50 }])
+  var plan = Plan {}
+  for name in long_names { expect plan.fleet.add(named(name), :factory) }
+  tab = open_with(plan, [FileRow { machine: "M".repeat(24), minute: 0, amount: 50 }])
   show(tab, long_names[14])
   expect machine_names(tab)[5..] == long_names
   expect tab.texts(css(".place"))[3..7] == ["Mall", "Village", "Factory", "Factory"]

@@ -23,7 +23,7 @@ fn edit_of(opened: Machine, name: Str, place: Place, load: Bundle?, slot: Slot?)
   Machine { id: opened.id, name: try Name.of(name), place, load: try load, slot: try slot }
 }
 
-pub view Setup(opened: Machine, on.close) {
+pub view MachineEditor(opened: Machine, on.close) {
   var name = opened.name.text
   var place = opened.place
   var counts: List<NoteCount?> = Note.all.map(note => some(opened.load.count(note)))
