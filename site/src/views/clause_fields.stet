@@ -23,7 +23,7 @@ pub view WishFields(edit draft: ClauseForm) {
       >
         for kind in WishKind.all { <option value={kind.name}>{kind.label}</option> }
       </select>
-      if @draft.wish_kind is :at_least | :at_most | :keep_back {
+      if @draft.wish_kind.has_count {
         <input
           aria-label="How many notes"
           aria-invalid={@draft.has_bad_count()}
@@ -42,20 +42,32 @@ pub view WishFields(edit draft: ClauseForm) {
 }
 
 pub view StockFields(edit draft: ClauseForm) {
+  // Only a field that's tied to a var keeps text that isn't a mark yet.
+  var mark = @draft.mark
+
   <fieldset>
     <legend>"Remaining stock"</legend>
-    <div class="sentence" on.input={@draft.is_test_hers = true}>
-      <select aria-label="Stock condition" value={edit @draft.test_kind}>
+    <div class="sentence">
+      <select
+        aria-label="Stock condition"
+        value={@draft.test_kind}
+        on.change={@draft.set_test_kind(value)}
+      >
         for kind in TestKind.all { <option value={kind.name}>{kind.label}</option> }
       </select>
       if @draft.test_kind != :always {
         <NotesSelect
           label="Notes to watch"
           chosen={@draft.watched}
-          on.choose={@draft.watched = value}
+          on.choose={@draft.set_watched(value)}
         />
         <span>"are below"</span>
-        <input aria-label="Low mark" inputmode="numeric" value={edit @draft.mark}/>
+        <input
+          aria-label="Low mark"
+          inputmode="numeric"
+          value={edit @mark}
+          on.input={@draft.set_mark(@mark)}
+        />
       }
     </div>
   </fieldset>

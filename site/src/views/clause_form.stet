@@ -6,12 +6,12 @@ import ../rules/places { Place }
 import ../rules/plan { unsaved_id }
 import ../rules/wishes { Counted, KeptCount, Wish, WishedCount }
 
-pub table WishKind | label: Str                   | hint: Str {
-  at_least         | "Include at least"           | "The count is 0 to 60. If that can't be done, it gets as close as it can."
-  at_most          | "Use at most"                | "The count is 0 to 60. With 0, these notes are kept for amounts that need them."
-  keep_back        | "Keep back"                  | "The count is 1 to 6,000. The last that many are paid only for a higher rule, or for amounts that need them."
-  drain_evenly     | "Drain the cassettes evenly" | "Takes the smallest share that it can from the cassette that's hit hardest. This leaves little for lower rules to decide."
-  fewest_notes     | "Use the fewest notes"       | "This leaves little for lower rules to decide."
+pub table WishKind | label: Str                   | has_count: Bool | hint: Str {
+  at_least         | "Include at least"           | true            | "The count is 0 to 60. If that can't be done, it gets as close as it can."
+  at_most          | "Use at most"                | true            | "The count is 0 to 60. With 0, these notes are kept for amounts that need them."
+  keep_back        | "Keep back"                  | true            | "The count is 1 to 6,000. The last that many are paid only for a higher rule, or for amounts that need them."
+  drain_evenly     | "Drain the cassettes evenly" | false           | "Takes the smallest share that it can from the cassette that's hit hardest. This leaves little for lower rules to decide."
+  fewest_notes     | "Use the fewest notes"       | false           | "This leaves little for lower rules to decide."
 }
 
 pub table TestKind | label: Str {
@@ -37,20 +37,36 @@ pub fn TypedAmount.of(amount: Int) -> TypedAmount { TypedAmount { text: "{amount
 
 pub fn TypedAmount.amount(self) -> Amount? { read_amount(@text.trim()) }
 
-pub data ClauseForm {
+// A new clause opens on this. Most of the opening page's refusals come of running out of $50s.
+// "Last the weekend" begins with the same clause, but neither has to change when the other does.
+pub const suggested_clause = Clause {
+  id: unsaved_id,
+  wish: :at_most(0, :only(:fifty)),
+  stock_test: :only_if_low(:only(:fifty), 150),
+}
+
+// A hidden count starts as the brief's own example, which is two small notes.
+const starting_count = 2
+const starting_counted = Counted.small
+
+// No usual load has fewer of any note, so with this mark no such cassette starts the weekend low.
+const starting_mark = 200
+
+// A readonly field has a setter, since changing it can affect another.
+pub type ClauseForm {
   id: Int,
-  wish_kind: WishKind,
+  pub readonly wish_kind: WishKind,
   // Its range depends on the kind of wish, which can change after it's typed.
-  count: Int?,
-  counted: Counted,
-  places: List<Place>,
+  pub count: Int?,
+  pub readonly counted: Counted,
+  pub places: List<Place>,
   // What has been typed under Location, and not yet picked.
-  place_search: Text = "",
-  smallest: TypedAmount,
-  largest: TypedAmount,
-  test_kind: TestKind,
-  watched: Counted,
-  mark: LowMark?,
+  pub place_search: Text = "",
+  pub smallest: TypedAmount,
+  pub largest: TypedAmount,
+  pub readonly test_kind: TestKind,
+  pub readonly watched: Counted,
+  pub readonly mark: LowMark?,
   // The stock test is hers if she has saved it, or has changed one of its own fields.
   is_test_hers: Bool,
   is_on: Bool,
@@ -80,14 +96,14 @@ fn wish_fields(wish: Wish) -> (WishKind, Int, Counted) {
     :at_least(count, counted) => (:at_least, count, counted)
     :at_most(count, counted) => (:at_most, count, counted)
     :keep_back(count, counted) => (:keep_back, count, counted)
-    :drain_evenly => (:drain_evenly, 2, :small)
-    :fewest_notes => (:fewest_notes, 2, :small)
+    :drain_evenly => (:drain_evenly, starting_count, starting_counted)
+    :fewest_notes => (:fewest_notes, starting_count, starting_counted)
   }
 }
 
 fn test_fields(stock_test: StockTest, counted: Counted) -> (TestKind, Counted, LowMark) {
   match stock_test {
-    :always => (:always, counted, 200)
+    :always => (:always, counted, starting_mark)
     :unless_low(watched, mark) => (:unless_low, watched, mark)
     :only_if_low(watched, mark) => (:only_if_low, watched, mark)
   }
@@ -97,6 +113,21 @@ fn test_fields(stock_test: StockTest, counted: Counted) -> (TestKind, Counted, L
 pub fn ClauseForm.set_wish_kind(edit self, kind: WishKind) {
   if kind != @wish_kind and not @is_test_hers { @test_kind = :always }
   @wish_kind = kind
+}
+
+pub fn ClauseForm.set_test_kind(edit self, kind: TestKind) {
+  @test_kind = kind
+  @is_test_hers = true
+}
+
+pub fn ClauseForm.set_watched(edit self, watched: Counted) {
+  @watched = watched
+  @is_test_hers = true
+}
+
+pub fn ClauseForm.set_mark(edit self, mark: LowMark?) {
+  @mark = mark
+  @is_test_hers = true
 }
 
 // A clause usually watches the notes that it counts, so the two move together until they differ.

@@ -20,3 +20,15 @@ test "a typed number is taken as it is if it's an amount, and is otherwise refus
     }
   }
 }
+
+test "a kind of wish has a count just if its wishes name one" (wish: Wish) {
+  expect ClauseForm.of(Clause { id: 7, wish }).wish_kind.has_count == wish.names_a_count()
+}
+
+test "the fields that a clause hides start as two small notes, and a mark of 200" {
+  var form = ClauseForm.of(Clause { id: 7, wish: each(Wish.fewest_notes, Wish.drain_evenly) })
+  form.set_wish_kind(:at_least)
+  form.set_test_kind(:unless_low)
+  expect form.clause()
+    == Clause { id: 7, wish: :at_least(2, :small), stock_test: :unless_low(:small, 200) }
+}

@@ -11,13 +11,6 @@ import ../words/figures { percent }
 import ./clause_fields { AmountFields, PlaceFields, StockFields, WishFields }
 import ./clause_form { ClauseForm }
 
-// Most of the opening page's refusals come of running out of $50s.
-pub const suggested_clause = Clause {
-  id: unsaved_id,
-  wish: :at_most(0, :only(:fifty)),
-  stock_test: :only_if_low(:only(:fifty), 150),
-}
-
 pub view Editor(original: Clause, on.close) {
   var draft = ClauseForm.of(original)
   live is_new = original.id == unsaved_id

@@ -67,6 +67,16 @@ test "a condition that she has changed, or saved, stays when another preference 
     == "Keep back the last two $100 notes. Everywhere, unless $100 notes are below 100."
 }
 
+test "a low mark that isn't valid stays in its field, and makes the condition hers" {
+  tab = open_sample()
+  tab.click("Add a rule")
+  typed = each("0", "lots")
+  tab.type("Low mark", typed)
+  expect tab.value("Low mark") == typed and tab.is_disabled("Add as rule 1")
+  tab.type("Kind of preference", "Keep back")
+  expect tab.value("Stock condition") == "only_if_low"
+}
+
 // Finding a field by its label alone would take most of this test's time.
 fn labeled(label: Str) -> Text { css("[aria-label='{label}']") }
 

@@ -11,7 +11,8 @@ import ../state/desk
 import ../state/results
 import ../words/clause_words { describe_scope, describe_wish }
 import ../words/figures { percent }
-import ./editor { Editor, suggested_clause }
+import ./clause_form { suggested_clause }
+import ./editor { Editor }
 
 pub view Rulebook() {
   var editing: Clause? = none
