@@ -71,17 +71,20 @@ pub fn Plan.rank_of(self, shown: Clause) -> Size? {
   @clauses.find_where(clause => Clause { ..clause, is_on: shown.is_on } == shown)
 }
 
+pub fn Plan.still_has(self, shown: Clause) -> Bool { @rank_of(shown) is not none }
+
 // Saves an edit in place of the clause that was opened. If that isn't there, the edit is a new
-// clause, and goes to the top so that it's sure to have a say.
-pub fn Plan.put(edit self, opened: Clause, edited: Clause) {
+// clause, and goes to the top so that it's sure to have a say. Returns its rank.
+pub fn Plan.put(edit self, opened: Clause, edited: Clause) -> ignorable Size {
   spec before = old @clauses
   claim @fleet == old @fleet
   claim if before.find_where(other => Clause { ..other, is_on: opened.is_on } == opened)
       is some(rank) {
     saved = Clause { ..edited, id: opened.id, is_on: before[rank].is_on }
-    @clauses == before[..rank] + [saved] + before[rank + 1..]
+    result == rank and @clauses == before[..rank] + [saved] + before[rank + 1..]
   } else {
-    @clauses.size == before.size + 1
+    result == 0
+      and @clauses.size == before.size + 1
       and @clauses[1..] == before
       and Clause { ..@clauses[0], id: edited.id } == edited
       and @clauses[0].id != unsaved_id
@@ -100,10 +103,22 @@ pub fn Plan.put(edit self, opened: Clause, edited: Clause) {
 
   if @rank_of(opened) is some(rank) {
     @clauses[rank] = Clause { ..edited, id: opened.id, is_on: @clauses[rank].is_on }
+    rank
   } else {
     id = 1 + max(unsaved_id, @clauses.map(other => other.id).max() else unsaved_id)
     @clauses.insert(0, Clause { ..edited, id })
+    0
   }
+}
+
+// `once_on` is the plan with an edit saved and switched on. `is_on` says whether saving is enough.
+pub data Proposal { once_on: Plan, is_on: Bool }
+
+pub fn Plan.proposal(self, opened: Clause, edited: Clause) -> Proposal {
+  var once_on = copy self
+  rank = once_on.put(opened, edited)
+  is_on = replace(edit once_on.clauses[rank].is_on, true)
+  Proposal { once_on, is_on }
 }
 
 // Replaces the clauses with a preset's, unless they're the operator's own and aren't the ones that

@@ -66,12 +66,12 @@ pub fn start_from(preset: Preset, given_up: [Clause]) {
   change(it => it.start_from(preset, given_up))
 }
 
-pub fn put_clause(opened: Clause, edited: Clause) { change(it => it.put(opened, edited)) }
+pub fn put_clause(opened: Clause, edited: Clause) { _ = change(it => it.put(opened, edited)) }
 
 pub fn move_clause(move: sortable.Move<Int>) {
   shown = @current.clauses.first_where(clause => clause.id == move.id) else return
   change(it => {
-    if it.rank_of(shown) is not none { move.apply(edit it.clauses, clause => clause.id) }
+    if it.still_has(shown) { move.apply(edit it.clauses, clause => clause.id) }
   })
 }
 

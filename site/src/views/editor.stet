@@ -14,7 +14,7 @@ import ./clause_form { ClauseForm }
 pub view Editor(original: Clause, on.close) {
   var draft = ClauseForm.of(original)
   live is_new = original.id == unsaved_id
-  live replaces = desk.current.rank_of(original) is not none
+  live replaces = desk.current.still_has(original)
   live title = if @is_new { "New rule" } else { "Edit rule" }
 
   fn save() {
@@ -55,10 +55,7 @@ pub view Editor(original: Clause, on.close) {
 view Forecast(original: Clause, clause: Clause) {
   var after: Tally? = none
   live before = results.totals
-
-  // Saving keeps the rule's rank and switch as they are by then, or puts it on top if it has gone.
-  live rank = desk.current.rank_of(original)
-  live is_on = if @rank is some(rank) { desk.current.clauses[rank].is_on } else { clause.is_on }
+  live proposal = desk.current.proposal(original, clause)
 
   // Replaying the network at every step of a slider would make it stutter, so wait for a pause.
   task forecast {
@@ -66,14 +63,11 @@ view Forecast(original: Clause, clause: Clause) {
 
     @after = none
     await sleep(200ms)
-    var proposal = copy desk.current
-    proposal.put(original, clause)
-    proposal.clauses[@rank else 0].is_on = true
-    @after = Tally.of(proposal.replay_all(demand.traffic))
+    @after = Tally.of(@proposal.once_on.replay_all(demand.traffic))
   }
 
   <p><strong>"{describe_wish(clause.wish)}. "</strong>"{describe_scope(clause)}."</p>
-  if not @is_on {
+  if not @proposal.is_on {
     <p class="off-notice">
       "This rule is off, and saving leaves it off. These are the figures once it's on."
     </p>
