@@ -45,7 +45,8 @@ pub fn Weekend.has_new_customers_at(self, machines: [Machine], earlier: [Machine
     and machines.any(it => not earlier.any(other => other.id == it.id and other.place == it.place))
 }
 
-// The withdrawals from one of the operator's files.
+// One of the operator's files. `Weekend.recorded` can't simply hold this, since the browser stores
+// that as a pair and this as a record. So the two functions below go from one to the other.
 pub data Recording { name: Text, traffic: List<Traffic> }
 
 Recording is Json {
@@ -54,6 +55,8 @@ Recording is Json {
   // The browser's storage has this under its old name.
   traffic as "visits"
 }
+
+pub fn Recording.weekend(self) -> Weekend { :recorded(@name, @traffic) }
 
 pub fn Weekend.recording(self) -> Recording? {
   :recorded(name, traffic) = self else return none

@@ -29,7 +29,7 @@ fn download() {
 fn accept(file: Recording) {
   count = count_withdrawals(file.traffic).with_noun("withdrawal", "withdrawals")
   toasts.show("Replayed {count} from {file.name}.", kind: :success)
-  demand.use_file(file.name, file.traffic)
+  demand.use_file(file)
 }
 
 pub view WeekendMenu() {
