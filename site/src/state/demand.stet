@@ -42,7 +42,7 @@ pub fn use_made_up(crowd: Crowd, seed: Int) {
 }
 
 // If storage has room for just one copy, it goes to the weekend, so that a reload shows the file.
-pub fn use_file(file: Recording) {
+pub fn use_file(take file: Recording) {
   use(file.weekend())
   @spare_file.set(file)
 }

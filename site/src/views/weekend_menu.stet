@@ -26,7 +26,7 @@ fn download() {
   Files.download(File([write_withdrawals(desk.machines, demand.traffic)], "withdrawals.csv"))
 }
 
-fn accept(file: Recording) {
+fn accept(take file: Recording) {
   count = count_withdrawals(file.traffic).with_noun("withdrawal", "withdrawals")
   toasts.show("Replayed {count} from {file.name}.", kind: :success)
   demand.use_file(file)
