@@ -12,4 +12,4 @@ A plan is under the keys `plan` and `pinned`. A file's traffic is under `weekend
 
 Two changes needed no new version. The key `file` came while there were five machines, and "Keep back" came while names were verbatim.
 
-upgrades.tests tests this folder, and site/src/old_saves.tests opens the page on texts that those versions saved.
+Besides the tests here, site/src/old_saves.tests opens the page on texts that those versions saved.

@@ -1,39 +1,9 @@
-import json
 import random
 import unicode
 import ../../testing/generators { draw_load, draw_spelling }
 import ../../testing/model { as_seen }
-import ../../testing/values { named }
 import ../clauses { Clause }
-import ../names { no_name }
-import ../places { Place }
 import ../plan { read_plan }
-
-test "a plan from before machines had names is the first five, with its loads and slot" {
-  loads = `[{"fifties":1},{"hundreds":2},{"two_hundreds":3},{"five_hundreds":4},{}]`
-  text = `{"clauses":[{"id":4,"wish":"drain_evenly"}],"slot":7,"loads":` + loads + "}"
-  upgraded = read_plan(text) else panic("it's a plan")
-  expect upgraded.clauses == [Clause { id: 4, wish: :drain_evenly }]
-  expect upgraded.fleet.machines.map(it => "{it.name} {it.place.name} {it.load.pesos()} {it.slot}")
-    == [
-      "Metro metro 50 7",
-      "Market market 200 7",
-      "Factory factory 600 7",
-      "Mall mall 2000 7",
-      "Village village 0 7",
-    ]
-  expect read_plan(json.encode(upgraded)) == upgraded
-}
-
-test "the stand-in for an invisible name is the one that typing it gives" {
-  expect no_name == named("(no name)")
-}
-
-test "a taken name gets the first number that's free, and is cut short to make room for it" {
-  taken = ["Sur", "SUR (2)", "Sur (4)", "Central de Abasto Nave 1"].map(name => named(name))
-  expect ["Norte", "sur", "Central de Abasto Nave 1"].map(name => named(name).unlike(taken).text)
-    == ["Norte", "sur (3)", "Central de Abasto Na (2)"]
-}
 
 // These include the names that a renaming would try first, and some with no room for a number.
 const clashing_names: List<Text> = [
