@@ -12,4 +12,6 @@ A plan is under the keys `plan` and `pinned`. A file's traffic is under `weekend
 
 Two changes needed no new version. The key `file` came while there were five machines, and "Keep back" came while names were verbatim.
 
+`stet check` can follow a rename or a move of this code. Another edit, even `internal` in place of `pub`, can make it ask you to vouch that old saves read as before.
+
 Besides the tests here, site/src/old_saves.tests opens the page on texts that those versions saved.
